@@ -1,0 +1,27 @@
+// What an administrator says about an inbox's messages: which parts name the customer, give the
+// event time and fill each field.
+import json { Json }
+import time { Timestamp }
+import ./event_times { TimeFormat }
+import ./names { Name }
+import ./pointers { Pointer }
+
+pub data Mapping { customer: CustomerRule, event_time: TimeRule, fields: FieldRules }
+pub Mapping is Json
+
+// The first of these that a message has is the one that's read. So one mapping can cover both the
+// old and the new shape of a sender's messages.
+pub type Paths = List<Pointer> where 1 <= it.size <= 8, "must have 1 to 8 paths"
+
+// `lowercase` suits an email address, which senders may capitalize differently.
+pub data CustomerRule { paths: Paths, lowercase: Bool = false }
+
+// A message whose time is past `not_after` is held, so that it can't outdate every real one.
+pub data TimeRule { paths: Paths, format: TimeFormat, not_after: Timestamp? = none }
+
+pub type FieldRules = Map<Name, FieldRule> where 1 <= it.size <= 100, "must have 1 to 100 fields"
+
+pub data FieldRule { paths: Paths, kind: Kind, required: Bool = false }
+pub FieldRule is Json { kind as "type" }
+
+pub type Kind = text | number | boolean | json

@@ -1,0 +1,176 @@
+// Decides what a message says. That depends on its content and the mapping alone, and never on the
+// clock or on other messages, which is what makes arrival order irrelevant and replay repeatable.
+must only panic explicitly
+
+import codec
+import json { Tree }
+import sha256
+import time { Timestamp }
+import ./event_times
+import ./mappings { CustomerRule, FieldRules, Kind, Mapping, Paths, TimeRule }
+import ./pointers
+
+pub type Outcome = applied(Update) | held(Reason)
+
+// `values` has each field's value as JSON.
+pub data Update { customer: Text, event_time: Timestamp, values: Map<Text, Text> }
+
+// `code` is for programs, and `detail` is for whoever fixes the mapping.
+pub data Reason { code: Problem, detail: Text }
+
+pub type Problem =
+  | not_json
+  | missing_customer
+  | invalid_customer
+  | missing_event_time
+  | invalid_event_time
+  | missing_field
+  | wrong_type
+  | too_large
+  | no_fields
+
+const max_customer_bytes = 256
+const max_update_bytes = 65_536
+
+// A message's body with one spelling for each JSON value. Both its id and its outcome come from
+// this, so deliveries that share an id can't differ in what they say.
+pub type Content { bytes: List<u8> }
+
+// A body that repeats a name is left as it is, to be held, since normalizing would pick one value.
+pub fn Content.of(body: [u8]) -> Content {
+  normal = {
+    _ = json.parse_with(body, json.Options {})
+    json.normalize(body)
+  } catch _ {
+    return Content { bytes: copy body }
+  }
+
+  Content { bytes: normal.into_bytes() }
+}
+
+pub fn Content.id(self) -> Text { codec.hex(sha256.sha256(@bytes)) }
+
+// A message is applied whole or not at all.
+pub fn outcome_of(content: Content, mapping: Mapping) -> Outcome {
+  claim if result is :applied(update) { fits(update.values, mapping.fields) }
+
+  :applied(read_update(content, mapping) catch reason { return :held(reason) })
+}
+
+// The values fill some of the mapped fields, including all that are required, and no others.
+spec fn fits(values: Map<Text, Text>, rules: FieldRules) -> Bool {
+  values.size > 0
+    and (every field, _ in values { rules.has(field) })
+    and (every field, rule in rules {
+      if rule.required { values.has(field) }
+    })
+}
+
+fn read_update(content: Content, mapping: Mapping) -> Update {
+  claim if succeeds { fits(result.values, mapping.fields) }
+
+  message = json.parse_with(content.bytes, json.Options {}).tree() catch e {
+    fail Reason { code: :not_json, detail: e.public_message() }
+  }
+
+  Update {
+    customer: read_customer(message, mapping.customer),
+    event_time: read_event_time(message, mapping.event_time),
+    values: read_values(message, mapping.fields),
+  }
+}
+
+fn read_customer(message: Tree, rule: CustomerRule) -> Text {
+  part = first_part(message, rule.paths) else fail missing(:missing_customer, rule.paths)
+  customer = customer_id(part.value)
+    else fail Reason { code: :invalid_customer, detail: "{part.path} isn't a usable customer id" }
+
+  if rule.lowercase { customer.lower_ascii() } else { customer }
+}
+
+// 42 and "42" are the same customer.
+fn customer_id(value: Tree) -> Text? {
+  id: Text = match value {
+    :text(text) => text
+    :number(number) if number.source.bytes.all(byte => byte.is_digit()) => number.source
+    else => return none
+  }
+
+  // U+FFFD stands for any broken character, so it could merge two customers. An id that's only
+  // dots or has a control character couldn't be asked for in a URL.
+  is_unusable = id.is_blank()
+    or id == "."
+    or id == ".."
+    or id.contains("\u{FFFD}")
+    or id.bytes.any(byte => byte < 0x20 or byte == 0x7f)
+
+  if is_unusable or id.size > max_customer_bytes { none } else { id }
+}
+
+fn read_event_time(message: Tree, rule: TimeRule) -> Timestamp {
+  part = first_part(message, rule.paths) else fail missing(:missing_event_time, rule.paths)
+  event_time = event_times.read_time(part.value, rule.format) else fail Reason {
+    code: :invalid_event_time,
+    detail: "{part.path} isn't a time in {rule.format}",
+  }
+
+  if rule.not_after is some(limit) and event_time > limit {
+    fail Reason { code: :invalid_event_time, detail: "{part.path} is after {limit}" }
+  }
+
+  event_time
+}
+
+fn read_values(message: Tree, rules: FieldRules) -> Map<Text, Text> {
+  claim if succeeds { fits(result, rules) }
+
+  var values = Map<Text, Text>(), room = max_update_bytes
+  for field, rule in rules {
+    part = first_part(message, rule.paths) else {
+      if rule.required { fail missing(:missing_field, rule.paths) }
+      continue
+    }
+
+    is_cleared = part.value is :null
+    if (is_cleared and rule.required) or not (is_cleared or is_of_kind(part.value, rule.kind)) {
+      fail Reason { code: :wrong_type, detail: "{field} needs {part.path} to be {rule.kind}" }
+    }
+
+    value = part.value.json()
+    if value.size > room {
+      fail Reason { code: :too_large, detail: "{part.path} takes the values past 64 KiB" }
+    }
+
+    room -= value.size
+    values[field] = value
+  }
+
+  if values.is_empty() {
+    fail Reason { code: :no_fields, detail: "no mapped field is present" }
+  }
+
+  values
+}
+
+fn is_of_kind(value: Tree, kind: Kind) -> Bool {
+  match kind {
+    :text => value is :text(_)
+    :number => value is :number(_)
+    :boolean => value is :bool(_)
+    :json => true
+  }
+}
+
+type Part { path: Str, value: read Tree }
+
+fn first_part(message: Tree, paths: Paths) -> Part? {
+  for path in paths {
+    if pointers.find(message, path) is some(value) { return Part { path, value } }
+  }
+
+  none
+}
+
+fn missing(code: Problem, paths: Paths) -> Reason {
+  Reason { code, detail: "there's nothing at {paths.join(" or ")}" }
+}

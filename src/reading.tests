@@ -1,0 +1,100 @@
+fn mapping() -> Mapping {
+  json.decode_strict<Mapping>("""
+    \{
+      "customer": \{"paths": ["/id"], "lowercase": true},
+      "event_time":
+        \{"paths": ["/at"], "format": "unix_seconds", "not_after": "2100-01-01T00:00:00Z"},
+      "fields": \{
+        "email": \{"paths": ["/contact/email", "/email"], "type": "text"},
+        "seats": \{"paths": ["/seats"], "type": "number"},
+        "paid": \{"paths": ["/paid"], "type": "boolean"},
+        "tags": \{"paths": ["/tags"], "type": "json"}
+      }
+    }
+    """)
+}
+
+fn update_from(body: Str) -> Update { read_update(Content.of(body), mapping()) }
+
+fn problem_with(body: Str, rules: Mapping = mapping()) -> Problem? {
+  if outcome_of(Content.of(body), rules) is :held(reason) { reason.code } else { none }
+}
+
+test "a message gives a customer, a time and the fields that it has" {
+  update = update_from(`{"id":"C1","at":60,"seats":9007199254740993,"paid":true,"tags":["a"]}`)
+  expect update.customer == "c1" and "{update.event_time}" == "1970-01-01T00:01:00Z"
+  expect update.values.keys() == ["seats", "paid", "tags"]
+  expect update.values.values() == ["9007199254740993", "true", `["a"]`]
+}
+
+test "the first path that's there is read, even if it's null" {
+  expect update_from(`{"id":1,"at":1,"email":"old"}`).values["email"] == `"old"`
+  both = `{"id":1,"at":1,"email":"old","contact":{"email":null}}`
+  expect update_from(both).values["email"] == "null"
+}
+
+test "a number and its digits name the same customer" {
+  expect update_from(`{"id":` + each("42", "42.0", `"42"`) + `,"at":1,"seats":1}`).customer == "42"
+}
+
+test "a message that doesn't fit is held, with the reason" {
+  expect problem_with(each("", "a=1", `{"id":1,"id":2,"at":1,"seats":1}`)) == :not_json
+  expect problem_with("[".repeat(101) + "]".repeat(101)) == :not_json
+  expect problem_with(each("[]", "7", `{"at":1,"seats":1}`)) == :missing_customer
+  expect problem_with(`{"id":1,"seats":1}`) == :missing_event_time
+  expect problem_with(`{"id":1,"at":"soon","seats":1}`) == :invalid_event_time
+  expect problem_with(`{"id":1,"at":1}`) == :no_fields
+}
+
+test "one part of the wrong type holds the whole message" {
+  wrong = each(`"email":5`, `"seats":"5"`, `"paid":1`)
+  expect problem_with(`{"id":1,"at":1,"tags":[],` + wrong + "}") == :wrong_type
+}
+
+test "a reason names the part that's at fault" {
+  expect outcome_of(Content.of(`{"id":1,"at":1,"email":5}`), mapping())
+    == :held(Reason { code: :wrong_type, detail: "email needs /email to be text" })
+}
+
+test "an id that's ambiguous or can't be looked up is held" {
+  id = each("null", "1.5", "-1", `{}`, `""`, `" "`, `"."`, `".."`, `"a\u0000"`, `"a\ud83d"`)
+  expect problem_with(`{"at":1,"seats":1,"id":` + id + "}") == :invalid_customer
+}
+
+test "a required field has to be there, and not be null" {
+  var strict = mapping()
+  strict.fields["seats"].required = true
+  expect problem_with(`{"id":1,"at":1,"seats":0}`, strict) is none
+  expect problem_with(`{"id":1,"at":1,"paid":true}`, strict) == :missing_field
+  expect problem_with(`{"id":1,"at":1,"seats":null}`, strict) == :wrong_type
+}
+
+test "each limit is exact" {
+  expect problem_with(`{"id":1,"at":4102444800,"seats":1}`) is none
+  expect problem_with(`{"id":1,"at":4102444800.001,"seats":1}`) == :invalid_event_time
+
+  expect problem_with(`{"at":1,"seats":1,"id":"` + "a".repeat(256) + `"}`) is none
+  expect problem_with(`{"at":1,"seats":1,"id":"` + "a".repeat(257) + `"}`) == :invalid_customer
+
+  start = `{"id":1,"at":1,"seats":1,"email":"` + "a".repeat(65_533)
+  expect problem_with(start + `"}`) is none
+  expect problem_with(start + `a"}`) == :too_large
+}
+
+test "spelling doesn't change a message's id, and content does" {
+  id = Content.of(`{"a":1,"b":"é"}`).id()
+  expect Content.of(` { "b": "\u00e9", "a": 1.0 } `).id() == id
+  expect Content.of(each(`{"a":2,"b":"é"}`, `{"a":2,"a":1,"b":"é"}`, "")).id() != id
+}
+
+test "any value is applied as it was sent" (value: json.Sample) {
+  sent = value.tree().json()
+  update = update_from(`{"id":1,"at":1,"tags":` + sent + "}")
+  expect update.values["tags"] == json.normalize(sent)
+}
+
+test "any bytes are applied or held with a reason" (body: List<u8>) {
+  if outcome_of(Content.of(body), mapping()) is :held(reason) {
+    expect not reason.detail.is_blank()
+  }
+}
