@@ -1,11 +1,13 @@
 // What the scenes share. A scene runs the real server on a simulated network, disk and clock.
-import server/scenarios { TestClient, as_user }
+import server/scenarios { Reply, TestClient, as_user }
 import ./main
 
 const admin_token = "the-administrators-test-token"
+const analyst_token = "the-analysts-test-token"
 
 pub fn with_server(scene: fn()) {
-  scenarios.run(main.main, settings: ["ADMIN_TOKENS=ada:{admin_token}"], scene)
+  tokens: List<Text> = ["ADMIN_TOKENS=ada:{admin_token}", "ANALYST_TOKENS=ann:{analyst_token}"]
+  scenarios.run(main.main, settings: tokens, scene)
 }
 
 pub fn bearer(name: Str, token: Str) -> TestClient {
@@ -13,3 +15,18 @@ pub fn bearer(name: Str, token: Str) -> TestClient {
 }
 
 pub fn admin() -> TestClient { bearer("ada", admin_token) }
+
+pub fn analyst() -> TestClient { bearer("ann", analyst_token) }
+
+// A mapping for messages such as {"id":"c1","at":60,"email":"a@example.com","plan":"pro"}.
+pub fn mapping(email_path: Str = "/email") -> Text {
+  `{"customer":{"paths":["/id"]},"event_time":{"paths":["/at"],"format":"unix_seconds"},`
+    + `"fields":{"plan":{"paths":["/plan"],"type":"text"},`
+    + `"email":{"paths":["`
+    + email_path
+    + `"],"type":"text"}}}`
+}
+
+pub fn create_inbox(name: Str, rules: Str = mapping()) -> Reply {
+  admin().post("/inboxes", "\{\"name\":\"{name}\",\"mapping\":{rules}}")
+}

@@ -1,22 +1,72 @@
-// The routes by which administrators set up inboxes.
+// The routes by which administrators set up inboxes and their mappings.
 import error
 import json { Json }
 import server/http { Created, Reply, Request, Response }
 import server/verbs { Verbs }
-import ./access { Admin }
+import ./access { Admin, Analyst }
+import ./mappings { Mapping }
 import ./names { Name }
-import ./state { Inbox, database }
+import ./paging { Listing, Paging }
+import ./state { Inbox, State, database }
 
-pub fn add_routes(edit router: http.Router<Text>) { router.write("POST /inboxes", create) }
+pub fn add_routes(edit router: http.Router<Text>) {
+  // allow(mass-assignment): an administrator writes every part of a mapping.
+  router.write("POST /inboxes", create)
+  router.read("GET /inboxes", list)
+  router.read("GET /inboxes/:inbox", show)
 
-data InboxView is Json { name: Text, created_at: Moment }
+  // allow(mass-assignment): an administrator writes every part of a mapping.
+  router.write("POST /inboxes/:inbox/mappings", add_mapping)
+  router.read("GET /inboxes/:inbox/mappings/:version", show_mapping)
+}
 
-data NewInbox is Json { name: Name }
+data InboxView is Json { name: Text, mapping_version: Int, latest_mapping_version: Int }
+
+fn view_of(state: State, name: Str, inbox: Inbox) -> InboxView {
+  InboxView {
+    name,
+    mapping_version: inbox.mapping_version,
+    latest_mapping_version: state.mappings.count_under(name),
+  }
+}
+
+data NewInbox is Json { name: Name, mapping: Mapping }
 
 fn create(admin: Admin, request: Request, new: NewInbox) -> Response {
-  database.write(request, admin, (state, tx) => {
+  database.write(request, admin, (state, _) => {
     if state.inboxes.has(new.name) { fail error.conflict(code: "name_taken") }
-    state.inboxes.insert(new.name, Inbox { created_at: tx.now })
-    Created(InboxView { name: new.name, created_at: tx.now }).respond()
+    inbox = Inbox { mapping_version: 1 }
+    state.inboxes.insert(new.name, inbox)
+    state.mappings.insert((new.name, 1), new.mapping)
+    Created(view_of(state, new.name, inbox)).respond()
   })
+}
+
+fn list(_: Analyst, request: Request, paging: Paging) -> Listing<InboxView> {
+  database.read(request, state => {
+    rows = state.inboxes.all()
+    page = rows.page(paging.from, paging.limit, (name, inbox) => some(view_of(state, name, inbox)))
+    Listing { items: page.items, next: page.next }
+  })
+}
+
+fn show(_: Analyst, request: Request, inbox: Name) -> InboxView {
+  database.read(request, state => view_of(state, inbox, error.found(state.inboxes.get(inbox))))
+}
+
+data SavedMapping is Json { version: Int }
+
+// The inbox doesn't use the new mapping yet. If it did, a record would depend on whether a message
+// arrived before this call or after it.
+fn add_mapping(admin: Admin, request: Request, inbox: Name, mapping: Mapping) -> Response {
+  database.write(request, admin, (state, _) => {
+    if not state.inboxes.has(inbox) { fail error.not_found() }
+    version = state.mappings.count_under(inbox) + 1
+    state.mappings.insert((inbox, version), mapping)
+    Created(SavedMapping { version }).respond()
+  })
+}
+
+fn show_mapping(_: Analyst, request: Request, inbox: Name, version: Int) -> Mapping {
+  error.found(database.read(request, state => state.mappings.get((inbox, version))))
 }

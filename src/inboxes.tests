@@ -1,21 +1,73 @@
+import tasks
 import server/scenarios { anonymous, kill, start }
-import ./helpers { admin, bearer, with_server }
+import ./helpers { admin, analyst, bearer, create_inbox, mapping, with_server }
 
 with scenarios
 
 test "an inbox survives a crash, and its name can't be used again" {
   with_server(() => {
-    expect admin().post("/inboxes", `{"name":"billing"}`).status() == 201
+    expect create_inbox("billing").status() == 201
     kill()
     start([])
-    expect admin().post("/inboxes", `{"name":"billing"}`).text_at("error") == "name_taken"
+    expect create_inbox("billing").text_at("error") == "name_taken"
   })
 }
 
 test "creating an inbox takes an administrator's token and a valid name" {
   with_server(() => {
-    expect anonymous().post("/inboxes", `{"name":"billing"}`).status() == 401
-    expect bearer("eve", "a-guess").post("/inboxes", `{"name":"billing"}`).status() == 401
-    expect admin().post("/inboxes", `{"name":"Billing"}`).text_at("field") == "name"
+    body = `{"name":"billing","mapping":` + mapping() + "}"
+    expect anonymous().post("/inboxes", body).status() == 401
+    expect bearer("eve", "a-guess").post("/inboxes", body).status() == 401
+    expect analyst().post("/inboxes", body).status() == 403
+    expect create_inbox("Billing").text_at("field") == "name"
+  })
+}
+
+test "a mistake in a mapping is refused, with where it is" {
+  with_server(() => {
+    expect create_inbox("a", mapping("email")).text_at("field") == "mapping.fields.email.paths[0]"
+    expect create_inbox("a", mapping().replace(`["/id"]`, "[]")).status() == 400
+    expect create_inbox("a", mapping().replace("unix_seconds", "days")).status() == 400
+    expect create_inbox("a", mapping().replace(`"plan":`, `"Plan":`)).status() == 400
+    expect create_inbox("a", mapping().replace(`"text"`, `"text","requierd":true`)).status() == 400
+    expect analyst().get("/inboxes").int_at("items.size") == 0
+  })
+}
+
+test "a new mapping gets the next version, and isn't in use yet" {
+  with_server(() => {
+    _ = create_inbox("billing")
+    expect admin().post("/inboxes/billing/mappings", mapping("/mail")).int_at("version") == 2
+    expect admin().post("/inboxes/other/mappings", mapping()).status() == 404
+
+    inbox = analyst().get("/inboxes/billing")
+    expect inbox.int_at("mapping_version") == 1 and inbox.int_at("latest_mapping_version") == 2
+    expect analyst().get("/inboxes/billing/mappings/1").text_at("fields.email.paths.0") == "/email"
+    expect analyst().get("/inboxes/billing/mappings/2").text_at("fields.email.paths.0") == "/mail"
+    expect analyst().get("/inboxes/billing/mappings/3").status() == 404
+  })
+}
+
+test "mappings that are saved at the same time get different versions" {
+  with_server(() => {
+    _ = create_inbox("billing")
+    versions = simulate(only: [], () => {
+      tasks.map_index(
+        3,
+        _ => admin().post("/inboxes/billing/mappings", mapping()).int_at("version"),
+      )
+    })
+
+    expect versions.sorted() == [2, 3, 4]
+  })
+}
+
+test "inboxes are listed by name, in pages" {
+  with_server(() => {
+    for name in ["support", "billing", "signup"] { _ = create_inbox(name) }
+    first = analyst().get("/inboxes?limit=2")
+    expect first.text_at("items.0.name") == "billing" and first.int_at("items.size") == 2
+    second = analyst().get("/inboxes?limit=2&from={first.text_at("next")}")
+    expect second.text_at("items.0.name") == "support" and second.json_at("next") == "null"
   })
 }

@@ -2,11 +2,14 @@
 import server/saved_state { Tx }
 import server/store
 import ./access { admin_role }
+import ./mappings { Mapping }
 
-pub data Inbox { created_at: Moment }
+// `mapping_version` says which of the inbox's mappings is in use.
+pub data Inbox { mapping_version: Int }
 
 pub type State {
-  pub inboxes: store.Table<Text, Inbox> = store.Table(),  // by name
+  pub inboxes: store.Table<Text, Inbox> = store.Table(),            // by name
+  pub mappings: store.Table<(Text, Int), Mapping> = store.Table(),  // by inbox and version, from 1
 }
 
 pub State is store.Tables
@@ -15,10 +18,17 @@ pub const database = saved_state.Database<State>.new()
 
 pub State is saved_state.Stored {
   fn rules(before: State, after: State, edit tx: Tx) {
-    State { inboxes } = after  // A new table won't compile until it's listed here.
+    State { inboxes, mappings } = after  // A new table won't compile until it's listed here.
 
-    is_admin = tx.role >= admin_role
-    only_admins = is_admin or inboxes.all_changes(before.inboxes, (_, _, _) => false)
-    tx.guard_rule("only an administrator sets up an inbox", only_admins)
+    is_setup_unchanged = inboxes.all_changes(before.inboxes, (_, _, _) => false)
+      and mappings.all_changes(before.mappings, (_, _, _) => false)
+    tx.guard_rule(
+      "only an administrator sets up an inbox",
+      tx.role >= admin_role or is_setup_unchanged,
+    )
+
+    mappings_are_fixed = mappings.all_old_rows(before.mappings, _ => false)
+    kept_mappings = tx.keeps_rule("a saved mapping never changes", mappings_are_fixed)
+    proved require kept_mappings
   }
 }
