@@ -1,10 +1,15 @@
-// Who is calling. Administrators' and analysts' tokens come from settings.
+// Who is calling. Administrators' and analysts' tokens come from settings, and a sender's is
+// issued with its inbox.
+import codec
+import error
 import settings
 import server/auth
 import server/config
 import server/http
 import server/verbs
+import ./state { database }
 
+const sender_role = 0
 const analyst_role = 1
 pub const admin_role = 2
 
@@ -12,6 +17,21 @@ pub type Admin = http.Staff<Text>
 
 // An administrator counts as an analyst too.
 pub type Analyst = verbs.HasRole<Text, analyst_role>
+
+// The sender of the inbox that the path names.
+pub check Sender { pub readonly inbox: Text, pub readonly caller: http.SignedIn<Text> }
+
+data InPath { inbox: Text }
+
+pub Sender is verbs.Caller<Text> {
+  checks = ["sender"]
+  fn admit(take by: http.SignedIn<Text>, given: InPath, edit _tx: verbs.NoDatabase) -> Sender {
+    if by.role != sender_role or by.id != sender_id(given.inbox) { fail error.forbidden() }
+    Sender { inbox: given.inbox, caller: by }
+  }
+}
+
+pub fn sender_id(inbox: Str) -> Text { "inbox:{inbox}" }
 
 pub type People { admins: config.Tokens, analysts: config.Tokens }
 
@@ -34,5 +54,12 @@ pub fn sign_in(people: People, request: http.SignInRequest) -> auth.SignIn<Text>
     return auth.by_proof(proof, admin_role)
   }
 
-  auth.by_proof(auth.verify_token(request.bearer(), people.analysts), analyst_role)
+  if auth.verify_token(request.bearer(), people.analysts) is some(proof) {
+    return auth.by_proof(proof, analyst_role)
+  }
+
+  auth.by_hash(request.bearer(), hash => {
+    (inbox, _) = database.state().inboxes.find(it => it.token, codec.hex(hash)) else return :unknown
+    :found(sender_id(inbox), sender_role)
+  })
 }

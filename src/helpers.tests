@@ -30,3 +30,14 @@ pub fn mapping(email_path: Str = "/email") -> Text {
 pub fn create_inbox(name: Str, rules: Str = mapping()) -> Reply {
   admin().post("/inboxes", "\{\"name\":\"{name}\",\"mapping\":{rules}}")
 }
+
+pub data TestSender { inbox: Text, client: TestClient }
+
+// Creates an inbox, and returns its sender.
+pub fn new_sender(inbox: Str, rules: Str = mapping()) -> TestSender {
+  TestSender { inbox, client: bearer(inbox, create_inbox(inbox, rules).text_at("token")) }
+}
+
+pub fn TestSender.send(self, body: Str) -> Reply {
+  @client.post("/inboxes/{@inbox}/messages", body)
+}

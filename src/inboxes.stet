@@ -1,6 +1,8 @@
 // The routes by which administrators set up inboxes and their mappings.
+import codec
 import error
 import json { Json }
+import server/auth
 import server/http { Created, Reply, Request, Response }
 import server/verbs { Verbs }
 import ./access { Admin, Analyst }
@@ -33,12 +35,13 @@ fn view_of(state: State, name: Str, inbox: Inbox) -> InboxView {
 data NewInbox is Json { name: Name, mapping: Mapping }
 
 fn create(admin: Admin, request: Request, new: NewInbox) -> Response {
+  token = auth.new_token()
   database.write(request, admin, (state, _) => {
     if state.inboxes.has(new.name) { fail error.conflict(code: "name_taken") }
-    inbox = Inbox { mapping_version: 1 }
+    inbox = Inbox { mapping_version: 1, token_hash: codec.hex(token.hash) }
     state.inboxes.insert(new.name, inbox)
     state.mappings.insert((new.name, 1), new.mapping)
-    Created(view_of(state, new.name, inbox)).respond()
+    Created(view_of(state, new.name, inbox)).respond().with_token("token", token)
   })
 }
 

@@ -17,6 +17,8 @@ pub fn find(message: Tree, pointer: Pointer) -> read Tree? {
 }
 
 fn find_below(parent: Tree, steps: Str) -> read Tree? {
+  claim terminates
+
   (step, rest) = steps.cut('/')
   found = try child(parent, step.replace("~1", "/").replace("~0", "~"))
   if rest is some(more) { find_below(found, more) } else { found }

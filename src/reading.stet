@@ -3,7 +3,7 @@
 must only panic explicitly
 
 import codec
-import json { Tree }
+import json { RawJson, Tree }
 import sha256
 import time { Timestamp }
 import ./event_times
@@ -14,6 +14,11 @@ pub type Outcome = applied(Update) | held(Reason)
 
 // `values` has each field's value as JSON.
 pub data Update { customer: Text, event_time: Timestamp, values: Map<Text, Text> }
+
+pub fn Update.value_of(self, field: Str) -> RawJson {
+  value = @values.get(field) else panic("the update has this field")
+  RawJson.read_json(value) else panic("a value is saved as JSON")
+}
 
 // `code` is for programs, and `detail` is for whoever fixes the mapping.
 pub data Reason { code: Problem, detail: Text }

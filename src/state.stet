@@ -1,34 +1,90 @@
 // The stored data, and the rules that every change to it has to pass.
+import error
 import server/saved_state { Tx }
 import server/store
-import ./access { admin_role }
+import ./access { admin_role, sender_id }
 import ./mappings { Mapping }
+import ./reading { Outcome }
 
-// `mapping_version` says which of the inbox's mappings is in use.
-pub data Inbox { mapping_version: Int }
+// `mapping_version` says which of the inbox's mappings is in use, and `token_hash` is of the token
+// that its sender has.
+pub data Inbox { mapping_version: Int, token_hash: Text }
+
+pub data InboxIndexes { token: store.Index<Text> }
+
+InboxIndexes is store.Indexes<Text, Inbox> {
+  fn add_keys(edit self, _name: Text, inbox: Inbox) { @token.add_unique(inbox.token_hash) }
+}
+
+// A message's inbox and its id.
+pub type MessageKey = (Text, Text)
+
+// A message as it first arrived.
+pub data Body { bytes: List<u8> }
+
+// What the mapping with this version made of a message.
+pub data Message { received_at: Moment, mapping_version: Int, outcome: Outcome }
 
 pub type State {
-  pub inboxes: store.Table<Text, Inbox> = store.Table(),            // by name
+  pub inboxes: store.Table<Text, Inbox, store.InMemory, InboxIndexes> = store.Table(),  // by name
   pub mappings: store.Table<(Text, Int), Mapping> = store.Table(),  // by inbox and version, from 1
+
+  // The history only grows, so it's on disk.
+  pub bodies: store.Table<MessageKey, Body, store.OnDisk> = store.Table(),
+  pub messages: store.Table<MessageKey, Message, store.OnDisk> = store.Table(),
 }
 
 pub State is store.Tables
 
 pub const database = saved_state.Database<State>.new()
 
-pub State is saved_state.Stored {
-  fn rules(before: State, after: State, edit tx: Tx) {
-    State { inboxes, mappings } = after  // A new table won't compile until it's listed here.
+// Returns the mapping that an inbox is using, and its version.
+pub fn State.mapping_in_use(self, inbox: Str) -> (Int, Mapping) {
+  version = (@inboxes.get(inbox) else panic("an inbox is never removed")).mapping_version
+  (version, @mappings.get((inbox, version)) else panic("an inbox uses a saved mapping"))
+}
 
+pub State is saved_state.Stored {
+  // A sender's token may have been replaced since its request began.
+  fn check_caller(self, user: saved_state.AppUser, _now: Moment) {
+    hash = user.key_hash else return
+    if @inboxes.find(it => it.token, hash) is none { fail error.new(401, code: "token_replaced") }
+  }
+
+  fn rules(before: State, after: State, edit tx: Tx) {
+    // A new table won't compile until it's listed here.
+    State { inboxes, mappings, bodies, messages } = after
+
+    is_admin = tx.role >= admin_role
     is_setup_unchanged = inboxes.all_changes(before.inboxes, (_, _, _) => false)
       and mappings.all_changes(before.mappings, (_, _, _) => false)
-    tx.guard_rule(
-      "only an administrator sets up an inbox",
-      tx.role >= admin_role or is_setup_unchanged,
-    )
+    tx.guard_rule("only an administrator sets up an inbox", is_admin or is_setup_unchanged)
+
+    only_own =
+      bodies.all_changes(before.bodies, ((inbox, _), _, _) => tx.user_id == sender_id(inbox))
+    tx.guard_rule("only an inbox's sender adds to its history", only_own)
 
     mappings_are_fixed = mappings.all_old_rows(before.mappings, _ => false)
     kept_mappings = tx.keeps_rule("a saved mapping never changes", mappings_are_fixed)
     proved require kept_mappings
+
+    bodies_are_fixed = bodies.all_old_rows(before.bodies, _ => false)
+    kept_bodies = tx.keeps_rule("a message is never altered or removed", bodies_are_fixed)
+    proved require kept_bodies
+
+    has_outcome = bodies.all_changes(before.bodies, (key, _, _) => messages.has(key))
+      and messages.all_changes(
+        before.messages,
+        (key, _, new) => new is not none and bodies.has(key),
+      )
+    kept_outcomes = tx.keeps_rule("every message is applied or held", has_outcome)
+    proved require kept_outcomes
+
+    by_mapping_in_use = messages.all_changes(before.messages, ((inbox, _), _, new) => {
+      new?.mapping_version == inboxes.get(inbox)?.mapping_version
+    })
+
+    kept_version = tx.keeps_rule("a message is read by the mapping in use", by_mapping_in_use)
+    proved require kept_version
   }
 }

@@ -1,0 +1,99 @@
+// The routes by which senders post messages, and analysts look at them.
+import error
+import json { Json, RawJson }
+import time { Timestamp }
+import server/http { Request, Response }
+import server/rules
+import server/verbs { Verbs }
+import ./access { Analyst, Sender }
+import ./names { Name }
+import ./reading { Content, Outcome, Reason }
+import ./state { Body, Message, State, database }
+
+// A sender that hangs up may never try again, so its message is saved even then.
+const receiving = http.Options { max_body: 1 << 20, cpu: 1s, slow: :finish }
+
+pub fn add_routes(edit router: http.Router<Text>) {
+  router.with(receiving, group => group.write("POST /inboxes/:inbox/messages", receive))
+  router.read("GET /inboxes/:inbox/messages/:id", show)
+  router.read("GET /inboxes/:inbox/messages/:id/body", show_body)
+}
+
+type Status = applied | held
+
+fn status_of(outcome: Outcome) -> Status {
+  match outcome {
+    :applied(_) => :applied
+    :held(_) => :held
+  }
+}
+
+fn reason_of(outcome: Outcome) -> Reason? {
+  if outcome is :held(reason) { reason } else { none }
+}
+
+data Receipt is Json { id: Text, duplicate: Bool, status: Status, reason: Reason? }
+
+// A held message gets a 2xx too, since it's safe here and sending it again wouldn't help.
+fn receive(sender: Sender, request: Request, body: http.Body) -> Response {
+  content = Content.of(body.bytes)
+  id = content.id()
+
+  // Content decides what's a repeat. A reused idempotency key mustn't turn a new message away.
+  author = rules.caller(sender.caller).ignore_idempotency_key()
+  database.write(request, author, (state, tx) => {
+    key = (copy sender.inbox, copy id)
+    duplicate = state.bodies.has(key)
+    if not duplicate {
+      (mapping_version, mapping) = state.mapping_in_use(sender.inbox)
+      outcome = reading.outcome_of(content, mapping)
+      state.bodies.insert(key, Body { bytes: copy body.bytes })
+      state.messages.insert(key, Message { received_at: tx.now, mapping_version, outcome })
+    }
+
+    saved = (state.messages.get(key) else panic("every message is applied or held")).outcome
+    receipt = Receipt { id, duplicate, status: status_of(saved), reason: reason_of(saved) }
+    http.json_of(if duplicate { 200 } else { 201 }, receipt)
+  })
+}
+
+data UpdateView { customer: Text, event_time: Timestamp, values: Map<Text, RawJson> }
+
+data MessageView is Json {
+  inbox: Text,
+  id: Text,
+  received_at: Moment,
+  mapping_version: Int,
+  status: Status,
+  reason: Reason?,
+  update: UpdateView?,
+}
+
+fn view_of(inbox: Str, id: Str, message: Message) -> MessageView {
+  Message { received_at, mapping_version, outcome } = message
+  MessageView {
+    inbox,
+    id,
+    received_at,
+    mapping_version,
+    status: status_of(outcome),
+    reason: reason_of(outcome),
+    update: update_view(outcome),
+  }
+}
+
+fn update_view(outcome: Outcome) -> UpdateView? {
+  :applied(update) = outcome else return none
+  values = Map.of(update.values.keys(), field => (copy field, update.value_of(field)))
+  UpdateView { customer: update.customer, event_time: update.event_time, values }
+}
+
+fn show(_: Analyst, request: Request, inbox: Name, id: Str) -> MessageView {
+  view_of(inbox, id, error.found(database.read(request, state => state.messages.get((inbox, id)))))
+}
+
+// A body can be any bytes, so it isn't sent as a type that a browser would act on.
+fn show_body(_: Analyst, request: Request, inbox: Name, id: Str) -> Response {
+  body = error.found(database.read(request, state => state.bodies.get((inbox, id))))
+  http.bytes(200, "application/octet-stream", body.bytes)
+}
