@@ -16,6 +16,7 @@ pub fn add_routes(edit router: http.Router<Text>) {
   router.write("POST /inboxes", create)
   router.read("GET /inboxes", list)
   router.read("GET /inboxes/:inbox", show)
+  router.write("POST /inboxes/:inbox/token", replace_token)
 
   // allow(mass-assignment): an administrator writes every part of a mapping.
   router.write("POST /inboxes/:inbox/mappings", add_mapping)
@@ -55,6 +56,17 @@ fn list(_: Analyst, request: Request, paging: Paging) -> Listing<InboxView> {
 
 fn show(_: Analyst, request: Request, inbox: Name) -> InboxView {
   database.read(request, state => view_of(state, inbox, error.found(state.inboxes.get(inbox))))
+}
+
+// The old token stops working at once. That has to be possible even when the disk is full.
+fn replace_token(admin: Admin, request: Request, inbox: Name) -> Response {
+  token = auth.new_token()
+  database.write(request, admin, (state, tx) => {
+    tx.allow_when_full()
+    exists = state.inboxes.update(inbox, row => { row.token_hash = codec.hex(token.hash) })
+    if not exists { fail error.not_found() }
+    http.empty(200).with_token("token", token)
+  })
 }
 
 data SavedMapping is Json { version: Int }

@@ -1,6 +1,6 @@
 import tasks
-import server/scenarios { anonymous, kill, start }
-import ./helpers { admin, analyst, bearer, create_inbox, mapping, with_server }
+import server/scenarios { anonymous, count_writes_containing, kill, start, wait }
+import ./helpers { admin, analyst, bearer, create_inbox, mapping, new_sender, with_server }
 
 with scenarios
 
@@ -69,5 +69,31 @@ test "inboxes are listed by name, in pages" {
     expect first.text_at("items.0.name") == "billing" and first.int_at("items.size") == 2
     second = analyst().get("/inboxes?limit=2&from={first.text_at("next")}")
     expect second.text_at("items.0.name") == "support" and second.json_at("next") == "null"
+  })
+}
+
+test "a new token replaces the old one, and isn't saved as it is" {
+  with_server(() => {
+    billing = new_sender("billing")
+    token = admin().post("/inboxes/billing/token", "").text_at("token")
+    expect billing.send("hello").status() == 401
+    expect bearer("billing", token).post("/inboxes/billing/messages", "hello").status() == 201
+    expect count_writes_containing("hello") > 0 and count_writes_containing(token) == 0
+    expect admin().post("/inboxes/other/token", "").status() == 404
+  })
+}
+
+test "a message that's still arriving when its token is replaced isn't saved" {
+  with_server(() => {
+    slow = new_sender("billing").client.with_slow_body(4s)
+    (reply, _) = tasks.all(
+      () => slow.post("/inboxes/billing/messages", "hello"),
+      () => {
+        wait(1s)
+        admin().post("/inboxes/billing/token", "")
+      },
+    )
+
+    expect reply.status() == 401 and count_writes_containing("hello") == 0
   })
 }
