@@ -21,6 +21,8 @@ fn find_below(parent: Tree, steps: Str) -> read Tree? {
 
   (step, rest) = steps.cut('/')
   found = try child(parent, step.replace("~1", "/").replace("~0", "~"))
+
+  // allow(deep-input): a pointer has at most 256 steps.
   if rest is some(more) { find_below(found, more) } else { found }
 }
 
