@@ -23,13 +23,21 @@ pub fn add_routes(edit router: http.Router<Text>) {
   router.read("GET /inboxes/:inbox/mappings/:version", show_mapping)
 }
 
-data InboxView is Json { name: Text, mapping_version: Int, latest_mapping_version: Int }
+data InboxView is Json {
+  name: Text,
+  mapping_version: Int,
+  latest_mapping_version: Int,
+  messages: Int,
+  held: Int,
+}
 
 fn view_of(state: State, name: Str, inbox: Inbox) -> InboxView {
   InboxView {
     name,
     mapping_version: inbox.mapping_version,
     latest_mapping_version: state.mappings.count_under(name),
+    messages: state.messages.count_under(name),
+    held: state.messages.all_by(it => it.held).under(name).count(),
   }
 }
 

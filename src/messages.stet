@@ -7,14 +7,17 @@ import server/rules
 import server/verbs { Verbs }
 import ./access { Analyst, Sender }
 import ./names { Name }
+import ./paging { Listing, Paging }
 import ./reading { Content, Outcome, Reason }
-import ./state { Body, Message, State, database }
+import ./state { Body, Message, MessageKey, database }
 
 // A sender that hangs up may never try again, so its message is saved even then.
 const receiving = http.Options { max_body: 1 << 20, cpu: 1s, slow: :finish }
 
 pub fn add_routes(edit router: http.Router<Text>) {
   router.with(receiving, group => group.write("POST /inboxes/:inbox/messages", receive))
+  router.read("GET /inboxes/:inbox/messages", list)
+  router.read("GET /held", list_held)
   router.read("GET /inboxes/:inbox/messages/:id", show)
   router.read("GET /inboxes/:inbox/messages/:id/body", show_body)
 }
@@ -69,7 +72,8 @@ data MessageView is Json {
   update: UpdateView?,
 }
 
-fn view_of(inbox: Str, id: Str, message: Message) -> MessageView {
+fn view_of(key: MessageKey, message: Message) -> MessageView {
+  (inbox, id) = key
   Message { received_at, mapping_version, outcome } = message
   MessageView {
     inbox,
@@ -88,8 +92,40 @@ fn update_view(outcome: Outcome) -> UpdateView? {
   UpdateView { customer: update.customer, event_time: update.event_time, values }
 }
 
+fn list(_: Analyst, request: Request, inbox: Name, paging: Paging) -> Listing<MessageView> {
+  database.read(request, state => {
+    if not state.inboxes.has(inbox) { fail error.not_found() }
+    rows = state.messages.all_by(it => it.arrival).under(inbox).reversed()
+    page = rows.page(paging.from, paging.limit, (key, message) => some(view_of(key, message)))
+    Listing { items: page.items, next: page.next }
+  })
+}
+
+data HeldFilter is http.Query { inbox: Name? }
+
+fn list_held(
+  _: Analyst,
+  request: Request,
+  filter: HeldFilter,
+  paging: Paging,
+) -> Listing<MessageView> {
+  database.read(request, state => {
+    var rows = state.messages.all_by(it => it.held)
+    if filter.inbox is some(inbox) {
+      if not state.inboxes.has(inbox) { fail error.not_found() }
+      rows = rows.under(inbox)
+    }
+
+    page = rows.page(paging.from, paging.limit, (key, message) => some(view_of(key, message)))
+    Listing { items: page.items, next: page.next }
+  })
+}
+
 fn show(_: Analyst, request: Request, inbox: Name, id: Str) -> MessageView {
-  view_of(inbox, id, error.found(database.read(request, state => state.messages.get((inbox, id)))))
+  view_of(
+    (inbox, id),
+    error.found(database.read(request, state => state.messages.get((inbox, id)))),
+  )
 }
 
 // A body can be any bytes, so it isn't sent as a type that a browser would act on.

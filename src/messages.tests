@@ -1,7 +1,7 @@
 import codec
 import sha256
 import tasks
-import server/scenarios { Reply, anonymous, power_loss, start }
+import server/scenarios { Reply, anonymous, power_loss, start, wait }
 import ./helpers { admin, analyst, bearer, new_sender, with_server }
 
 with scenarios
@@ -83,5 +83,45 @@ test "only an inbox's own sender can post to it" {
     for client in [new_sender("support").client, analyst(), admin()] {
       expect client.post("/inboxes/billing/messages", fits).status() == 403
     }
+  })
+}
+
+test "the holding area lists held messages by inbox, oldest first" {
+  with_server(() => {
+    (billing, support) = (new_sender("billing"), new_sender("support"))
+    for body in ["first", fits, `{"id":"c1"}`, "first"] {
+      _ = support.send(body)
+      wait(1s)
+    }
+
+    _ = billing.send(`{"at":1}`)
+
+    everywhere = analyst().get("/held")
+    expect everywhere.int_at("items.size") == 3 and everywhere.text_at("items.0.inbox") == "billing"
+
+    first = analyst().get("/held?inbox=support&limit=1")
+    second = analyst().get("/held?inbox=support&limit=1&from={first.text_at("next")}")
+    expect first.text_at("items.0.reason.code") == "not_json"
+    expect second.text_at("items.0.reason.code") == "missing_event_time"
+    expect second.json_at("next") == "null"
+    expect analyst().get("/held?inbox=other").status() == 404
+  })
+}
+
+test "an inbox counts and lists its own messages, newest first" {
+  with_server(() => {
+    billing = new_sender("billing")
+    _ = new_sender("billing-eu").send("another inbox's")
+    for body in ["held", fits, fits] {
+      _ = billing.send(body)
+      wait(1s)
+    }
+
+    inbox = analyst().get("/inboxes/billing")
+    expect inbox.int_at("messages") == 2 and inbox.int_at("held") == 1
+
+    history = analyst().get("/inboxes/billing/messages")
+    expect history.int_at("items.size") == 2 and history.text_at("items.0.status") == "applied"
+    expect analyst().get("/inboxes/other/messages").status() == 404
   })
 }

@@ -25,13 +25,26 @@ pub data Body { bytes: List<u8> }
 // What the mapping with this version made of a message.
 pub data Message { received_at: Moment, mapping_version: Int, outcome: Outcome }
 
+pub data MessageIndexes {
+  arrival: store.Index<(Text, Moment)>,  // by inbox and when it was received
+  held: store.Index<(Text, Moment)>,     // the same, for the holding area
+}
+
+MessageIndexes is store.Indexes<MessageKey, Message> {
+  fn add_keys(edit self, key: MessageKey, message: Message) {
+    (inbox, _) = key
+    @arrival.add((inbox, message.received_at))
+    if message.outcome is :held(_) { @held.add((inbox, message.received_at)) }
+  }
+}
+
 pub type State {
   pub inboxes: store.Table<Text, Inbox, store.InMemory, InboxIndexes> = store.Table(),  // by name
   pub mappings: store.Table<(Text, Int), Mapping> = store.Table(),  // by inbox and version, from 1
 
   // The history only grows, so it's on disk.
   pub bodies: store.Table<MessageKey, Body, store.OnDisk> = store.Table(),
-  pub messages: store.Table<MessageKey, Message, store.OnDisk> = store.Table(),
+  pub messages: store.Table<MessageKey, Message, store.OnDisk, MessageIndexes> = store.Table(),
 }
 
 pub State is store.Tables
