@@ -41,3 +41,7 @@ pub fn new_sender(inbox: Str, rules: Str = mapping()) -> TestSender {
 pub fn TestSender.send(self, body: Str) -> Reply {
   @client.post("/inboxes/{@inbox}/messages", body)
 }
+
+pub fn rank(field: Str, ranks: Str) -> Reply {
+  admin().put("/rankings/{field}", "\{\"ranks\":{ranks}}")
+}

@@ -10,11 +10,13 @@ import server/saved_state_disk
 import ./access
 import ./inboxes
 import ./messages
+import ./rankings
 import ./state { database }
 
 fn add_routes(edit router: http.Router<Text>) {
   inboxes.add_routes(edit router)
   messages.add_routes(edit router)
+  rankings.add_routes(edit router)
   router.health("/healthz", () => true)
 }
 

@@ -4,6 +4,7 @@ import server/saved_state { Tx }
 import server/store
 import ./access { admin_role, sender_id }
 import ./mappings { Mapping }
+import ./precedence { Ranks }
 import ./reading { Outcome }
 
 // `mapping_version` says which of the inbox's mappings is in use, and `token_hash` is of the token
@@ -15,6 +16,8 @@ pub data InboxIndexes { token: store.Index<Text> }
 InboxIndexes is store.Indexes<Text, Inbox> {
   fn add_keys(edit self, _name: Text, inbox: Inbox) { @token.add_unique(inbox.token_hash) }
 }
+
+pub data Ranking { ranks: Ranks }
 
 // A message's inbox and its id.
 pub type MessageKey = (Text, Text)
@@ -41,6 +44,7 @@ MessageIndexes is store.Indexes<MessageKey, Message> {
 pub type State {
   pub inboxes: store.Table<Text, Inbox, store.InMemory, InboxIndexes> = store.Table(),  // by name
   pub mappings: store.Table<(Text, Int), Mapping> = store.Table(),  // by inbox and version, from 1
+  pub rankings: store.Table<Text, Ranking> = store.Table(),  // by field
 
   // The history only grows, so it's on disk.
   pub bodies: store.Table<MessageKey, Body, store.OnDisk> = store.Table(),
@@ -66,12 +70,13 @@ pub State is saved_state.Stored {
 
   fn rules(before: State, after: State, edit tx: Tx) {
     // A new table won't compile until it's listed here.
-    State { inboxes, mappings, bodies, messages } = after
+    State { inboxes, mappings, rankings, bodies, messages } = after
 
     is_admin = tx.role >= admin_role
     is_setup_unchanged = inboxes.all_changes(before.inboxes, (_, _, _) => false)
       and mappings.all_changes(before.mappings, (_, _, _) => false)
-    tx.guard_rule("only an administrator sets up an inbox", is_admin or is_setup_unchanged)
+      and rankings.all_changes(before.rankings, (_, _, _) => false)
+    tx.guard_rule("only an administrator changes the setup", is_admin or is_setup_unchanged)
 
     only_own =
       bodies.all_changes(before.bodies, ((inbox, _), _, _) => tx.user_id == sender_id(inbox))

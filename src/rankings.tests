@@ -1,0 +1,25 @@
+import server/scenarios
+import ./helpers { analyst, create_inbox, rank, with_server }
+
+with scenarios
+
+test "a field's ranking replaces the one before" {
+  with_server(() => {
+    for name in ["billing", "support"] { _ = create_inbox(name) }
+    expect rank("email", `{"billing":2,"support":1}`).status() == 200
+    expect rank("email", `{"support":3}`).status() == 200
+    expect analyst().get("/rankings").json_at("items")
+      == `[{"field":"email","ranks":{"support":3}}]`
+  })
+}
+
+test "a rank has to be in range, and for an inbox that exists" {
+  with_server(() => {
+    _ = create_inbox("billing")
+    expect rank("email", `{"billing":1,"biling":2}`).text_at("error") == "unknown_inbox"
+    expect rank("email", `{"` + "a".repeat(10_000) + `":1}`).text_at("error") == "unknown_inbox"
+    expect rank("email", `{"billing":-1}`).status() == 400
+    expect rank("email", `{"billing":1000001}`).status() == 400
+    expect analyst().get("/rankings").int_at("items.size") == 0
+  })
+}
