@@ -11,12 +11,14 @@ import ./access
 import ./inboxes
 import ./messages
 import ./rankings
+import ./records
 import ./state { database }
 
 fn add_routes(edit router: http.Router<Text>) {
   inboxes.add_routes(edit router)
   messages.add_routes(edit router)
   rankings.add_routes(edit router)
+  records.add_routes(edit router)
   router.health("/healthz", () => true)
 }
 

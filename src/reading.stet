@@ -34,7 +34,7 @@ pub type Problem =
   | too_large
   | no_fields
 
-const max_customer_bytes = 256
+pub const max_customer_bytes = 256
 const max_update_bytes = 65_536
 
 // A message's body with one spelling for each JSON value. Both its id and its outcome come from
@@ -101,15 +101,9 @@ fn customer_id(value: Tree) -> Text? {
     else => return none
   }
 
-  // U+FFFD stands for any broken character, so it could merge two customers. An id that's only
-  // dots or has a control character couldn't be asked for in a URL.
-  is_unusable = id.is_blank()
-    or id == "."
-    or id == ".."
-    or id.contains("\u{FFFD}")
-    or id.bytes.any(byte => byte < 0x20 or byte == 0x7f)
-
-  if is_unusable or id.size > max_customer_bytes { none } else { id }
+  // U+FFFD stands for any broken character, so it could merge two customers.
+  is_garbled = id.contains("\u{FFFD}") or id.bytes.any(byte => byte < 0x20 or byte == 0x7f)
+  if is_garbled or id.is_blank() or id.size > max_customer_bytes { none } else { id }
 }
 
 fn read_event_time(message: Tree, rule: TimeRule) -> Timestamp {

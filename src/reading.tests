@@ -56,8 +56,8 @@ test "a reason names the part that's at fault" {
     == :held(Reason { code: :wrong_type, detail: "email needs /email to be text" })
 }
 
-test "an id that's ambiguous or can't be looked up is held" {
-  id = each("null", "1.5", "-1", `{}`, `""`, `" "`, `"."`, `".."`, `"a\u0000"`, `"a\ud83d"`)
+test "an id that's ambiguous or garbled is held" {
+  id = each("null", "1.5", "-1", `{}`, `""`, `" "`, `"a\u0000"`, `"a\ud83d"`)
   expect problem_with(`{"at":1,"seats":1,"id":` + id + "}") == :invalid_customer
 }
 

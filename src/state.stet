@@ -1,5 +1,6 @@
 // The stored data, and the rules that every change to it has to pass.
 import error
+import time { Timestamp }
 import server/saved_state { Tx }
 import server/store
 import ./access { admin_role, sender_id }
@@ -31,13 +32,22 @@ pub data Message { received_at: Moment, mapping_version: Int, outcome: Outcome }
 pub data MessageIndexes {
   arrival: store.Index<(Text, Moment)>,  // by inbox and when it was received
   held: store.Index<(Text, Moment)>,     // the same, for the holding area
+
+  // By customer, field, inbox and event time, and then as in any index by the message's key. The
+  // records are read from this.
+  fills: store.Index<(Text, Text, Text, Timestamp)>,
 }
 
 MessageIndexes is store.Indexes<MessageKey, Message> {
   fn add_keys(edit self, key: MessageKey, message: Message) {
     (inbox, _) = key
     @arrival.add((inbox, message.received_at))
-    if message.outcome is :held(_) { @held.add((inbox, message.received_at)) }
+    match message.outcome {
+      :held(_) => @held.add((inbox, message.received_at))
+      :applied(update) => for field, _ in update.values {
+        @fills.add((update.customer, field, inbox, update.event_time))
+      }
+    }
   }
 }
 
