@@ -1,16 +1,23 @@
 // The routes by which analysts read customers' records. A record isn't stored. It's worked out from
 // the applied messages and the ranks each time that it's read, so it can't disagree with them.
+import codec
 import error
 import json { Json, RawJson }
 import time { Timestamp }
 import server/http { Request }
 import server/verbs { Verbs }
 import ./access { Analyst }
+import ./names { Name }
+import ./paging { Listing, Paging }
 import ./precedence { Candidate, Ranks }
 import ./reading { max_customer_bytes }
-import ./state { State, database }
+import ./state { Message, MessageKey, State, database }
 
-pub fn add_routes(edit router: http.Router<Text>) { router.read("GET /record", show) }
+pub fn add_routes(edit router: http.Router<Text>) {
+  router.read("GET /record", show)
+  router.read("GET /record/sources", list_sources)
+  router.read("GET /records", list)
+}
 
 // A value, and where it came from.
 data Sourced {
@@ -30,7 +37,9 @@ fn record_of(state: State, customer: Str) -> Record {
   for field in latest.keys().sorted() {
     ranks = ranks_for(state, field)
     chosen = precedence.winner(latest[field], ranks) else panic("a listed field has a candidate")
-    fields[field] = sourced(state, field, chosen, ranks)
+    key = (copy chosen.inbox, copy chosen.message)
+    message = state.messages.get(key) else panic("an indexed message is there")
+    fields[field] = sourced(key, message, field, ranks)
   }
 
   Record { customer, fields }
@@ -56,17 +65,16 @@ fn latest_candidates(state: State, customer: Str) -> Map<Text, List<Candidate>> 
 
 fn ranks_for(state: State, field: Str) -> Ranks { state.rankings.get(field)?.ranks else Map() }
 
-fn sourced(state: State, field: Str, candidate: Candidate, ranks: Ranks) -> Sourced {
-  Candidate { inbox, event_time, message } = candidate
-  saved = state.messages.get((inbox, message)) else panic("an indexed message is there")
-  :applied(update) = saved.outcome else panic("only an applied message fills a field")
+fn sourced(key: MessageKey, message: Message, field: Str, ranks: Ranks) -> Sourced {
+  (inbox, id) = key
+  :applied(update) = message.outcome else panic("only an applied message fills a field")
   Sourced {
     value: update.value_of(field),
     inbox,
-    message,
-    event_time,
+    message: id,
+    event_time: update.event_time,
     rank: precedence.rank_of(ranks, inbox),
-    mapping_version: saved.mapping_version,
+    mapping_version: message.mapping_version,
   }
 }
 
@@ -79,4 +87,55 @@ fn show(_: Analyst, request: Request, wanted: Wanted) -> Record {
   record = database.read(request, state => record_of(state, wanted.customer))
   if record.fields.is_empty() { fail error.not_found() }
   record
+}
+
+data WantedField is http.Query { customer: CustomerId, field: Name }
+
+// Lists every value that the field has been offered, whether it won or not. They're grouped by
+// inbox, with each inbox's latest first.
+fn list_sources(
+  _: Analyst,
+  request: Request,
+  wanted: WantedField,
+  paging: Paging,
+) -> Listing<Sourced> {
+  WantedField { customer, field } = wanted
+  database.read(request, state => {
+    ranks = ranks_for(state, field)
+    rows = state.messages.all_by(it => it.fills).under((customer, field)).reversed()
+    page = rows.page(
+      paging.from,
+      paging.limit,
+      (key, message) => some(sourced(key, message, field, ranks)),
+    )
+    Listing { items: page.items, next: page.next }
+  })
+}
+
+// A page ends early once its values come to this much, so that large records can't make it huge.
+const page_bytes = 1 << 20
+
+// The cursor is the last customer's id, in hex.
+fn list(_: Analyst, request: Request, paging: Paging) -> Listing<Record> {
+  start = error.check_field("from", codec.from_hex(paging.from)?.into_text(), "isn't a cursor")
+  database.read(request, state => {
+    var items = List<Record>(), last = copy start, bytes = 0
+    while customer_after(state, last) is some(customer) {
+      if items.size == paging.limit or bytes >= page_bytes {
+        return Listing { items, next: codec.hex(last) }
+      }
+
+      record = record_of(state, customer)
+      for _, field in record.fields { bytes += field.value.text().size }
+      items.push(record)
+      last = customer
+    }
+
+    Listing { items, next: none }
+  })
+}
+
+fn customer_after(state: State, last: Text) -> Text? {
+  var rows = state.messages.all_by(it => it.fills).after(last)
+  (try rows.next()).walk_key().0
 }

@@ -82,3 +82,49 @@ test "a record can be asked for, whatever is in the customer's id" {
     }
   })
 }
+
+test "a field's sources include the values that lost" {
+  with_server(() => {
+    (billing, support) = (new_sender("billing"), new_sender("support"))
+    _ = billing.send(`{"id":"c1","at":20,"plan":"pro"}`)
+    _ = billing.send(`{"id":"c1","at":10,"plan":"free"}`)
+    _ = billing.send(`{"id":"c1","at":30,"email":"a@example.com"}`)
+    _ = support.send(`{"id":"c1","at":5,"plan":"trial"}`)
+
+    sources = analyst().get("/record/sources?customer=c1&field=plan")
+    expect sources.int_at("items.size") == 3
+    for at, plan in ["trial", "pro", "free"] { expect sources.text_at("items.{at}.value") == plan }
+  })
+}
+
+test "records are listed once each, in pages" {
+  with_server(() => {
+    billing = new_sender("billing")
+    for id in ["c2", "c10", "c1"] {
+      _ = billing.send(
+        json.object().put("id", id).put("at", 1).put("plan", "a").put("email", "b").finish()
+      )
+    }
+
+    first = analyst().get("/records?limit=2")
+    expect first.json_at("items.0") == record().body and first.text_at("items.1.customer") == "c10"
+    second = analyst().get("/records?limit=1&from={first.text_at("next")}")
+    expect second.text_at("items.0.customer") == "c2" and second.json_at("next") == "null"
+    expect analyst().get("/records?from=zz").status() == 400
+  })
+}
+
+test "a page of large records ends early, and the next one has the rest" {
+  with_server(() => {
+    billing = new_sender("billing")
+    for id in 0..20 {
+      _ = billing.send(
+        json.object().put("id", id).put("at", 1).put("plan", "a".repeat(65_534)).finish()
+      )
+    }
+
+    first = analyst().get("/records")
+    expect first.int_at("items.size") == 16
+    expect analyst().get("/records?from={first.text_at("next")}").int_at("items.size") == 4
+  })
+}
