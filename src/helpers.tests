@@ -1,5 +1,5 @@
 // What the scenes share. A scene runs the real server on a simulated network, disk and clock.
-import server/scenarios { Reply, TestClient, as_user }
+import server/scenarios { Reply, TestClient, as_user, becomes_true }
 import ./main
 
 const admin_token = "the-administrators-test-token"
@@ -44,4 +44,17 @@ pub fn TestSender.send(self, body: Str) -> Reply {
 
 pub fn rank(field: Str, ranks: Str) -> Reply {
   admin().put("/rankings/{field}", "\{\"ranks\":{ranks}}")
+}
+
+// Returns the new mapping's version.
+pub fn add_mapping(inbox: Str, rules: Str) -> Int {
+  admin().post("/inboxes/{inbox}/mappings", rules).int_at("version")
+}
+
+pub fn replay(inbox: Str, version: Int) -> Reply {
+  admin().post("/inboxes/{inbox}/replay", "\{\"version\":{version}}")
+}
+
+pub fn await_replay(inbox: Str) {
+  expect becomes_true(2m, () => analyst().get("/inboxes/{inbox}").int_at("left_to_replay") == 0)
 }

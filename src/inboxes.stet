@@ -23,21 +23,23 @@ pub fn add_routes(edit router: http.Router<Text>) {
   router.read("GET /inboxes/:inbox/mappings/:version", show_mapping)
 }
 
-data InboxView is Json {
+pub data InboxView is Json {
   name: Text,
   mapping_version: Int,
   latest_mapping_version: Int,
   messages: Int,
   held: Int,
+  left_to_replay: Int,
 }
 
-fn view_of(state: State, name: Str, inbox: Inbox) -> InboxView {
+pub fn view_of(state: State, name: Str, inbox: Inbox) -> InboxView {
   InboxView {
     name,
     mapping_version: inbox.mapping_version,
     latest_mapping_version: state.mappings.count_under(name),
     messages: state.messages.count_under(name),
     held: state.messages.all_by(it => it.held).under(name).count(),
+    left_to_replay: state.left_to_replay(name),
   }
 }
 
@@ -79,8 +81,8 @@ fn replace_token(admin: Admin, request: Request, inbox: Name) -> Response {
 
 data SavedMapping is Json { version: Int }
 
-// The inbox doesn't use the new mapping yet. If it did, a record would depend on whether a message
-// arrived before this call or after it.
+// The inbox doesn't use the new mapping until a replay. If it did, a record would depend on whether
+// a message arrived before this call or after it.
 fn add_mapping(admin: Admin, request: Request, inbox: Name, mapping: Mapping) -> Response {
   database.write(request, admin, (state, _) => {
     if not state.inboxes.has(inbox) { fail error.not_found() }

@@ -12,6 +12,7 @@ import ./inboxes
 import ./messages
 import ./rankings
 import ./records
+import ./replay
 import ./state { database }
 
 fn add_routes(edit router: http.Router<Text>) {
@@ -19,6 +20,7 @@ fn add_routes(edit router: http.Router<Text>) {
   messages.add_routes(edit router)
   rankings.add_routes(edit router)
   records.add_routes(edit router)
+  replay.add_routes(edit router)
   router.health("/healthz", () => true)
 }
 

@@ -18,6 +18,15 @@ InboxIndexes is store.Indexes<Text, Inbox> {
   fn add_keys(edit self, _name: Text, inbox: Inbox) { @token.add_unique(inbox.token_hash) }
 }
 
+// A replay that's running. `due` is when its next step is.
+pub data Replay { due: Moment }
+
+pub data ReplayIndexes { due: store.Due }
+
+ReplayIndexes is store.Indexes<Text, Replay> {
+  fn add_keys(edit self, _inbox: Text, replay: Replay) { @due.add(replay.due) }
+}
+
 pub data Ranking { ranks: Ranks }
 
 // A message's inbox and its id.
@@ -32,6 +41,7 @@ pub data Message { received_at: Moment, mapping_version: Int, outcome: Outcome }
 pub data MessageIndexes {
   arrival: store.Index<(Text, Moment)>,  // by inbox and when it was received
   held: store.Index<(Text, Moment)>,     // the same, for the holding area
+  version: store.Index<(Text, Int)>,     // by inbox and the mapping that read it
 
   // By customer, field, inbox and event time, and then as in any index by the message's key. The
   // records are read from this.
@@ -42,6 +52,7 @@ MessageIndexes is store.Indexes<MessageKey, Message> {
   fn add_keys(edit self, key: MessageKey, message: Message) {
     (inbox, _) = key
     @arrival.add((inbox, message.received_at))
+    @version.add((inbox, message.mapping_version))
     match message.outcome {
       :held(_) => @held.add((inbox, message.received_at))
       :applied(update) => for field, _ in update.values {
@@ -55,6 +66,8 @@ pub type State {
   pub inboxes: store.Table<Text, Inbox, store.InMemory, InboxIndexes> = store.Table(),  // by name
   pub mappings: store.Table<(Text, Int), Mapping> = store.Table(),  // by inbox and version, from 1
   pub rankings: store.Table<Text, Ranking> = store.Table(),  // by field
+  // by inbox
+  pub replays: store.Table<Text, Replay, store.InMemory, ReplayIndexes> = store.Table(),
 
   // The history only grows, so it's on disk.
   pub bodies: store.Table<MessageKey, Body, store.OnDisk> = store.Table(),
@@ -71,6 +84,16 @@ pub fn State.mapping_in_use(self, inbox: Str) -> (Int, Mapping) {
   (version, @mappings.get((inbox, version)) else panic("an inbox uses a saved mapping"))
 }
 
+// Counts an inbox's messages that were read by some other mapping than the one in use.
+pub fn State.left_to_replay(self, inbox: Str) -> Int {
+  version = (@inboxes.get(inbox) else panic("an inbox is never removed")).mapping_version
+  @messages.count_under(inbox) - @messages.count_by(it => it.version, (inbox, version))
+}
+
+fn State.will_be_up_to_date(self, inbox: Str) -> Bool {
+  @replays.has(inbox) or @left_to_replay(inbox) == 0
+}
+
 pub State is saved_state.Stored {
   // A sender's token may have been replaced since its request began.
   fn check_caller(self, user: saved_state.AppUser, _now: Moment) {
@@ -80,7 +103,7 @@ pub State is saved_state.Stored {
 
   fn rules(before: State, after: State, edit tx: Tx) {
     // A new table won't compile until it's listed here.
-    State { inboxes, mappings, rankings, bodies, messages } = after
+    State { inboxes, mappings, rankings, replays, bodies, messages } = after
 
     is_admin = tx.role >= admin_role
     is_setup_unchanged = inboxes.all_changes(before.inboxes, (_, _, _) => false)
@@ -114,5 +137,11 @@ pub State is saved_state.Stored {
 
     kept_version = tx.keeps_rule("a message is read by the mapping in use", by_mapping_in_use)
     proved require kept_version
+
+    none_left = inboxes.all_changes(
+      before.inboxes,
+      (inbox, _, _) => after.will_be_up_to_date(inbox),
+    ) and replays.all_changes(before.replays, (inbox, _, _) => after.will_be_up_to_date(inbox))
+    tx.guard_rule("a replay runs until it has read every message", none_left)
   }
 }

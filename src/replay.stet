@@ -1,0 +1,72 @@
+// Switches an inbox to another mapping, and reads its history again by that mapping.
+//
+// The work is done in the background, in small changes, so that senders aren't held up. It keeps no
+// place of its own: what's left is whichever messages another version read. So a replay goes on
+// after a crash, and one can be started while another is running.
+import error
+import json { Json }
+import server/http { Request, Response }
+import server/jobs
+import server/saved_state { Tx }
+import server/verbs { Verbs }
+import ./access { Admin }
+import ./inboxes
+import ./names { Name }
+import ./reading { Content }
+import ./state { MessageKey, Replay, State, database }
+
+pub fn add_routes(edit router: http.Router<Text>) {
+  router.write("POST /inboxes/:inbox/replay", start_replay)
+  router.background(() => jobs.when_due(database, state => state.replays.times(it => it.due), step))
+}
+
+// The version is named, so that nobody switches to a mapping that a colleague has just saved.
+data Wanted is Json { version: Int }
+
+fn start_replay(admin: Admin, request: Request, inbox: Name, wanted: Wanted) -> Response {
+  database.write(request, admin, (state, tx) => {
+    var row = error.found(state.inboxes.get(inbox))
+    if not state.mappings.has((inbox, wanted.version)) {
+      fail error.bad_request("the inbox has no mapping with that version", code: "unknown_version")
+    }
+
+    row.mapping_version = wanted.version
+    state.inboxes.put(inbox, row)
+    state.replays.put(inbox, Replay { due: tx.now })
+    http.json_of(202, inboxes.view_of(state, inbox, row))
+  })
+}
+
+// One step ends after this many messages, or this many bytes of them.
+const step_messages = 50
+const step_bytes = 1 << 18
+
+fn step(edit state: State, edit tx: Tx, inbox: Str) {
+  (version, mapping) = state.mapping_in_use(inbox)
+  var bytes = 0
+  for (_, id) in next_to_replay(state, inbox, version) {
+    if bytes >= step_bytes { break }
+    key = (copy inbox, copy id)
+    body = state.bodies.get(key) else panic("a message is never removed")
+    bytes += body.bytes.size
+
+    var message = state.messages.get(key) else panic("an indexed message is there")
+    message.mapping_version = version
+    message.outcome = reading.outcome_of(Content.of(body.bytes), mapping)
+    state.messages.put(key, message)
+  }
+
+  if state.left_to_replay(inbox) == 0 {
+    state.replays.remove(inbox)
+  } else {
+    state.replays.put(inbox, Replay { due: tx.now + 1ms })
+  }
+}
+
+// The version in use may be an old one, if the administrator has gone back to it.
+fn next_to_replay(state: State, inbox: Str, version: Int) -> List<MessageKey> {
+  older = state.messages.all_by(it => it.version).under(inbox).before((inbox, version))
+  newer = state.messages.all_by(it => it.version).under(inbox).after((inbox, version))
+  keys = older.limit(step_messages).keys()
+  if keys.is_empty() { newer.limit(step_messages).keys() } else { keys }
+}

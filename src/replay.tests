@@ -1,0 +1,115 @@
+import tasks
+import server/scenarios { becomes_true, kill, set_disk_fault, start }
+import ./helpers {
+  TestSender, add_mapping, admin, analyst, await_replay, mapping, new_sender, rank, replay,
+  with_server,
+}
+
+with scenarios
+
+fn email() -> Text {
+  analyst().get("/record?customer=c1").text_at("fields.email.value")
+}
+
+fn held() -> Int { analyst().get("/inboxes/billing").int_at("held") }
+
+// Sends messages that only `mapping("/mail")` fits, each for a customer of its own.
+fn send_many(sender: TestSender, count: Int, padding: Int = 0) {
+  for id in 0..count {
+    message = json.object().put("id", id).put("at", 1).put("mail", "a@example.com")
+    expect sender.send(message.put("padding", " ".repeat(padding)).finish()).status() == 201
+  }
+}
+
+test "a replay applies the messages that a wrong mapping held" {
+  with_server(() => {
+    billing = new_sender("billing")
+    _ = billing.send(`{"id":"c1","at":10,"mail":"a@example.com"}`)
+    version = add_mapping("billing", mapping("/mail"))
+    expect billing.send(`{"id":"c1","at":5,"mail":"b@example.com"}`).text_at("status") == "held"
+
+    started = replay("billing", version)
+    expect started.status() == 202 and started.int_at("left_to_replay") == 2
+    await_replay("billing")
+    expect email() == "a@example.com" and held() == 0
+    expect analyst().get("/record?customer=c1").int_at("fields.email.mapping_version") == 2
+  })
+}
+
+test "a replay withdraws what a wrong mapping filled, and can be undone" {
+  with_server(() => {
+    _ = new_sender("support").send(`{"id":"c1","at":10,"email":"support's"}`)
+    _ = new_sender("billing").send(`{"id":"c1","at":20,"email":"billing's"}`)
+    _ = replay("billing", add_mapping("billing", mapping("/mail")))
+    await_replay("billing")
+    expect email() == "support's" and held() == 1
+
+    _ = replay("billing", 1)
+    await_replay("billing")
+    expect email() == "billing's" and held() == 0
+  })
+}
+
+test "a replay moves a message to the right customer, and leaves no record behind" {
+  with_server(() => {
+    billing = new_sender("billing")
+    _ = billing.send(`{"id":"invoice-7","owner":"c1","at":10,"email":"a@example.com"}`)
+    _ = replay("billing", add_mapping("billing", mapping().replace("/id", "/owner")))
+    await_replay("billing")
+    expect email() == "a@example.com" and analyst().get("/records").int_at("items.size") == 1
+  })
+}
+
+test "a replay needs an inbox and a mapping that exist" {
+  with_server(() => {
+    _ = new_sender("billing")
+    expect replay("other", 1).status() == 404
+    for version in [0, 2] {
+      expect replay("billing", version).text_at("error") == "unknown_version"
+    }
+
+    expect replay("billing", 1).int_at("left_to_replay") == 0
+  })
+}
+
+test "a long replay goes on after a crash" {
+  with_server(() => {
+    send_many(new_sender("billing"), 3 * step_messages)
+    version = add_mapping("billing", mapping("/mail"))
+    set_disk_fault(:slow(1s))
+    _ = replay("billing", version)
+    expect becomes_true(1m, () => held() < 3 * step_messages) and held() > 0
+
+    kill()
+    set_disk_fault(:ok)
+    start([])
+    await_replay("billing")
+    expect held() == 0 and analyst().get("/records?limit=200").int_at("items.size") == 150
+  })
+}
+
+// Each message is as large as a step, so the replays take several.
+test "replays and messages at the same time end on one mapping" {
+  set_time_limit(120s)
+  with_server(() => {
+    billing = new_sender("billing")
+    send_many(billing, 2, padding: step_bytes)
+    for path in ["/mail", "/padding"] { _ = add_mapping("billing", mapping(path)) }
+    simulate(only: [], () => {
+      _ = tasks.all(
+        () => replay("billing", 2),
+        () => replay("billing", 3),
+        () => billing.send("late"),
+      )
+    })
+
+    await_replay("billing")
+    version = analyst().get("/inboxes/billing").int_at("mapping_version")
+    history = analyst().get("/inboxes/billing/messages")
+    for at in 0..3 {
+      expect history.int_at("items.{at}.mapping_version") == version
+    }
+
+    expect held() == if version == 2 { 1 } else { 3 }
+  })
+}
