@@ -20,6 +20,7 @@ pub fn add_routes(edit router: http.Router<Text>) {
   router.read("GET /held", list_held)
   router.read("GET /inboxes/:inbox/messages/:id", show)
   router.read("GET /inboxes/:inbox/messages/:id/body", show_body)
+  router.read("GET /inboxes/:inbox/messages/:id/preview/:version", preview)
 }
 
 type Status = applied | held
@@ -132,4 +133,15 @@ fn show(_: Analyst, request: Request, inbox: Name, id: Str) -> MessageView {
 fn show_body(_: Analyst, request: Request, inbox: Name, id: Str) -> Response {
   body = error.found(database.read(request, state => state.bodies.get((inbox, id))))
   http.bytes(200, "application/octet-stream", body.bytes)
+}
+
+// Shows a message as it would be after a replay by this version of the mapping.
+fn preview(_: Analyst, request: Request, inbox: Name, id: Str, version: Int) -> MessageView {
+  database.read(request, state => {
+    mapping = error.found(state.mappings.get((inbox, version)))
+    body = error.found(state.bodies.get((inbox, id)))
+    saved = state.messages.get((inbox, id)) else panic("every message is applied or held")
+    outcome = reading.outcome_of(Content.of(body.bytes), mapping)
+    view_of((inbox, id), Message { ..saved, mapping_version: version, outcome })
+  })
 }

@@ -60,6 +60,21 @@ test "a replay moves a message to the right customer, and leaves no record behin
   })
 }
 
+test "a preview shows what a replay would do, and changes nothing" {
+  with_server(() => {
+    id = new_sender("billing").send(`{"id":"c1","at":10,"mail":"a@example.com"}`).text_at("id")
+    version = add_mapping("billing", mapping("/mail"))
+    preview = analyst().get("/inboxes/billing/messages/{id}/preview/{version}")
+    expect preview.text_at("update.values.email") == "a@example.com" and held() == 1
+    expect analyst().get("/inboxes/billing/messages/{id}/preview/3").status() == 404
+    expect analyst().get("/inboxes/billing/messages/unknown/preview/2").status() == 404
+
+    _ = replay("billing", version)
+    await_replay("billing")
+    expect analyst().get("/inboxes/billing/messages/{id}").body == preview.body
+  })
+}
+
 test "a replay needs an inbox and a mapping that exist" {
   with_server(() => {
     _ = new_sender("billing")
