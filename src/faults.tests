@@ -1,0 +1,58 @@
+// Each of these runs many times, with a different crash, power loss, full disk or failed sync.
+import json
+import tasks
+import server/scenarios { Reply, power_loss, start, wait }
+import ./helpers { add_mapping, analyst, await_replay, mapping, new_sender, replay, with_server }
+
+with scenarios
+
+const old_plan = `{"id":"c1","at":10,"plan":"free"}`
+const new_plan = `{"id":"c1","at":20,"plan":"pro"}`
+
+fn is_acknowledged(reply: Reply) -> Bool { reply.end is :status(200 | 201) }
+
+test "whatever fails, an acknowledged message is kept, and a retry isn't saved twice" {
+  set_time_limit(5m)
+  with_server(() => {
+    billing = new_sender("billing")
+    bodies = [new_plan, new_plan, old_plan, "misfit"]
+    replies = simulate(() => tasks.map(bodies, body => billing.send(body)))
+
+    power_loss()
+    start([])
+    for at, reply in replies {
+      again = billing.send(bodies[at])
+      expect if is_acknowledged(reply) { again.status() == 200 } else { is_acknowledged(again) }
+    }
+
+    inbox = analyst().get("/inboxes/billing")
+    expect inbox.int_at("messages") == 3 and inbox.int_at("held") == 1
+    expect analyst().get("/record?customer=c1").text_at("fields.plan.value") == "pro"
+  })
+}
+
+test "whatever fails, a replay either never began or finishes by itself" {
+  set_time_limit(5m)
+  with_server(() => {
+    billing = new_sender("billing")
+    for at in 0..3 {
+      _ = billing.send(json.object().put("id", "c1").put("at", at).put("mail", "v{at}").finish())
+    }
+
+    version = add_mapping("billing", mapping("/mail"))
+    reply = simulate(() => {
+      started = replay("billing", version)
+      wait(2s)
+      started
+    })
+
+    await_replay("billing")
+    inbox = analyst().get("/inboxes/billing")
+    if inbox.int_at("mapping_version") == version {
+      expect inbox.int_at("held") == 0
+      expect analyst().get("/record?customer=c1").text_at("fields.email.value") == "v2"
+    } else {
+      expect reply.end is not :status(202) and inbox.int_at("held") == 3
+    }
+  })
+}
