@@ -41,7 +41,7 @@ data Receipt is Json { id: Text, duplicate: Bool, status: Status, reason: Reason
 // A held message gets a 2xx too, since it's safe here and sending it again wouldn't help.
 fn receive(sender: Sender, request: Request, body: http.Body) -> Response {
   content = Content.of(body.bytes)
-  id = content.id()
+  id = content.id_in(sender.inbox)
 
   // Content decides what's a repeat. A reused idempotency key mustn't turn a new message away.
   author = rules.caller(sender.caller).ignore_idempotency_key()

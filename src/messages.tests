@@ -40,7 +40,7 @@ test "a body that isn't even text is held, and kept exactly" {
     receipt =
       new_sender("billing").client.call_with_bytes("POST", "/inboxes/billing/messages", bytes)
     expect receipt.text_at("reason.code") == "not_json"
-    expect receipt.text_at("id") == codec.hex(sha256.sha256(bytes))
+    expect receipt.text_at("id") == codec.hex(sha256.sha256(concat(["billing\n", bytes])))
     expect shown(receipt, "/body").bytes() == bytes
   })
 }

@@ -33,7 +33,7 @@ fn Part.as_json(self) -> Text {
   }
 }
 
-// The names are in order and there are no spaces, so this is the text that the id is a hash of.
+// The names are in order and there are no spaces, as in the text that an id is made from.
 fn Sent.body(self) -> Text {
   var text = "\{\"at\":{@at}"
   if @email is not :absent { text.add(",\"email\":{@email.as_json()}") }
@@ -43,7 +43,7 @@ fn Sent.body(self) -> Text {
   text + "}"
 }
 
-fn Sent.id(self) -> Text { codec.hex(sha256.sha256(@body())) }
+fn Sent.id(self) -> Text { codec.hex(sha256.sha256("{@source}\n{@body()}")) }
 
 type Model {
   sent: Set<Sent> = Set(),

@@ -53,7 +53,10 @@ pub fn Content.of(body: [u8]) -> Content {
   Content { bytes: normal.into_bytes() }
 }
 
-pub fn Content.id(self) -> Text { codec.hex(sha256.sha256(@bytes)) }
+// The same content in two inboxes is two messages, so it has two ids.
+pub fn Content.id_in(self, inbox: Str) -> Text {
+  codec.hex(sha256.sha256(concat(["{inbox}\n", @bytes])))
+}
 
 // A message is applied whole or not at all.
 pub fn outcome_of(content: Content, mapping: Mapping) -> Outcome {

@@ -81,10 +81,11 @@ test "each limit is exact" {
   expect problem_with(start + `a"}`) == :too_large
 }
 
-test "spelling doesn't change a message's id, and content does" {
-  id = Content.of(`{"a":1,"b":"é"}`).id()
-  expect Content.of(` { "b": "\u00e9", "a": 1.0 } `).id() == id
-  expect Content.of(each(`{"a":2,"b":"é"}`, `{"a":2,"a":1,"b":"é"}`, "")).id() != id
+test "spelling doesn't change a message's id, and content or inbox does" {
+  id = Content.of(`{"a":1,"b":"é"}`).id_in("a")
+  expect Content.of(` { "b": "\u00e9", "a": 1.0 } `).id_in("a") == id
+  expect Content.of(each(`{"a":2,"b":"é"}`, `{"a":2,"a":1,"b":"é"}`, "")).id_in("a") != id
+  expect Content.of(`{"a":1,"b":"é"}`).id_in("b") != id
 }
 
 test "any value is applied as it was sent" (value: json.Sample) {
