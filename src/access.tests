@@ -1,0 +1,72 @@
+import json
+import server/access_test { Customer }
+import server/request_search
+import server/scenarios { anonymous }
+import ./helpers { add_mapping, admin, analyst, mapping, new_sender, rank, replay, with_server }
+
+with scenarios
+
+test "each route lets in just the callers that it's for" {
+  with_server(() => {
+    sender = new_sender("billing")
+    message =
+      "/inboxes/billing/messages/{sender.send(`{"id":"c1","at":1,"plan":"pro"}`).text_at("id")}"
+    reads: List<Text> = [
+      "/inboxes",
+      "/inboxes/billing",
+      "/inboxes/billing/mappings/1",
+      "/inboxes/billing/messages",
+      message,
+      "{message}/body",
+      "{message}/preview/1",
+      "/held",
+      "/rankings",
+      "/records",
+      "/record?customer=c1",
+      "/record/sources?customer=c1&field=plan",
+    ]
+
+    for path in reads {
+      statuses = [anonymous(), sender.client, analyst(), admin()].map(it => it.get(path).status())
+      expect statuses == [401, 403, 200, 200]
+    }
+
+    writes: List<(Text, Text, Text, Int)> = [
+      ("POST", "/inboxes", `{"name":"support","mapping":` + mapping() + "}", 201),
+      ("POST", "/inboxes/billing/mappings", mapping(), 201),
+      ("POST", "/inboxes/billing/replay", `{"version":2}`, 202),
+      ("PUT", "/rankings/plan", `{"ranks":{"billing":9}}`, 200),
+      ("POST", "/inboxes/billing/token", "", 200),
+    ]
+
+    for (method, path, body, success) in writes {
+      callers = [anonymous(), sender.client, analyst(), admin()]
+      expect callers.map(it => it.call(method, path, body).status()) == [401, 403, 403, success]
+    }
+  })
+}
+
+// To the library's tests, each sender is a customer, and the people who run the service are staff.
+fn set_up_sender(name: Str) -> Customer {
+  sender = new_sender(name)
+  _ = sender.send(json.object().put("id", name).put("at", 1).put("plan", name).finish())
+  _ = sender.send(json.object().put("id", name).put("at", 1).put("mail", name).finish())
+  _ = rank("plan", json.object().put(name, 1).finish())
+  _ = replay(name, add_mapping(name, mapping("/mail")))
+  Customer {
+    people: [sender.client],
+    staff: [admin(), analyst()],
+    staff_only: ["GET /*", "/rankings/*", "POST /inboxes/* except /inboxes/:inbox/messages"],
+  }
+}
+
+// These two find each route by themselves, so they also cover one that's added later.
+test "no route lets a sender see or change what isn't its own" {
+  set_time_limit(5m)
+  access_test.run(with_server, set_up_sender)
+}
+
+test "no sequence of requests breaks a rule or panics" (seed: request_search.Seed) {
+  set_time_limit(5m)
+  request_search.run(with_server, seed, set_up_sender)
+}
