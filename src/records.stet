@@ -112,8 +112,9 @@ fn list_sources(
   })
 }
 
-// A page ends early once its values come to this much, so that large records can't make it huge.
+// A page ends early once it's about this large, so that large records can't make it huge or slow.
 const page_bytes = 1 << 20
+const bytes_beside_a_value = 200
 
 // The cursor is the last customer's id, in hex.
 fn list(_: Analyst, request: Request, paging: Paging) -> Listing<Record> {
@@ -126,7 +127,7 @@ fn list(_: Analyst, request: Request, paging: Paging) -> Listing<Record> {
       }
 
       record = record_of(state, customer)
-      for _, field in record.fields { bytes += field.value.text().size }
+      for _, field in record.fields { bytes += field.value.text().size + bytes_beside_a_value }
       items.push(record)
       last = customer
     }
