@@ -1,0 +1,108 @@
+// Runs the largest mapping and the largest messages through the built server, on real sockets and
+// files, and then kills it during a replay.
+import exec
+import json
+import settings
+import tasks
+import web
+
+const admin_token: Literal = "the-administrators-test-token"
+const largest_body = 1 << 20
+const most_fields = 100
+const customers = 500
+
+// Starts the server, and waits until it says that it's ready.
+fn start() -> exec.Child {
+  program = settings.program("PROGRAM") else panic("PROGRAM isn't set")
+  options = exec.Start {
+    output: :pipe,
+    settings: [exec.EnvVar { name: "ADMIN_TOKENS", value: "ada:{admin_token}" }],
+    overrides: exec.any_environment(),
+  }
+
+  :started(server) = exec.start(program, options) else panic("the server didn't start")
+  if Exec.stream(server, :output)?.next() is none { panic("the server didn't start") }
+  server
+}
+
+fn client(token: Str) -> web.Client {
+  url = settings.url("URL") else panic("URL isn't set")
+  web.Client { site: web.site(url), auth: web.bearer_from_secret(copy token, url) }
+}
+
+fn rule(paths: List<Text>) -> json.Writer { json.object().put("paths", paths) }
+
+// Each field is found at the last of the eight paths that it may have.
+fn mapping(customer_path: Text) -> json.Writer {
+  var fields = json.object()
+  for field in 0..most_fields {
+    paths = List.filled_by(8, at => if at < 7 { "/absent{at}" } else { "/f{field}" })
+    fields = fields.object("f{field}", rule(paths).put("type", "json"))
+  }
+
+  json
+    .object()
+    .object("customer", rule([customer_path]))
+    .object("event_time", rule(["/at"]).put("format", "unix_seconds"))
+    .object("fields", fields)
+}
+
+// It fills every field, and its values come to nearly 64 KiB.
+fn full_message(number: Int) -> Text {
+  var message = json.object().put("id", "wrong").put("owner", number).put("at", number)
+  for field in 0..most_fields { message = message.put("f{field}", "v".repeat(653)) }
+  message.finish()
+}
+
+// It's as long as a body may be, and its one value is as deep as JSON may be.
+fn longest_message(filler: Str) -> Text {
+  head = `{"id":"wrong","owner":"long","at":0,"f0":` + deepest_value() + `,"rest":[0`
+  items = filler.repeat((largest_body - head.size - 2) / filler.size)
+  (head + items + "]}").pad_end(largest_body)
+}
+
+fn deepest_value() -> Text { "[".repeat(99) + "]".repeat(99) }
+
+fn send(sender: web.Client, message: Text) {
+  receipt = sender.post_json<json.Tree>("/inboxes/big/messages", message)
+  if receipt.at("status").text() != "applied" { panic("a message was held") }
+}
+
+fn main() {
+  var server = start()
+  admin = client(admin_token)
+  new = json.object().put("name", "big").object("mapping", mapping("/id")).finish()
+  sender = client(admin.post_json<json.Tree>("/inboxes", new).at("token").text())
+
+  for filler in [",0", `,{}`, ",1e20"] { send(sender, longest_message(filler)) }
+  _ = tasks.map_index(
+    10,
+    lane => for number in lane..customers by 10 { send(sender, full_message(number)) },
+  )
+
+  _ = admin.post_json<json.Tree>("/inboxes/big/mappings", mapping("/owner").finish())
+  _ = admin.post_json<json.Tree>("/inboxes/big/replay", `{"version":2}`)
+  _ = exec.stop(server, :kill, 0s)
+  server = start()
+
+  deadline = Clock.monotonic() + 45s
+  while admin.get_json<json.Tree>("/inboxes/big").at("left_to_replay").int() > 0 {
+    if Clock.monotonic() > deadline { panic("the replay didn't finish") }
+    _ = tasks.sleep(100ms)
+  }
+
+  if count_records(admin) != customers + 1 { panic("a record is missing, or one was left behind") }
+  long = json.parse(admin.get("/record?customer=long").body)
+  if long.at("fields").at("f0").at("value").json() != deepest_value() { panic("a value changed") }
+
+  if exec.stop(server, :term, 10s) is not :exited(0) { panic("the server didn't stop cleanly") }
+}
+
+fn count_records(admin: web.Client) -> Int {
+  var count = 0, from = ""
+  loop {
+    page = json.parse(admin.get("/records?limit=200&from={from}").body)
+    count += page.at("items").items().count()
+    from = page.at("next").opt_text() else return count
+  }
+}
