@@ -133,8 +133,11 @@ fn read_values(message: Tree, rules: FieldRules) -> Map<Text, Text> {
       continue
     }
 
-    is_cleared = part.value is :null
-    if (is_cleared and rule.required) or not (is_cleared or is_of_kind(part.value, rule.kind)) {
+    if part.value is :null and rule.required {
+      fail Reason { code: :missing_field, detail: "{field} is required, but {part.path} is null" }
+    }
+
+    if part.value is not :null and not is_of_kind(part.value, rule.kind) {
       fail Reason { code: :wrong_type, detail: "{field} needs {part.path} to be {rule.kind}" }
     }
 

@@ -66,7 +66,7 @@ test "a required field has to be there, and not be null" {
   strict.fields["seats"].required = true
   expect problem_with(`{"id":1,"at":1,"seats":0}`, strict) is none
   expect problem_with(`{"id":1,"at":1,"paid":true}`, strict) == :missing_field
-  expect problem_with(`{"id":1,"at":1,"seats":null}`, strict) == :wrong_type
+  expect problem_with(`{"id":1,"at":1,"seats":null}`, strict) == :missing_field
 }
 
 test "each limit is exact" {
