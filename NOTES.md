@@ -26,3 +26,27 @@
 5. After a replay, the records are what they'd be if the inbox had always had that mapping.
 6. A sender can only post to its own inbox, only analysts and administrators can read, and only
    administrators can change inboxes, mappings and ranks.
+
+## Other rules
+
+- An inbox's or a field's name is 1 to 64 lower-case letters, digits, `_` or `-`. An inbox can't be
+  renamed or removed.
+- Senders have to share a customer id, such as an account number or an email address. Nothing links
+  two different ids.
+- A customer id is at most 256 bytes, isn't blank, and has no ASCII control character or U+FFFD.
+  42 and "42" are the same customer. An id of over 21 digits has to be in quotes.
+- Two JSON bodies are the same message if they differ only in spacing, the order of names, or how a
+  string or a number is spelled. The first to arrive is the body that's kept. Any other body is
+  compared byte for byte, and an `Idempotency-Key` on a message is ignored.
+- JSON that repeats a name in an object, or is over 100 levels deep, is held as `not_json`.
+- A message is applied whole or held whole. It's held if it fills no field, or if its values come to
+  over 64 KiB of JSON.
+- Values aren't converted between types, and numbers aren't rounded, though 1.50 is shown as 1.5.
+  Nothing makes two inboxes give a field the same type.
+- Event times count to the nanosecond. A Unix time may have a fraction or be in quotes, and can't be
+  negative or past the year 9999.
+- During a replay, new messages are read by the new mapping, and a record may mix values from both.
+  Each value shows its `mapping_version`.
+- A customer has a record only while some applied message names them, so a replay can remove one.
+- A body over 1 MiB is refused with 413, and isn't held. Senders have no quota. If the disk is full,
+  a new message is refused with 507.
