@@ -128,3 +128,18 @@ test "replays and messages at the same time end on one mapping" {
     expect held() == if version == 2 { 1 } else { 3 }
   })
 }
+
+// This is much shorter than the test above, so many more orders of the server's tasks are tried.
+test "a message that races with a replay ends up read by the new mapping" {
+  with_server(() => {
+    billing = new_sender("billing")
+    version = add_mapping("billing", mapping("/mail"))
+    message = `{"id":"c1","at":10,"mail":"a@example.com"}`
+    _ = simulate(
+      only: [],
+      () => tasks.all(() => replay("billing", version), () => billing.send(message)),
+    )
+    await_replay("billing")
+    expect email() == "a@example.com" and held() == 0
+  })
+}
