@@ -65,6 +65,22 @@ pub fn outcome_of(content: Content, mapping: Mapping) -> Outcome {
   :applied(read_update(content, mapping) catch reason { return :held(reason) })
 }
 
+// These two say what a saved message has to agree with. They leave out only a body on which the
+// code would panic, and such a message is never saved.
+pub spec fn has_id(inbox: Str, body: [u8], id: Str) -> Bool {
+  opaque
+  if Content.of(body) returns content {
+    if content.id_in(inbox) returns made { made == id }
+  }
+}
+
+pub spec fn reads_as(body: [u8], mapping: Mapping, outcome: Outcome) -> Bool {
+  opaque
+  if Content.of(body) returns content {
+    if outcome_of(content, mapping) returns read { identical(read, outcome) }
+  }
+}
+
 // The values fill some of the mapped fields, including all that are required, and no others.
 spec fn fits(values: Map<Text, Text>, rules: FieldRules) -> Bool {
   values.size > 0

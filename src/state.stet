@@ -94,6 +94,21 @@ fn State.will_be_up_to_date(self, inbox: Str) -> Bool {
   @replays.has(inbox) or @left_to_replay(inbox) == 0
 }
 
+// Each saved message has the id of its body, and the outcome that its version of the mapping reads
+// from that body.
+pub spec fn State.is_read_right(self) -> Bool {
+  every key: MessageKey {
+    if @messages.row(key) is some(message) {
+      @bodies.row(key) is some(body)
+        and @mappings.row((key.0, message.mapping_version)) is some(mapping)
+        and reading.has_id(key.0, body.bytes, key.1)
+        and reading.reads_as(body.bytes, mapping, message.outcome)
+    }
+  }
+}
+
+pub proof fn new_state_is_read_right() { claim State {}.is_read_right() }
+
 pub State is saved_state.Stored {
   // A sender's token may have been replaced since its request began.
   fn check_caller(self, user: saved_state.AppUser, _now: Moment) {
@@ -143,5 +158,10 @@ pub State is saved_state.Stored {
       (inbox, _, _) => after.will_be_up_to_date(inbox),
     ) and replays.all_changes(before.replays, (inbox, _, _) => after.will_be_up_to_date(inbox))
     tx.guard_rule("a replay runs until it has read every message", none_left)
+
+    // This has no guard, which would have to parse each message a second time.
+    if not tx.skips_proof {
+      proved require if before.is_read_right() { after.is_read_right() }
+    }
   }
 }
