@@ -91,7 +91,7 @@ pub fn State.left_to_replay(self, inbox: Str) -> Int {
 }
 
 fn State.will_be_up_to_date(self, inbox: Str) -> Bool {
-  @replays.has(inbox) or @left_to_replay(inbox) == 0
+  not @inboxes.has(inbox) or @replays.has(inbox) or @left_to_replay(inbox) == 0
 }
 
 // Each saved message has the id of its body, and the outcome that its version of the mapping reads
@@ -134,6 +134,14 @@ pub State is saved_state.Stored {
     kept_mappings = tx.keeps_rule("a saved mapping never changes", mappings_are_fixed)
     proved require kept_mappings
 
+    has_mapping = inboxes.all_changes(before.inboxes, (name, old_row, new) => {
+      new?.mapping_version is some(version)
+        and (old_row?.mapping_version == version or mappings.has((name, version)))
+    })
+
+    kept_inboxes = tx.keeps_rule("an inbox is never removed, and uses a saved mapping", has_mapping)
+    proved require kept_inboxes
+
     bodies_are_fixed = bodies.all_old_rows(before.bodies, _ => false)
     kept_bodies = tx.keeps_rule("a message is never altered or removed", bodies_are_fixed)
     proved require kept_bodies
@@ -145,6 +153,13 @@ pub State is saved_state.Stored {
       )
     kept_outcomes = tx.keeps_rule("every message is applied or held", has_outcome)
     proved require kept_outcomes
+
+    arrivals_are_fixed = messages.all_changes(before.messages, (_, old_row, new) => {
+      old_row is none or old_row?.received_at == new?.received_at
+    })
+
+    kept_arrivals = tx.keeps_rule("a message keeps the time that it arrived", arrivals_are_fixed)
+    proved require kept_arrivals
 
     by_mapping_in_use = messages.all_changes(before.messages, ((inbox, _), _, new) => {
       new?.mapping_version == inboxes.get(inbox)?.mapping_version
