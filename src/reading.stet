@@ -7,7 +7,10 @@ import json { RawJson, Tree }
 import sha256
 import time { Timestamp }
 import ./event_times
-import ./mappings { CustomerRule, FieldRules, Kind, Mapping, Paths, TimeRule }
+import ./fitting {
+  has_field_problem, has_problem, is_absent, is_missing, is_wrong_type, part_at, size_of, value_at,
+}
+import ./mappings { CustomerRule, FieldRule, FieldRules, Kind, Mapping, Paths, TimeRule }
 import ./pointers
 
 pub type Outcome = applied(Update) | held(Reason)
@@ -62,6 +65,17 @@ pub fn Content.id_in(self, inbox: Str) -> Text {
 pub fn outcome_of(content: Content, mapping: Mapping) -> Outcome {
   claim if result is :applied(update) { fits(update.values, mapping.fields) }
 
+  // A message that fits is applied, and gives just what it says. Any other has a true reason.
+  claim if parse(content) returns message {
+    match result {
+      :applied(update) => fitting.is_said_by(update, message, mapping)
+        and every problem: Problem { not has_problem(message, mapping, problem) }
+      :held(reason) => has_problem(message, mapping, reason.code)
+    }
+  }
+
+  claim if parse(content) fails { result is :held(reason) and reason.code is :not_json }
+
   :applied(read_update(content, mapping) catch reason { return :held(reason) })
 }
 
@@ -93,9 +107,7 @@ spec fn fits(values: Map<Text, Text>, rules: FieldRules) -> Bool {
 fn read_update(content: Content, mapping: Mapping) -> Update {
   claim if succeeds { fits(result.values, mapping.fields) }
 
-  message = json.parse_with(content.bytes, json.Options {}).tree() catch e {
-    fail Reason { code: :not_json, detail: e.public_message() }
-  }
+  message = parse(content) catch e { fail Reason { code: :not_json, detail: e.public_message() } }
 
   Update {
     customer: read_customer(message, mapping.customer),
@@ -103,6 +115,8 @@ fn read_update(content: Content, mapping: Mapping) -> Update {
     values: read_values(message, mapping.fields),
   }
 }
+
+fn parse(content: Content) -> Tree { json.parse_with(content.bytes, json.Options {}).tree() }
 
 fn read_customer(message: Tree, rule: CustomerRule) -> Text {
   part = first_part(message, rule.paths) else fail missing(:missing_customer, rule.paths)
@@ -114,6 +128,8 @@ fn read_customer(message: Tree, rule: CustomerRule) -> Text {
 
 // 42 and "42" are the same customer.
 fn customer_id(value: Tree) -> Text? {
+  claim result == if fitting.is_id(value) { fitting.id_text(value) } else { none }
+
   id: Text = match value {
     :text(text) => text
     :number(number) if number.source.bytes.all(byte => byte.is_digit()) => number.source
@@ -141,27 +157,24 @@ fn read_event_time(message: Tree, rule: TimeRule) -> Timestamp {
 
 fn read_values(message: Tree, rules: FieldRules) -> Map<Text, Text> {
   claim if succeeds { fits(result, rules) }
+  claim if succeeds { fitting.are_values_of(result, message, rules) }
+  claim if succeeds {
+    every problem: Problem { not has_field_problem(message, rules, problem) }
+  }
+
+  claim if fails reason { has_field_problem(message, rules, reason.code) }
 
   var values = Map<Text, Text>(), room = max_update_bytes
   for field, rule in rules {
-    part = first_part(message, rule.paths) else {
-      if rule.required { fail missing(:missing_field, rule.paths) }
-      continue
+    invariant room >= 0
+    invariant max_update_bytes - room
+      == size_of(message, rules.entry_list()) - size_of(message, _rest.entry_list())
+    invariant every name, _ in values { rules.has(name) and not _rest.has(name) }
+    invariant every name, done in rules {
+      if not _rest.has(name) { is_read_well(values.get(name), message, done) }
     }
 
-    if part.value is :null and rule.required {
-      fail Reason { code: :missing_field, detail: "{field} is required, but {part.path} is null" }
-    }
-
-    if part.value is not :null and not is_of_kind(part.value, rule.kind) {
-      fail Reason { code: :wrong_type, detail: "{field} needs {part.path} to be {rule.kind}" }
-    }
-
-    value = part.value.json()
-    if value.size > room {
-      fail Reason { code: :too_large, detail: "{part.path} takes the values past 64 KiB" }
-    }
-
+    value = read_value(message, field, rule, room) else continue
     room -= value.size
     values[field] = value
   }
@@ -170,7 +183,56 @@ fn read_values(message: Tree, rules: FieldRules) -> Map<Text, Text> {
     fail Reason { code: :no_fields, detail: "no mapped field is present" }
   }
 
+  prove not has_field_problem(message, rules, :too_large)
+  prove not has_field_problem(message, rules, :missing_field)
+  prove not has_field_problem(message, rules, :wrong_type)
+  spec first = values.entry_list()[0].key
+  prove values.has(first) and rules.has(first)
+  prove not is_absent(message, rules[first])
+  prove not has_field_problem(message, rules, :no_fields)
   values
+}
+
+spec fn is_read_well(value: Text?, message: Tree, rule: FieldRule) -> Bool {
+  value == value_at(message, rule)
+    and not is_missing(message, rule)
+    and not is_wrong_type(message, rule)
+    and (value is none) == is_absent(message, rule)
+    and if rule.required { value is not none }
+}
+
+// Returns none if the message has nothing for a field that isn't required.
+fn read_value(message: Tree, field: Str, rule: FieldRule, room: Int) -> Text? {
+  claim if succeeds { is_read_well(result, message, rule) }
+  claim if succeeds and result is some(value) { value.size <= room }
+  claim if fails reason {
+    match reason.code {
+      :missing_field => is_missing(message, rule)
+      :wrong_type => is_wrong_type(message, rule)
+      :too_large => value_at(message, rule) is some(value) and value.size > room
+      else => false
+    }
+  }
+
+  part = first_part(message, rule.paths) else {
+    if rule.required { fail missing(:missing_field, rule.paths) }
+    return none
+  }
+
+  if part.value is :null and rule.required {
+    fail Reason { code: :missing_field, detail: "{field} is required, but {part.path} is null" }
+  }
+
+  if part.value is not :null and not is_of_kind(part.value, rule.kind) {
+    fail Reason { code: :wrong_type, detail: "{field} needs {part.path} to be {rule.kind}" }
+  }
+
+  value = part.value.json()
+  if value.size > room {
+    fail Reason { code: :too_large, detail: "{part.path} takes the values past 64 KiB" }
+  }
+
+  value
 }
 
 fn is_of_kind(value: Tree, kind: Kind) -> Bool {
@@ -185,7 +247,11 @@ fn is_of_kind(value: Tree, kind: Kind) -> Bool {
 type Part { path: Str, value: read Tree }
 
 fn first_part(message: Tree, paths: Paths) -> Part? {
-  for path in paths {
+  claim identical(result?.value, part_at(message, paths))
+
+  for at, path in paths {
+    invariant identical(part_at(message, paths), part_at(message, paths[at..]))
+
     if pointers.find(message, path) is some(value) { return Part { path, value } }
   }
 

@@ -1,0 +1,125 @@
+// What it means for a message to fit a mapping, in the words of README.md and NOTES.md. Only the
+// claims in reading.stet use this, so keep it apart from the code there, however alike they look.
+//
+// It shares three things with that code, which are only tested: finding what one pointer names,
+// reading a time, and the library's JSON.
+import json { Tree }
+import time { Timestamp }
+import ./event_times
+import ./mappings { CustomerRule, FieldRule, FieldRules, Kind, Mapping, Paths, TimeRule }
+import ./names { Name }
+import ./pointers
+import ./reading { Problem, Update }
+
+// Whether the problem is true of a message that's JSON. A message fits if none is.
+pub spec fn has_problem(message: Tree, mapping: Mapping, problem: Problem) -> Bool {
+  match problem {
+    :not_json => false
+    :missing_customer => part_at(message, mapping.customer.paths) is none
+    :invalid_customer => part_at(message, mapping.customer.paths) is some(part) and not is_id(part)
+    :missing_event_time => part_at(message, mapping.event_time.paths) is none
+    :invalid_event_time => part_at(message, mapping.event_time.paths) is some(part)
+      and not is_time(part, mapping.event_time)
+    else => has_field_problem(message, mapping.fields, problem)
+  }
+}
+
+pub spec fn has_field_problem(message: Tree, rules: FieldRules, problem: Problem) -> Bool {
+  match problem {
+    :missing_field => any _, rule in rules { is_missing(message, rule) }
+    :wrong_type => any _, rule in rules { is_wrong_type(message, rule) }
+    :too_large => size_of(message, rules.entry_list()) > 65_536
+    :no_fields => every _, rule in rules { is_absent(message, rule) }
+    else => false
+  }
+}
+
+// Whether the update has the message's customer, its event time and just its values.
+pub spec fn is_said_by(update: Update, message: Tree, mapping: Mapping) -> Bool {
+  is_customer_of(update.customer, message, mapping.customer)
+    and is_time_of(update.event_time, message, mapping.event_time)
+    and are_values_of(update.values, message, mapping.fields)
+}
+
+pub spec fn is_customer_of(customer: Str, message: Tree, rule: CustomerRule) -> Bool {
+  part_at(message, rule.paths) is some(part)
+    and id_text(part) is some(id)
+    and customer == if rule.lowercase { id.lower_ascii() } else { id }
+}
+
+pub spec fn is_time_of(event_time: Timestamp, message: Tree, rule: TimeRule) -> Bool {
+  part_at(message, rule.paths) is some(part)
+    and event_times.read_time(part, rule.format) == event_time
+}
+
+pub spec fn are_values_of(values: Map<Text, Text>, message: Tree, rules: FieldRules) -> Bool {
+  (every field, _ in values { rules.has(field) })
+    and (every field, rule in rules { values.get(field) == value_at(message, rule) })
+}
+
+// What's at the first of the paths that the message has.
+pub spec fn part_at(message: Tree, paths: [pointers.Pointer]) -> Tree? {
+  path = paths.first() else return none
+  if pointers.find(message, path) is some(part) { part } else { part_at(message, paths[1..]) }
+}
+
+pub spec fn value_at(message: Tree, rule: FieldRule) -> Text? {
+  opaque
+  if part_at(message, rule.paths) is some(part) { json_of(part) } else { none }
+}
+
+fn json_of(part: Tree) -> Text? { part.json() }
+
+pub spec fn size_of(message: Tree, rules: [MapEntry<Name, FieldRule>]) -> Int {
+  claim result >= 0
+
+  rules.sum(entry => size_at(message, entry.value))
+}
+
+spec fn size_at(message: Tree, rule: FieldRule) -> Int {
+  claim result >= 0
+
+  if value_at(message, rule) is some(value) { value.size } else { 0 }
+}
+
+pub spec fn id_text(part: Tree) -> Text? {
+  match part {
+    :text(text) => text
+    :number(number) if every byte in number.source.bytes { '0' <= byte <= '9' } => number.source
+    else => none
+  }
+}
+
+pub spec fn is_id(part: Tree) -> Bool {
+  id_text(part) is some(id)
+    and id.size <= 256
+    and not id.is_blank()
+    and not id.contains("\u{FFFD}")
+    and every byte in id.bytes { byte >= ' ' and byte != 0x7f }
+}
+
+pub spec fn is_time(part: Tree, rule: TimeRule) -> Bool {
+  event_times.read_time(part, rule.format) is some(event_time)
+    and if rule.not_after is some(limit) { event_time <= limit }
+}
+
+pub spec fn is_absent(message: Tree, rule: FieldRule) -> Bool {
+  opaque
+  part_at(message, rule.paths) is none
+}
+
+pub spec fn is_missing(message: Tree, rule: FieldRule) -> Bool {
+  opaque
+  rule.required and part_at(message, rule.paths) is none | some(:null)
+}
+
+pub spec fn is_wrong_type(message: Tree, rule: FieldRule) -> Bool {
+  opaque
+  part_at(message, rule.paths) is some(part) and match part {
+    :null => false
+    :text(_) => rule.kind is :number | :boolean
+    :number(_) => rule.kind is :text | :boolean
+    :bool(_) => rule.kind is :text | :number
+    :list(_) | :object(_) => rule.kind is not :json
+  }
+}
