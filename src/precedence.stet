@@ -36,7 +36,7 @@ pub fn winner(candidates: [Candidate], ranks: Ranks) -> Candidate? {
 
 // The spec's rule. The tiebreak is the inbox's name and then the message's id, since neither
 // depends on when a message arrived.
-spec fn beats(a: Candidate, b: Candidate, ranks: Ranks) -> Bool {
+pub spec fn beats(a: Candidate, b: Candidate, ranks: Ranks) -> Bool {
   (rank_a, rank_b) = (rank_of(ranks, a.inbox), rank_of(ranks, b.inbox))
   if rank_a != rank_b { return rank_a > rank_b }
   if a.event_time != b.event_time { return a.event_time > b.event_time }
@@ -60,7 +60,7 @@ pub proof fn each_latest_is_enough(everything: [Candidate], latest: [Candidate],
   claim winner(latest, ranks) == winner(everything, ranks)
 }
 
-spec fn is_no_earlier(a: Candidate, b: Candidate) -> Bool {
+pub spec fn is_no_earlier(a: Candidate, b: Candidate) -> Bool {
   a.inbox == b.inbox
     and (a.event_time > b.event_time or (a.event_time == b.event_time and a.message >= b.message))
 }

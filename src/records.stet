@@ -7,6 +7,7 @@ import time { Timestamp }
 import server/http { Request }
 import server/verbs { Verbs }
 import ./access { Analyst }
+import ./candidates { ByField, has_each_latest, is_offered }
 import ./names { Name }
 import ./paging { Listing, Paging }
 import ./precedence { Candidate, Ranks }
@@ -32,40 +33,81 @@ data Sourced {
 data Record is Json { customer: Text, fields: Map<Text, Sourced> }
 
 fn record_of(state: State, customer: Str) -> Record {
+  claim result.customer == customer
+  claim if candidates.index_was_right(state) { is_record_of(result.fields, state, customer) }
+
+  record_from(state, customer, candidates.latest_by_field(state, customer))
+}
+
+// Every field that some saved message fills is there, with the winning value, and no other is.
+spec fn is_record_of(fields: Map<Text, Sourced>, state: State, customer: Str) -> Bool {
+  (every field, shown in fields { is_winning_value(shown, state, customer, field) })
+    and every field: Text {
+      every offer: Candidate {
+        if is_offered(state, customer, field, offer) { fields.has(field) }
+      }
+    }
+}
+
+// The value comes from the message that it names, and by this field's ranks no other beats that.
+spec fn is_winning_value(shown: Sourced, state: State, customer: Str, field: Str) -> Bool {
+  opaque
+  chosen = Candidate { inbox: shown.inbox, event_time: shown.event_time, message: shown.message }
+  ranks: Ranks = if state.rankings.row(field) is some(ranking) { ranking.ranks } else { Map() }
+  is_offered(state, customer, field, chosen)
+    and state.messages.row((shown.inbox, shown.message)) is some(message)
+    and is_value_of(shown, message, field, ranks)
+    and every other: Candidate {
+      if is_offered(state, customer, field, other) { not precedence.beats(other, chosen, ranks) }
+    }
+}
+
+spec fn is_value_of(shown: Sourced, message: Message, field: Str, ranks: Ranks) -> Bool {
+  message.outcome is :applied(update)
+    and update.values.get(field) is some(value)
+    and identical(RawJson.read_json(value), some(shown.value))
+    and shown.event_time == update.event_time
+    and shown.rank == (ranks.get(shown.inbox) else 0)
+    and shown.mapping_version == message.mapping_version
+}
+
+fn record_from(state: State, customer: Str, latest: ByField) -> Record {
+  claim result.customer == customer
+  claim if has_each_latest(latest, state, customer) { is_record_of(result.fields, state, customer) }
+
   var fields = Map<Text, Sourced>()
-  latest = latest_candidates(state, customer)
-  for field in latest.keys().sorted() {
-    ranks = ranks_for(state, field)
-    chosen = precedence.winner(latest[field], ranks) else panic("a listed field has a candidate")
-    key = (copy chosen.inbox, copy chosen.message)
-    message = state.messages.get(key) else panic("an indexed message is there")
-    fields[field] = sourced(key, message, field, ranks)
+  names = latest.keys().sorted()
+  for done, field in names {
+    invariant every name in names[..done] { fields.has(name) }
+    invariant if has_each_latest(latest, state, customer) {
+      every name, shown in fields { is_winning_value(shown, state, customer, name) }
+    }
+
+    fields[field] = choose_value(state, field, latest[field])
   }
 
   Record { customer, fields }
 }
 
-// Returns, for each field, the latest message from each inbox that fills it. This goes backward
-// through the index, and skips the earlier messages, so a long history costs no more to read.
-fn latest_candidates(state: State, customer: Str) -> Map<Text, List<Candidate>> {
-  var latest = Map<Text, List<Candidate>>()
-  var rows = state.messages.all_by(it => it.fills).under(customer).reversed()
-  while rows.next() is some(row) {
-    (_, field, inbox, event_time) = row.walk_key()
-    latest.get_or_insert(field, []).push(Candidate { inbox, event_time, message: row.key().1 })
-    rows = state.messages
-      .all_by(it => it.fills)
-      .under(customer)
-      .before((customer, field, inbox))
-      .reversed()
+fn choose_value(state: State, field: Str, latest: [Candidate]) -> Sourced {
+  claim every customer: Text {
+    if candidates.are_latest(latest, state, customer, field) {
+      is_winning_value(result, state, customer, field)
+    }
   }
 
-  latest
+  ranks = ranks_for(state, field)
+  chosen = precedence.winner(latest, ranks) else panic("a listed field has a candidate")
+  key = (copy chosen.inbox, copy chosen.message)
+  message = state.messages.get(key) else panic("an indexed message is there")
+  sourced(key, message, field, ranks)
 }
 
 fn ranks_for(state: State, field: Str) -> Ranks { state.rankings.get(field)?.ranks else Map() }
 
 fn sourced(key: MessageKey, message: Message, field: Str, ranks: Ranks) -> Sourced {
+  claim (result.inbox, result.message) == key and is_value_of(result, message, field, ranks)
+
   (inbox, id) = key
   :applied(update) = message.outcome else panic("only an applied message fills a field")
   Sourced {

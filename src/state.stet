@@ -6,7 +6,7 @@ import server/store
 import ./access { admin_role, sender_id }
 import ./mappings { Mapping }
 import ./precedence { Ranks }
-import ./reading { Outcome }
+import ./reading { Outcome, Update }
 
 // `mapping_version` says which of the inbox's mappings is in use, and `token_hash` is of the token
 // that its sender has.
@@ -38,6 +38,16 @@ pub data Body { bytes: List<u8> }
 // What the mapping with this version made of a message.
 pub data Message { received_at: Moment, mapping_version: Int, outcome: Outcome }
 
+// A customer, a field, an inbox and an event time.
+type FillKey = (Text, Text, Text, Timestamp)
+
+spec fn is_fill_of(fill: FillKey, inbox: Str, update: Update) -> Bool {
+  fill.0 == update.customer
+    and update.values.has(fill.1)
+    and fill.2 == inbox
+    and fill.3 == update.event_time
+}
+
 pub data MessageIndexes {
   arrival: store.Index<(Text, Moment)>,  // by inbox and when it was received
   held: store.Index<(Text, Moment)>,     // the same, for the holding area
@@ -50,12 +60,25 @@ pub data MessageIndexes {
 
 MessageIndexes is store.Indexes<MessageKey, Message> {
   fn add_keys(edit self, key: MessageKey, message: Message) {
+    // A message is found under just the fields that it fills, so a held one is under none.
+    claim every fill: FillKey {
+      @fills.has(fill)
+        == ((old @fills).has(fill)
+          or (message.outcome is :applied(update) and is_fill_of(fill, key.0, update)))
+    }
+
     (inbox, _) = key
     @arrival.add((inbox, message.received_at))
     @version.add((inbox, message.mapping_version))
     match message.outcome {
       :held(_) => @held.add((inbox, message.received_at))
       :applied(update) => for field, _ in update.values {
+        invariant every fill: FillKey {
+          @fills.has(fill)
+            == ((old @fills).has(fill)
+              or (is_fill_of(fill, inbox, update) and not _rest.has(fill.1)))
+        }
+
         @fills.add((update.customer, field, inbox, update.event_time))
       }
     }

@@ -1,0 +1,105 @@
+// Finds the messages that could supply a customer's fields.
+//
+// A proof can't see into an index that's on disk. So `last_fill` is the one function that reads it
+// here, its answers are tested, and the rest is proved for when they're right.
+import ./precedence { Candidate, is_no_earlier }
+import ./state { State }
+
+// Whether the candidate is a saved message that's applied, and fills this customer's field.
+pub spec fn is_offered(state: State, customer: Str, field: Str, candidate: Candidate) -> Bool {
+  opaque
+  state.messages.row((candidate.inbox, candidate.message)) is some(message)
+    and message.outcome is :applied(update)
+    and update.customer == customer
+    and update.values.has(field)
+    and update.event_time == candidate.event_time
+}
+
+pub type ByField = Map<Text, List<Candidate>>
+
+// Returns, for each field, the latest message from each inbox that fills it. This goes backward
+// through the index, and skips the earlier messages, so a long history costs no more to read.
+pub fn latest_by_field(state: State, customer: Str) -> ByField {
+  claim if index_was_right(state) { has_each_latest(result, state, customer) }
+
+  var latest: ByField = Map(), reached: Group? = none
+  while last_fill(state, customer, reached) is some((field, candidate)) {
+    invariant if index_was_right(state) {
+      every name: Text {
+        every kept in latest.get(name) else [] { is_offered(state, customer, name, kept) }
+      }
+    }
+
+    invariant if index_was_right(state) {
+      every name: Text {
+        every other: Candidate {
+          if is_offered(state, customer, name, other) and not is_before(name, other, reached) {
+            any kept in latest.get(name) else [] { is_no_earlier(kept, other) }
+          }
+        }
+      }
+    }
+
+    reached = (copy field, copy candidate.inbox)
+    latest.get_or_insert(field, []).push(candidate)
+  }
+
+  latest
+}
+
+pub spec fn has_each_latest(latest: ByField, state: State, customer: Str) -> Bool {
+  every field: Text {
+    are_latest(latest.get(field) else [], state, customer, field)
+  }
+}
+
+// Whether these all fill the field, and each inbox's latest is among them.
+pub spec fn are_latest(kept: [Candidate], state: State, customer: Str, field: Str) -> Bool {
+  (every candidate in kept { is_offered(state, customer, field, candidate) })
+    and every other: Candidate {
+      if is_offered(state, customer, field, other) {
+        any candidate in kept { is_no_earlier(candidate, other) }
+      }
+    }
+}
+
+// A field and an inbox, which is the order of a customer's part of the index.
+type Group = (Text, Text)
+
+// A field, and a message that fills it.
+type Fill = (Text, Candidate)
+
+// Returns the latest message of the last group that comes before the limit.
+fn last_fill(state: State, customer: Str, limit: Group?) -> Fill? {
+  var rows = state.messages.all_by(it => it.fills).under(customer).reversed()
+  if limit is some((field, inbox)) { rows = rows.before((customer, field, inbox)) }
+  row = try rows.next()
+  (_, field, inbox, event_time) = row.walk_key()
+  (field, Candidate { inbox, event_time, message: row.key().1 })
+}
+
+// What the proofs take as given, and candidates.tests checks.
+pub spec fn index_was_right(state: State) -> Bool {
+  every last_fill(_, customer, limit) returned found { is_last_fill(found, state, customer, limit) }
+}
+
+spec fn is_last_fill(found: Fill?, state: State, customer: Str, limit: Group?) -> Bool {
+  (if found is some((field, last)) {
+    is_offered(state, customer, field, last) and is_before(field, last, limit)
+  })
+    and every name: Text {
+      every other: Candidate {
+        if is_offered(state, customer, name, other) and is_before(name, other, limit) {
+          found is some((field, last))
+            and (is_before(name, other, (field, last.inbox))
+              or (name == field and is_no_earlier(last, other)))
+        }
+      }
+    }
+}
+
+spec fn is_before(field: Str, candidate: Candidate, limit: Group?) -> Bool {
+  if limit is some((last_field, last_inbox)) {
+    field < last_field or (field == last_field and candidate.inbox < last_inbox)
+  }
+}

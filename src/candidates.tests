@@ -1,0 +1,72 @@
+// The proofs of a record take `last_fill`'s answers as given, so this compares them with a search
+// of a plain list.
+import time { Timestamp }
+import ./reading { Outcome, Reason, Update }
+import ./state { Message }
+
+// Each begins another, and "-" and "0" sort on either side of a likely separator such as "/".
+table Word | text: Str {
+  a        | "a"
+  a_dash   | "a-"
+  a_zero   | "a0"
+}
+
+// From the first instant that a message can have to the last.
+table When    | seconds: Int    | nanos: Int {
+  first       | -62_167_219_200 | 0
+  before_1970 | -1              | 999_999_999
+  epoch       | 0               | 0
+  just_after  | 0               | 1
+  last        | 253_402_300_799 | 999_999_999
+}
+
+fn When.timestamp(self) -> Timestamp {
+  Timestamp.from_stand_in((@seconds, @nanos)) else panic("it's in range")
+}
+
+// A message that has no fields is held. One that repeats an inbox and an id replaces the earlier
+// one, as in a replay.
+data Saved { inbox: Word, id: Word, customer: Word, at: When, fields: Set<Word> }
+
+fn Saved.outcome(self) -> Outcome {
+  if @fields.is_empty() {
+    return :held(Reason { code: :no_fields, detail: "it has none" })
+  }
+
+  values: Map<Text, Text> = Map.of(@fields.keys(), field => (copy field.text, "null"))
+  :applied(Update { customer: @customer.text, event_time: @at.timestamp(), values })
+}
+
+fn search(history: [Saved], customer: Word, limit: Group?) -> Fill? {
+  var fills = List<(Text, Text, Timestamp, Text)>()
+  for saved in history.filter(saved => saved.customer == customer) {
+    for field in saved.fields {
+      group: Group = (field.text, saved.inbox.text)
+      if limit is some(end) and group >= end { continue }
+      fills.push((group.0, group.1, saved.at.timestamp(), saved.id.text))
+    }
+  }
+
+  (field, inbox, event_time, message) = try fills.max()
+  (field, Candidate { inbox, event_time, message })
+}
+
+test "the index gives the last fill before any limit" (saves: List<Saved>) {
+  var state = State {}, history = Map<(Word, Word), Saved>()
+  for saved in saves {
+    message = Message { received_at: Moment.epoch(), mapping_version: 1, outcome: saved.outcome() }
+    state.messages.put((saved.inbox.text, saved.id.text), message)
+    history[(saved.inbox, saved.id)] = saved
+  }
+
+  var limits: List<Group?> = [none]
+  for field in Word.all {
+    for inbox in Word.all { limits.push((field.text, inbox.text)) }
+  }
+
+  for customer in Word.all {
+    for limit in limits {
+      expect last_fill(state, customer.text, limit) == search(history.values(), customer, limit)
+    }
+  }
+}
