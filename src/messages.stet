@@ -9,7 +9,7 @@ import ./access { Analyst, Sender }
 import ./names { Name }
 import ./paging { Listing, Paging }
 import ./reading { Content, Outcome, Reason }
-import ./state { Body, Message, MessageKey, database }
+import ./state { Body, Message, MessageKey, State, database }
 
 // A sender that hangs up may never try again, so its message is saved even then.
 const receiving = http.Options { max_body: 1 << 20, cpu: 1s, slow: :finish }
@@ -46,19 +46,37 @@ fn receive(sender: Sender, request: Request, body: http.Body) -> Response {
   // Content decides what's a repeat. A reused idempotency key mustn't turn a new message away.
   author = rules.caller(sender.caller).ignore_idempotency_key()
   database.write(request, author, (state, tx) => {
-    key = (copy sender.inbox, copy id)
-    duplicate = state.bodies.has(key)
-    if not duplicate {
-      (mapping_version, mapping) = state.mapping_in_use(sender.inbox)
-      outcome = reading.outcome_of(content, mapping)
-      state.bodies.insert(key, Body { bytes: copy body.bytes })
-      state.messages.insert(key, Message { received_at: tx.now, mapping_version, outcome })
-    }
-
-    saved = (state.messages.get(key) else panic("every message is applied or held")).outcome
-    receipt = Receipt { id, duplicate, status: status_of(saved), reason: reason_of(saved) }
-    http.json_of(if duplicate { 200 } else { 201 }, receipt)
+    receipt = save(edit state, (copy sender.inbox, copy id), body.bytes, content, tx.now)
+    http.json_of(if receipt.duplicate { 200 } else { 201 }, receipt)
   })
+}
+
+fn save(edit state: State, key: MessageKey, body: [u8], content: Content, now: Moment) -> Receipt {
+  // A new message is saved as it came, and a repeat changes nothing.
+  claim result.duplicate == ((old state).bodies.row(key) is not none)
+  claim if result.duplicate {
+    identical(state, old state)
+  } else {
+    state.bodies.row(key) is some(saved) and saved.bytes == body
+  }
+
+  // The receipt says what's saved for this message.
+  claim state.messages.row(key) is some(message) and result.id == key.1 and match message.outcome {
+    :applied(_) => result.status is :applied and result.reason is none
+    :held(reason) => result.status is :held and result.reason == reason
+  }
+
+  (inbox, id) = key
+  duplicate = state.bodies.has(key)
+  if not duplicate {
+    (mapping_version, mapping) = state.mapping_in_use(inbox)
+    outcome = reading.outcome_of(content, mapping)
+    state.bodies.insert(key, Body { bytes: copy body })
+    state.messages.insert(key, Message { received_at: now, mapping_version, outcome })
+  }
+
+  saved = (state.messages.get(key) else panic("every message is applied or held")).outcome
+  Receipt { id, duplicate, status: status_of(saved), reason: reason_of(saved) }
 }
 
 data UpdateView { customer: Text, event_time: Timestamp, values: Map<Text, RawJson> }

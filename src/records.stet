@@ -52,7 +52,7 @@ spec fn is_record_of(fields: Map<Text, Sourced>, state: State, customer: Str) ->
 // The value comes from the message that it names, and by this field's ranks no other beats that.
 spec fn is_winning_value(shown: Sourced, state: State, customer: Str, field: Str) -> Bool {
   opaque
-  chosen = Candidate { inbox: shown.inbox, event_time: shown.event_time, message: shown.message }
+  chosen = shown.candidate()
   ranks: Ranks = if state.rankings.row(field) is some(ranking) { ranking.ranks } else { Map() }
   is_offered(state, customer, field, chosen)
     and state.messages.row((shown.inbox, shown.message)) is some(message)
@@ -69,6 +69,48 @@ spec fn is_value_of(shown: Sourced, message: Message, field: Str, ranks: Ranks) 
     and shown.event_time == update.event_time
     and shown.rank == (ranks.get(shown.inbox) else 0)
     and shown.mapping_version == message.mapping_version
+}
+
+// Only one value can win. So two servers that have read the same messages, and have the same ranks,
+// show the same one, whenever and in whatever order those messages came.
+pub proof fn arrival_is_ignored(
+  a: State,
+  b: State,
+  customer: Str,
+  field: Str,
+  in_a: Record,
+  in_b: Record,
+) {
+  require every key: MessageKey { is_read_alike(a.messages.row(key), b.messages.row(key)) }
+  require identical(a.rankings.row(field), b.rankings.row(field))
+  require is_record_of(in_a.fields, a, customer), is_record_of(in_b.fields, b, customer)
+
+  claim identical(in_a.fields.get(field), in_b.fields.get(field))
+
+  prove every offer: Candidate {
+    is_offered(a, customer, field, offer) == is_offered(b, customer, field, offer)
+  }
+
+  if in_a.fields.get(field) is some(x) {
+    prove is_winning_value(x, a, customer, field)
+    prove is_offered(b, customer, field, x.candidate())
+    prove in_b.fields.has(field)
+  }
+
+  if in_b.fields.get(field) is some(y) {
+    prove is_winning_value(y, b, customer, field)
+    prove is_offered(a, customer, field, y.candidate())
+    prove in_a.fields.has(field)
+    prove in_a.fields[field].candidate() == y.candidate()
+  }
+}
+
+spec fn Sourced.candidate(self) -> Candidate {
+  Candidate { inbox: @inbox, event_time: @event_time, message: @message }
+}
+
+spec fn is_read_alike(a: Message?, b: Message?) -> Bool {
+  a?.mapping_version == b?.mapping_version and identical(a?.outcome, b?.outcome)
 }
 
 fn record_from(state: State, customer: Str, latest: ByField) -> Record {
