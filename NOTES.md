@@ -41,6 +41,8 @@
 - JSON that repeats a name in an object, or is over 100 levels deep, is held as `not_json`.
 - A message is applied whole or held whole. It's held if it fills no field, or if its values come to
   over 64 KiB of JSON.
+- If several reasons are true of a message, it's given the first: about the customer, the event
+  time, and then each field in the mapping's order.
 - Values aren't converted between types, and numbers aren't rounded, though 1.50 is shown as 1.5.
   Nothing makes two inboxes give a field the same type.
 - Event times count to the nanosecond. A Unix time may have a fraction or be in quotes, and can't be

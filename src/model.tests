@@ -1,157 +1,349 @@
-// Compares the server with a slow, plain model of SPEC.md, which calls none of its code.
-import codec
-import json
+// Compares the server with a slow, plain model of SPEC.md and NOTES.md, which calls none of its
+// code.
+import json { Tree }
 import random
-import sha256
-import server/scenarios { kill, start }
-import ./helpers {
-  TestSender, add_mapping, analyst, await_replay, mapping, new_sender, rank, replay, with_server,
-}
+import server/scenarios { kill, start, wait }
+import ./helpers { add_mapping, analyst, await_replay, new_sender, rank, replay, with_server }
+import ./samples { Field, Flaw, Instant, Part, Rules, Sent, Source, Spelling }
 
 with scenarios
 
-// There are few choices of each, so that ties and repeats are common.
-type Source = billing | signup | support
-type Customer = c1 | c2
-type Field = email | plan
-type Few = Int where 0 <= it <= 2
-type Part = absent | null | red | green | number
+// ## The model
 
-data Sent { source: Source, customer: Customer, at: Few, email: Part, mail: Part, plan: Part }
+data Says { customer: Text, event_time: Instant, values: Map<Field, Part> }
 
-type Step =
-  | send(Sent)
-  | rank(Field, billing: Few, signup: Few)
-  | remap(Source, reads_mail: Bool)
-  | crash
+// `path` is the part that's at fault, which the reason's detail has to name.
+type Reading = applied(Says) | held(code: Text, path: Text)
 
-fn Part.as_json(self) -> Text {
-  match self {
-    :absent | :null => "null"
-    :red | :green => json.quote(@name)
-    :number => "7"
+fn reading_of(sent: Sent, rules: Rules) -> Reading {
+  if not sent.is_json() { return :held("not_json", "") }
+
+  (no_customer, bad_customer): (Flaw, Flaw) = if rules.by_owner {
+    (:no_owner, :negative_owner)
+  } else {
+    (:no_id, :blank_id)
   }
+
+  if sent.flaw == no_customer { return :held("missing_customer", rules.customer_path()) }
+  if sent.flaw == bad_customer { return :held("invalid_customer", rules.customer_path()) }
+  id = (if rules.by_owner { sent.owner } else { sent.id }).id
+
+  (no_time, bad_time): (Flaw, Flaw) = if rules.by_seen {
+    (:no_seen, :dateless_seen)
+  } else {
+    (:no_at, :negative_at)
+  }
+
+  event_time = if rules.by_seen { sent.seen } else { sent.at }
+  if sent.flaw == no_time { return :held("missing_event_time", rules.time_path()) }
+  if sent.flaw == bad_time or (rules.has_limit and event_time is :late) {
+    return :held("invalid_event_time", rules.time_path())
+  }
+
+  if rules.prefers_tier and sent.flaw == :huge_tier { return :held("too_large", "/tier") }
+  from_tier = rules.prefers_tier and sent.tier is not :absent
+  (plan, path) = if from_tier { (sent.tier, "/tier") } else { (sent.plan, "/plan") }
+  if rules.needs_plan and plan is :absent | :null { return :held("missing_field", path) }
+  if plan is :number { return :held("wrong_type", path) }
+
+  var values: Map<Field, Part> = Map.of_pairs([(Field.plan, plan), (Field.plan_id, sent.code)])
+  values.retain((_, part) => part is not :absent)
+  if values.is_empty() { return :held("no_fields", "") }
+  :applied(Says {
+    customer: if rules.lowercase { id.lower_ascii() } else { id },
+    event_time,
+    values,
+  })
 }
 
-// The names are in order and there are no spaces, as in the text that an id is made from.
-fn Sent.body(self) -> Text {
-  var text = "\{\"at\":{@at}"
-  if @email is not :absent { text.add(",\"email\":{@email.as_json()}") }
-  text.add(",\"id\":\"{@customer}\"")
-  if @mail is not :absent { text.add(",\"mail\":{@mail.as_json()}") }
-  if @plan is not :absent { text.add(",\"plan\":{@plan.as_json()}") }
-  text + "}"
-}
+// A message as it first came.
+data Kept { id: Text, sent: Sent, body: Text }
 
-fn Sent.id(self) -> Text { codec.hex(sha256.sha256("{@source}\n{@body()}")) }
+data Offer { source: Source, id: Text, event_time: Instant, part: Part }
 
 type Model {
-  sent: Set<Sent> = Set(),
+  history: List<Kept> = [],
   ranks: Map<(Field, Source), Int> = Map(),
-  reads_mail: Map<Source, Bool> = Map(),
+  mappings: Map<Source, List<Rules>> = Map.of(Source.all, source => (source, [Rules {}])),
+  in_use: Map<Source, Int> = Map.of(Source.all, source => (source, 1)),
 }
 
-fn Model.part(self, sent: Sent, field: Field) -> Part {
-  if field is :plan { return sent.plan }
-  if @reads_mail.get(sent.source) == true { sent.mail } else { sent.email }
+fn Model.reading(self, sent: Sent) -> Reading {
+  reading_of(sent, @mappings[sent.source][@in_use[sent.source] - 1])
 }
 
-fn Model.is_applied(self, sent: Sent) -> Bool {
-  parts = Field.all.map(field => @part(sent, field))
-  not parts.has(:number) and parts.any(part => part is not :absent)
-}
+fn Model.rank(self, field: Field, source: Source) -> Int { @ranks.get((field, source)) else 0 }
 
-// Returns the message that supplies the field.
-fn Model.supplier(self, customer: Customer, field: Field) -> Sent? {
-  offered = @sent.keys().filter(sent => {
-    sent.customer == customer and @is_applied(sent) and @part(sent, field) is not :absent
+fn Model.offers(self, customer: Str, field: Field) -> List<Offer> {
+  @history.filter_map(kept => {
+    :applied(says) = @reading(kept.sent) else return none
+    if says.customer != customer { return none }
+    part = try says.values.get(field)
+    some(Offer { source: kept.sent.source, id: kept.id, event_time: says.event_time, part })
   })
+}
 
-  offered
-    .sorted_by(
-      sent => (@ranks.get((field, sent.source)) else 0, sent.at, sent.source.name, sent.id())
-    )
+fn Model.winner(self, customer: Str, field: Field) -> Offer? {
+  @offers(customer, field)
+    .sorted_by(it => (@rank(field, it.source), Int(it.event_time), it.source.inbox, it.id[..]))
     .last()
 }
 
-fn expect_to_match(model: Model) {
+// ## What the server has to show
+
+fn Model.sourced(self, field: Field, offer: Offer) -> Text {
+  "\{\"value\":{offer.part.as_json},\"inbox\":\"{offer.source.inbox}\",\"message\":\"{offer.id}\","
+    + "\"event_time\":\"{offer.event_time.rfc3339}\",\"rank\":{@rank(field, offer.source)},"
+    + "\"mapping_version\":{@in_use[offer.source]}}"
+}
+
+fn Model.record(self, customer: Str) -> Text? {
+  fields = Field.all.filter_map(field => {
+    some("\"{field.title}\":{@sourced(field, try @winner(customer, field))}")
+  })
+
+  if fields.is_empty() { return none }
+  "\{\"customer\":\"{customer}\",\"fields\":\{{fields.join(",")}}}"
+}
+
+// Follows a list through all of its pages, which are small so that there are several.
+fn listed(path: Str) -> List<Tree> {
+  separator = if path.contains("?") { "&" } else { "?" }
+  var items = List<Tree>(), from = ""
+  loop {
+    page = json.parse(analyst().get("{path}{separator}limit=2&from={from}").body)
+    for item in page.at("items").items() { items.push(item.tree()) }
+    from = page.at("next").opt_text() else return items
+  }
+}
+
+fn expect_status(shown: Tree, reading: Reading) {
+  if reading is :held(code, path) {
+    expect shown.at("status").text() == "held" and shown.at("reason").at("code").text() == code
+    detail = shown.at("reason").at("detail").text()
+    expect detail.contains(path) and not detail.is_blank() and shown.get("update") is none
+  } else {
+    expect shown.at("status").text() == "applied" and shown.get("reason") is none
+  }
+}
+
+fn expect_message(shown: Tree, kept: Kept, version: Int, reading: Reading) {
+  expect shown.at("id").text() == kept.id and shown.at("inbox").text() == kept.sent.source.inbox
+  expect shown.at("mapping_version").int() == version
+  expect_status(shown, reading)
+  if reading is :applied(says) {
+    values = says.values.map((field, part) => "\"{field.title}\":{part.as_json}").join(",")
+    expect shown.at("update").json()
+      == "\{\"customer\":\"{says.customer}\",\"event_time\":\"{says.event_time.rfc3339}\","
+        + "\"values\":\{{values}}}"
+  }
+}
+
+fn Model.expect_list(self, path: Str, expected: [Kept]) {
+  items = listed(path)
+  expect items.size == expected.size
+  for at, kept in expected {
+    expect_message(items[at], kept, @in_use[kept.sent.source], @reading(kept.sent))
+  }
+}
+
+fn Model.expect_inboxes(self) {
+  var all_held = List<Kept>()
   for source in Source.all {
-    await_replay(source.name)
-    own = model.sent.keys().filter(sent => sent.source == source)
-    expect analyst().get("/inboxes/{source}").int_at("messages") == own.size
-    held = analyst().get("/held?inbox={source}&limit=200")
-    expect held.int_at("items.size") == own.count(sent => not model.is_applied(sent))
+    await_replay(source.inbox)
+    own = @history.filter(kept => kept.sent.source == source)
+    held = own.filter(kept => @reading(kept.sent) is :held(_, _))
+    all_held.extend(held)
+
+    inbox = analyst().get("/inboxes/{source.inbox}")
+    expect inbox.int_at("messages") == own.size and inbox.int_at("held") == held.size
+    expect inbox.int_at("mapping_version") == @in_use[source]
+    @expect_list("/inboxes/{source.inbox}/messages", own.reversed())
+    @expect_list("/held?inbox={source.inbox}", held)
+
+    newest = @mappings[source].size
+    for kept in own {
+      path = "/inboxes/{source.inbox}/messages/{kept.id}"
+      expect analyst().get("{path}/body").body == kept.body
+      preview = json.parse(analyst().get("{path}/preview/{newest}").body).tree()
+      expect_message(preview, kept, newest, reading_of(kept.sent, @mappings[source][newest - 1]))
+    }
   }
 
-  for customer in Customer.all {
-    record = json.parse(analyst().get("/record?customer={customer}").body)
+  @expect_list("/held", all_held)
+}
+
+fn Model.expect_records(self) {
+  customers = ["7", "7A", "7a"]
+  expect listed("/records").map(it => it.json()) == customers.filter_map(it => @record(it))
+  for customer in customers {
+    reply = analyst().get("/record?customer={customer}")
+    expect if @record(customer) is some(record) {
+      reply.body == record
+    } else {
+      reply.status() == 404
+    }
+
     for field in Field.all {
-      shown = record.at("fields").at(field.name)
-      if model.supplier(customer, field) is some(sent) {
-        expect shown.at("value").json() == model.part(sent, field).as_json()
-        expect shown.at("inbox").text() == sent.source.name
-          and shown.at("message").text() == sent.id()
-      } else {
-        expect not shown.has_value()
-      }
+      offers = @offers(customer, field)
+        .sorted_by(it => (it.source.inbox, Int(it.event_time), it.id[..]))
+        .reversed()
+      expect listed("/record/sources?customer={customer}&field={field.title}").map(it => it.json())
+        == offers.map(offer => @sourced(field, offer))
     }
   }
 }
 
-fn play(steps: [Step]) -> Model {
-  senders = Map.of(Source.all, source => (source, new_sender(source.name)))
-  for source in Source.all { _ = add_mapping(source.name, mapping("/mail")) }
+fn Model.expect_to_match(self) {
+  @expect_inboxes()
+  @expect_records()
+}
 
-  var model = Model {}
-  for step in steps {
-    match step {
-      :send(sent) => {
-        expect senders[sent.source].send(sent.body()).status()
-          == if model.sent.has(sent) { 200 } else { 201 }
-        model.sent.add(sent)
-      }
-      :rank(field, billing, signup) => {
-        expect rank(field.name, "\{\"billing\":{billing},\"signup\":{signup}}").status() == 200
-        model.ranks[(field, :billing)] = billing
-        model.ranks[(field, :signup)] = signup
-      }
-      :remap(source, reads_mail) => {
-        expect replay(source.name, if reads_mail { 2 } else { 1 }).status() == 202
-        model.reads_mail[source] = reads_mail
-      }
-      :crash => {
-        kill()
-        start([])
-      }
+// ## Taking the same steps in both
+
+type Few = Int where 0 <= it <= 2
+
+// `resend` and `switch` count back from the latest message or mapping.
+type Step =
+  | send(Sent, Spelling)
+  | resend(back: Few, Spelling)
+  | rank(Field, bill: Few, bill_eu: Few)
+  | save_mapping(Source, Rules)
+  | switch(Source, back: Few)
+  | remap(Source, Rules)
+  | crash
+  | compare
+
+type Run { model: Model, senders: Map<Source, helpers.TestSender> }
+
+fn Run.send(edit self, sent: Sent, spelling: Spelling) {
+  kept = Kept { id: sent.message_id(spelling), sent, body: sent.body(spelling) }
+  is_repeat = @model.history.any(earlier => earlier.id == kept.id)
+  reply = @senders[sent.source].send(kept.body)
+  expect reply.status() == if is_repeat { 200 } else { 201 }
+  expect reply.text_at("id") == kept.id and reply.json_at("duplicate") == "{is_repeat}"
+
+  // A repeat's receipt may be from before a replay that's still running.
+  if is_repeat { return }
+  expect_status(json.parse(reply.body).tree(), @model.reading(sent))
+  @model.history.push(kept)
+  wait(1ms)  // The history is in order of arrival only to the millisecond.
+}
+
+fn Run.take_step(edit self, step: Step) {
+  match step {
+    :send(sent, spelling) => @send(sent, spelling)
+    :resend(back, spelling) => if @model.history.last_items(back + 1).first() is some(kept) {
+      @send(kept.sent, spelling)
     }
+    :rank(field, bill, bill_eu) => {
+      expect rank(field.title, "\{\"bill\":{bill},\"bill-eu\":{bill_eu}}").status() == 200
+      @model.ranks[(field, :bill)] = bill
+      @model.ranks[(field, :bill_eu)] = bill_eu
+    }
+    :save_mapping(source, rules) => {
+      @model.mappings[source].push(rules)
+      expect add_mapping(source.inbox, rules.as_json()) == @model.mappings[source].size
+    }
+    :switch(source, back) => {
+      @model.in_use[source] = max(@model.mappings[source].size - back, 1)
+      expect replay(source.inbox, @model.in_use[source]).status() == 202
+    }
+    :remap(source, rules) => {
+      @take_step(:save_mapping(source, rules))
+      @take_step(:switch(source, 0))
+    }
+    :crash => {
+      kill()
+      start([])
+    }
+    :compare => @model.expect_to_match()
   }
-
-  model
 }
 
-test "the records and the holding area match the model" (steps: List<Step>) {
-  set_time_limit(5m)
-  with_server(() => expect_to_match(play(steps)))
-}
-
-fn records_after(steps: [Step]) -> Text {
-  var records = ""
+// Takes the steps on a new server, compares it with the model, and returns its records.
+fn play(steps: [Step]) -> List<Tree> {
+  var records = List<Tree>()
   with_server(() => {
-    expect_to_match(play(steps))
-    records = analyst().get("/records").body
+    senders = Map.of(Source.all, source => (source, new_sender(source.inbox, Rules {}.as_json())))
+    var run = Run { model: Model {}, senders }
+    for step in steps { run.take_step(step) }
+    run.model.expect_to_match()
+    records = listed("/records")
   })
 
   records
 }
 
-test "shuffling and repeating the messages, around a replay, gives the same records" (
-  messages: List<Sent>,
+test "the records, their sources and the holding area match the model" (steps: List<Step>) {
+  set_time_limit(5m)
+  _ = play(steps)
+}
+
+// Generated steps seldom give one field many offers, so these are drawn to.
+fn busy_messages(edit rng: random.Rng) -> List<Sent> {
+  List.filled_by(30, _ => Sent {
+    source: one_of(edit rng, Source.all),
+    id: one_of(edit rng, samples.Customer.all),
+    owner: one_of(edit rng, samples.Customer.all),
+    at: one_of(edit rng, Instant.all),
+    seen: one_of(edit rng, Instant.all),
+    code: one_of(edit rng, Part.all),
+    plan: one_of(edit rng, Part.all),
+    tier: one_of(edit rng, Part.all),
+    flaw: if rng.below(5) == 0 { one_of(edit rng, Flaw.all) } else { none },
+  })
+}
+
+fn one_of<T: Copy>(edit rng: random.Rng, choices: [T]) -> T { choices[rng.below(choices.size)] }
+
+test "shuffling and repeating the messages, around replays, gives the same records" (
+  first: Rules,
+  second: Rules,
   seed: u64,
 ) {
   set_time_limit(5m)
-  setup: List<Step> = [:rank(:email, 1, 1), :remap(:signup, true)]
-  sends = messages.map(sent => Step.send(sent))
-  var shuffled = setup + sends + sends, rng = random.new(seed)
+  var rng = random.new(seed)
+  setup: List<Step> = [
+    :rank(:plan, 1, 1),
+    :rank(:plan_id, 2, 0),
+    :remap(:bill, first),
+    :remap(:bill_eu, second),
+  ]
+
+  messages = busy_messages(edit rng)
+  sends = messages.map(sent => Step.send(sent, :plain))
+  respelled = messages.map(sent => Step.send(sent, one_of(edit rng, Spelling.all)))
+  var shuffled = setup + sends + respelled
   rng.shuffle(edit shuffled)
-  expect records_after(shuffled) == records_after(setup + sends)
+  expect play(shuffled) == play(setup + sends)
+}
+
+// The tests above needn't meet each reason, so this one does.
+test "replays hold and release a message with each flaw" {
+  set_time_limit(5m)
+  good = Sent {
+    source: :bill,
+    id: :number,
+    owner: :upper,
+    at: :late,
+    seen: :early,
+    code: :absent,
+    plan: :red,
+    tier: :absent,
+    flaw: none,
+  }
+
+  messages =
+    Flaw.all.map(flaw => Sent { ..good, flaw }) + Part.all.map(plan => Sent { ..good, plan })
+  var steps = messages.map(sent => Step.send(sent, :escaped))
+  for rules in [
+    Rules { by_owner: true, lowercase: true, by_seen: true, prefers_tier: true, needs_plan: true },
+    Rules { has_limit: true },
+    Rules {},
+  ] {
+    steps.extend([:compare, :remap(:bill, rules)])
+  }
+
+  expect play(steps).size == 1
 }
