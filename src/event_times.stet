@@ -11,27 +11,34 @@ pub type TimeFormat = rfc3339 | unix_seconds | unix_milliseconds
 pub fn read_time(part: Tree, time_format: TimeFormat) -> Timestamp? {
   match (time_format, part) {
     (:rfc3339, :text(text)) => Timestamp.parse(text) catch _ { none }
-    (:unix_seconds, _) => from_unix(try digits_of(part), places: 9)
-    (:unix_milliseconds, _) => from_unix(try digits_of(part), places: 6)
+    (:unix_seconds, _) => read_unix(part, places: 9)
+    (:unix_milliseconds, _) => read_unix(part, places: 6)
     (:rfc3339, _) => none
   }
 }
 
-fn digits_of(part: Tree) -> Str? {
-  if part is :number(number) { number.source } else { part.as_text() }
+// Normalizing a message spells 0.0000001 as 1e-7, so a number may have an exponent.
+fn read_unix(part: Tree, places: Size) -> Timestamp? {
+  :number(number) = part else return from_unix(try part.as_text(), places, shift: 0)
+  (digits, exponent) = number.source.cut_text("e-")
+
+  // An exponent that's too large to read leaves less than a nanosecond, as the largest u64 does.
+  from_unix(digits, places, shift: (exponent else "0").to_u64() else u64.max_value())
 }
 
 const nanos_per_second = 1_000_000_000
 
-// The unit is 10^places nanoseconds. This avoids floats, which could round two times to one.
-fn from_unix(number: Str, places: Size) -> Timestamp? {
+// The unit is 10^(places - shift) nanoseconds. This avoids floats, which could round two times to
+// one.
+fn from_unix(number: Str, places: Size, shift: u64) -> Timestamp? {
   (whole, after_point) = number.cut('.')
   fraction = after_point else "0"
   if not is_digits(whole) or not is_digits(fraction) { return none }
 
-  nanos = i128.parse("{whole}{fraction.first_bytes(places).pad_end(places, '0')}") catch _ {
-    return none
-  }
+  unshifted = whole.size + places
+  kept = if shift < unshifted { unshifted - Int(shift) } else { 0 }
+  digits = "{whole}{fraction}".first_bytes(kept).pad_end(kept, '0')
+  nanos = i128.parse("0{digits}") catch _ { return none }
 
   seconds = try Int.of(nanos / nanos_per_second)
   Timestamp.from_stand_in((seconds, Int(nanos % nanos_per_second)))
