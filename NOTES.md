@@ -44,7 +44,8 @@
 - If several reasons are true of a message, it's given the first: about the customer, the event
   time, and then each field in the mapping's order.
 - Values aren't converted between types, and numbers aren't rounded, though 1.50 is shown as 1.5.
-  Nothing makes two inboxes give a field the same type.
+  Half of a surrogate pair in a text is shown as U+FFFD. Nothing makes two inboxes give a field the
+  same type.
 - Event times count to the nanosecond. A Unix time may have a fraction or be in quotes, and can't be
   negative or past the year 9999.
 - During a replay, new messages are read by the new mapping, and a record may mix values from both.

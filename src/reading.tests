@@ -88,6 +88,40 @@ test "spelling doesn't change a message's id, and content or inbox does" {
   expect Content.of(`{"a":1,"b":"é"}`).id_in("b") != id
 }
 
+// A false repeat would lose a message without a trace, so this tries ones that barely differ.
+test "messages that differ at all have different ids" {
+  bodies: List<Text> = [
+    `{"a":9007199254740992}`,
+    `{"a":9007199254740993}`,
+    `{"a":0.1}`,
+    `{"a":0.10000000000000000001}`,
+    `{"a":"0.1"}`,
+    `{"a":"b"}`,
+    `{"a":"B"}`,
+    `{"a":"b "}`,
+    `{"A":"b"}`,
+    `{"a":"\u00e9"}`,
+    `{"a":"e\u0301"}`,
+    `{"a":"\ud83d"}`,
+    `{"a":"\ud83e"}`,
+    `{"a":[1,2]}`,
+    `{"a":[2,1]}`,
+    `{"a":null}`,
+    `{}`,
+    "text",
+    "text ",
+    "",
+  ]
+
+  ids = bodies.map(body => Content.of(body).id_in("a"))
+  expect Set.of(ids).size == bodies.size
+  expect Content.of("11").id_in("a") != Content.of("1").id_in("a1")
+}
+
+test "half of a surrogate pair in a value is read as U+FFFD" {
+  expect update_from(`{"id":1,"at":1,"email":"a\ud83d"}`).values["email"] == "\"a\u{FFFD}\""
+}
+
 test "any value is applied as it was sent" (value: json.Sample) {
   sent = value.tree().json()
   update = update_from(`{"id":1,"at":1,"tags":` + sent + "}")
