@@ -2,6 +2,7 @@ import json
 import server/access_test { Customer }
 import server/request_search
 import server/scenarios { anonymous }
+import server/two_worlds
 import ./helpers { add_mapping, admin, analyst, mapping, new_sender, rank, replay, with_server }
 
 with scenarios
@@ -69,4 +70,38 @@ test "no route lets a sender see or change what isn't its own" {
 test "no sequence of requests breaks a rule or panics" (seed: request_search.Seed) {
   set_time_limit(5m)
   request_search.run(with_server, seed, set_up_sender)
+}
+
+test "a sender can't tell what another has sent, even by sending the same" {
+  set_time_limit(5m)
+  two_worlds.run(with_server, worlds => {
+    (billing, support) = (new_sender("billing"), new_sender("support"))
+    message = `{"id":"c1","at":1,"plan":"pro"}`
+    outsiders = [support.client, anonymous()]
+    _ = worlds.secretly(owner: analyst(), outsiders, () => billing.send(message))
+    for body in [message, `{"id":"c1","at":0,"plan":"free"}`, `{"id":"c1","at":2,"plan":7}`] {
+      _ = support.send(body)
+    }
+
+    for outsider in outsiders {
+      _ = outsider.post("/inboxes/billing/messages", message)
+      _ = outsider.post("/inboxes/billing/token", "")
+    }
+
+    worlds.also_get(["/record?customer=c1", "/record/sources?customer=c1&field=plan"])
+  })
+}
+
+// The sender can tell which token its inbox has, since the old one stops working.
+test "nothing that an analyst or another sender is sent depends on an inbox's token" {
+  set_time_limit(5m)
+  two_worlds.run(with_server, worlds => {
+    (billing, support) = (new_sender("billing"), new_sender("support"))
+    _ = billing.send(`{"id":"c1","at":1,"plan":"pro"}`)
+    _ = worlds.secretly(
+      owner: billing.client,
+      outsiders: [analyst(), support.client, anonymous()],
+      () => admin().post("/inboxes/billing/token", ""),
+    )
+  })
 }

@@ -79,6 +79,31 @@ fn save(edit state: State, key: MessageKey, body: [u8], content: Content, now: M
   Receipt { id, duplicate, status: status_of(saved), reason: reason_of(saved) }
 }
 
+// Nothing calls this. It proves that a message in another inbox makes no difference to a receipt,
+// which is all that a sender is ever shown.
+pub fn receipt_keeps_secret(
+  state: State,
+  key: MessageKey,
+  body: [u8],
+  now: Moment,
+  secret: (MessageKey, Body, Message),
+) -> Bool fails nothing {
+  claim result
+
+  (other_key, other_body, other_message) = secret
+  if other_key.0 == key.0 { return true }
+  var without_it = copy state, with_it = copy state
+
+  // allow(lost-edit): both states are only for comparing the receipts.
+  with_it.bodies.put(other_key, other_body)
+  with_it.messages.put(other_key, other_message)
+
+  content = Content.of(body)
+
+  // allow(lost-edit): as above.
+  save(edit without_it, key, body, content, now) == save(edit with_it, key, body, content, now)
+}
+
 data UpdateView { customer: Text, event_time: Timestamp, values: Map<Text, RawJson> }
 
 data MessageView is Json {
