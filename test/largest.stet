@@ -47,10 +47,12 @@ fn mapping(customer_path: Text) -> json.Writer {
     .object("fields", fields)
 }
 
+fn value_for(number: Int, field: Int) -> Text { "{number} {field}".pad_end(653, 'v') }
+
 // It fills every field, and its values come to nearly 64 KiB.
 fn full_message(number: Int) -> Text {
   var message = json.object().put("id", "wrong").put("owner", number).put("at", number)
-  for field in 0..most_fields { message = message.put("f{field}", "v".repeat(653)) }
+  for field in 0..most_fields { message = message.put("f{field}", value_for(number, field)) }
   message.finish()
 }
 
@@ -80,6 +82,13 @@ fn main() {
     lane => for number in lane..customers by 10 { send(sender, full_message(number)) },
   )
 
+  // The wrong mapping gives every message to one customer, so the latest has to win among them all.
+  check_record(
+    json.parse(admin.get("/record?customer=wrong").body).root(),
+    customers - 1,
+    version: 1,
+  )
+
   _ = admin.post_json<json.Tree>("/inboxes/big/mappings", mapping("/owner").finish())
   _ = admin.post_json<json.Tree>("/inboxes/big/replay", `{"version":2}`)
   _ = exec.stop(server, :kill, 0s)
@@ -98,11 +107,27 @@ fn main() {
   if exec.stop(server, :term, 10s) is not :exited(0) { panic("the server didn't stop cleanly") }
 }
 
+// Every field has to be from the full message with this number.
+fn check_record(record: json.Node, number: Int, version: Int) {
+  for field in 0..most_fields {
+    shown = record.at("fields").at("f{field}")
+    if shown.at("value").text() != value_for(number, field) { panic("the wrong message won") }
+    if shown.at("mapping_version").int() != version { panic("the wrong mapping read it") }
+  }
+}
+
+// Checks each full message's record on the way.
 fn count_records(admin: web.Client) -> Int {
   var count = 0, from = ""
   loop {
     page = json.parse(admin.get("/records?limit=200&from={from}").body)
-    count += page.at("items").items().count()
+    for record in page.at("items").items() {
+      count += 1
+      if record.at("customer").text().to_int() is some(number) {
+        check_record(record, number, version: 2)
+      }
+    }
+
     from = page.at("next").opt_text() else return count
   }
 }
