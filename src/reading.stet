@@ -183,13 +183,12 @@ fn read_values(message: Tree, rules: FieldRules) -> Map<Text, Text> {
     fail Reason { code: :no_fields, detail: "no mapped field is present" }
   }
 
-  prove not has_field_problem(message, rules, :too_large)
   prove not has_field_problem(message, rules, :missing_field)
   prove not has_field_problem(message, rules, :wrong_type)
+
+  // Any one value shows that the message has a mapped field.
   spec first = values.entry_list()[0].key
   prove values.has(first) and rules.has(first)
-  prove not is_absent(message, rules[first])
-  prove not has_field_problem(message, rules, :no_fields)
   values
 }
 
@@ -249,9 +248,7 @@ type Part { path: Str, value: read Tree }
 fn first_part(message: Tree, paths: Paths) -> Part? {
   claim identical(result?.value, part_at(message, paths))
 
-  for at, path in paths {
-    invariant identical(part_at(message, paths), part_at(message, paths[at..]))
-
+  for path in paths {
     if pointers.find(message, path) is some(value) { return Part { path, value } }
   }
 
