@@ -84,26 +84,56 @@ latest event time, then the inbox whose name sorts last, then the message whose 
 
 ## What's proved and what's tested
 
-Proved:
-- Of the messages found for a field, the one that's chosen is first by rank, event time and the
-  tiebreak. Their order and any repeats make no difference, and looking only at each inbox's latest
-  gives the same choice as looking at them all.
-- No route or replay alters or removes a saved message's body or a saved mapping, or leaves a saved
-  message without an outcome, which is either applied or held with a reason.
-- Whenever an outcome is saved, it carries the version of the mapping that its inbox is using.
-- When a mapping applies a message, that fills at least one field, all that are required, and none
-  that isn't mapped.
+### Proved
 
-Checked on every change, as the server runs:
+**Reading a message** (src/reading.stet, against the rules in src/fitting.stet)
+- A message that fits its mapping is applied. It gives the customer, the event time and the values
+  that are at the mapping's paths, and no other values.
+- Any other message is held, and its reason's `code` is true of it.
+- The claims share some code with what they check, so that's only tested: parsing, normalizing and
+  writing JSON, following one pointer, and reading a time. So is a reason's `detail`.
+
+**What's saved,** by every route and replay (src/state.stet)
+- A message's id is made from its inbox and its saved body, and its outcome is what its version of
+  the mapping reads from that body. When the outcome is saved, that's the version in use.
+- Every saved message has an outcome. Its body and its time of arrival are never altered or removed,
+  and nor is a saved mapping.
+- An inbox is never removed, and only ever switches to a saved mapping.
+- These cover what this version of the program saves. Nothing checks the messages that an earlier
+  version read, and the proofs assume that the store keeps rows as it says.
+
+**Receiving** (src/messages.stet)
+- A new message is saved with the bytes that it came with, and a repeat changes nothing. The receipt
+  says which it was, and gives the saved status and reason.
+- A message in another inbox makes no difference to that receipt.
+- These are about the function that the route calls. That the route passes it the request's body and
+  sends its receipt is only tested, and so is which bodies share an id.
+
+**A record** (src/records.stet, src/candidates.stet and src/precedence.stet)
+- It has each field that an applied message fills for that customer, and no others.
+- Each field names the message that's first, of all those saved, by that field's ranks, the event
+  time and the tiebreak. It shows that message's value, event time, rank and mapping version.
+- Two servers that have read the same messages alike, and have the same ranks, show the same values
+  and sources, whenever those messages came.
+- All three take it as given that the store's index answers one lookup, `last_fill`, correctly,
+  since a proof can't see into an index on disk. The keys that go into the index are proved, and its
+  answers are only tested. The proofs end at the record, before a route writes it as JSON.
+
+### Checked on every change, as the server runs
+
 - Only an administrator changes inboxes, mappings and ranks, and only an inbox's own sender adds to
   its history.
 - An inbox can't switch mappings without a replay, and a replay can't end with a message unread.
 
-Only tested:
-- Recognizing repeats, reading the right values from a message, finding each inbox's latest message
-  for a field, and showing the value with its source. The whole server is compared with a plain
-  model, under shuffled and repeated messages, new ranks, replays and crashes.
-- That acknowledged messages and replays survive crashes, power failures and disk faults, in
-  simulation.
-- Signing in, and who may read.
+### Only tested
+
+- The whole server is compared with a plain model, under shuffled, repeated, respelled and flawed
+  messages, new ranks, crashes, and replays that change the customer, the event time or the fields.
+  That compares receipts, histories, previews, records, each field's sources, and which messages are
+  held and why. Which items a list has, their order and its pages aren't proved.
+- The index's answers, against a search of a plain list, and on the built server's files.
+- That a replay finishes. That acknowledged messages and replays survive crashes, power failures and
+  disk faults, in simulation.
+- Signing in, and who may read. That no reply tells a sender what another has sent, or an analyst
+  anything about a sender's token.
 - The largest mapping and messages, on the built server.

@@ -68,6 +68,7 @@ pub spec fn value_at(message: Tree, rule: FieldRule) -> Text? {
   if part_at(message, rule.paths) is some(part) { json_of(part) } else { none }
 }
 
+// The result is optional so that a proof needn't show that writing JSON returns.
 fn json_of(part: Tree) -> Text? { part.json() }
 
 pub spec fn size_of(message: Tree, rules: [MapEntry<Name, FieldRule>]) -> Int {
