@@ -34,6 +34,17 @@ test "a mistake in a mapping is refused, with where it is" {
   })
 }
 
+test "a mapping with 100 fields, each with 8 long paths, can be saved" {
+  under = "/data/object/customer_details/billing_information/primary_contact/postal_address"
+  paths = json.encode(List.filled_by(8, at => "{under}/line_{at}"))
+  fields = List.filled_by(98, at => "\"field_{at}\":\{\"paths\":{paths},\"type\":\"text\"},")
+  large = mapping().replace(`"fields":{`, `"fields":{` + fields.join(""))
+  with_server(() => {
+    expect create_inbox("billing", large).status() == 201
+    expect admin().post("/inboxes/billing/mappings", large).status() == 201
+  })
+}
+
 test "a new mapping gets the next version, and isn't in use yet" {
   with_server(() => {
     _ = create_inbox("billing")
