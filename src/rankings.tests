@@ -23,3 +23,14 @@ test "a rank has to be in range, and for an inbox that exists" {
     expect analyst().get("/rankings").int_at("items.size") == 0
   })
 }
+
+test "a thousand inboxes with the longest names can be ranked" {
+  set_time_limit(120s)
+  names = List.filled_by(1000, number => "{number}".pad_end(64, 'i'))
+  ranks = json.encode(Map.of(names, name => (copy name, 1_000_000)))
+  with_server(() => {
+    for name in names { _ = create_inbox(name) }
+    expect rank("email", ranks).status() == 200
+    expect analyst().get("/rankings").json_at("items.0.ranks") == ranks
+  })
+}

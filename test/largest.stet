@@ -32,12 +32,16 @@ fn client(token: Str) -> web.Client {
 
 fn rule(paths: List<Text>) -> json.Writer { json.object().put("paths", paths) }
 
-// Each field is found at the last of the eight paths that it may have.
+fn field_name(field: Int) -> Text { "f{field}".pad_end(64, 'x') }
+
+// Each field is found at the last of the eight paths that it may have. The others are as long as a
+// path may be.
 fn mapping(customer_path: Text) -> json.Writer {
   var fields = json.object()
   for field in 0..most_fields {
-    paths = List.filled_by(8, at => if at < 7 { "/absent{at}" } else { "/f{field}" })
-    fields = fields.object("f{field}", rule(paths).put("type", "json"))
+    paths =
+      List.filled_by(8, at => if at < 7 { "/absent{at}".pad_end(256, 'x') } else { "/f{field}" })
+    fields = fields.object(field_name(field), rule(paths).put("type", "json"))
   }
 
   json
@@ -102,7 +106,9 @@ fn main() {
 
   if count_records(admin) != customers + 1 { panic("a record is missing, or one was left behind") }
   long = json.parse(admin.get("/record?customer=long").body)
-  if long.at("fields").at("f0").at("value").json() != deepest_value() { panic("a value changed") }
+  if long.at("fields").at(field_name(0)).at("value").json() != deepest_value() {
+    panic("a value changed")
+  }
 
   if exec.stop(server, :term, 10s) is not :exited(0) { panic("the server didn't stop cleanly") }
 }
@@ -110,7 +116,7 @@ fn main() {
 // Every field has to be from the full message with this number.
 fn check_record(record: json.Node, number: Int, version: Int) {
   for field in 0..most_fields {
-    shown = record.at("fields").at("f{field}")
+    shown = record.at("fields").at(field_name(field))
     if shown.at("value").text() != value_for(number, field) { panic("the wrong message won") }
     if shown.at("mapping_version").int() != version { panic("the wrong mapping read it") }
   }

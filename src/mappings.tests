@@ -1,0 +1,44 @@
+import json
+import server/scenarios
+import ./helpers { admin, analyst, create_inbox, with_server }
+
+fn most(is_allowed: fn(Size) -> Bool) -> Size {
+  var size: Size = 1
+  while is_allowed(size + 1) { size += 1 }
+  size
+}
+
+// No character takes more room in JSON than a control character does.
+fn path_of(size: Size) -> Text { "/".pad_end(size, '\u{1}') }
+
+fn fields_of(count: Size, rule: FieldRule) -> Map<Name, FieldRule> {
+  longest = most(size => Name.of("f".repeat(size)) is not none)
+  var fields = Map<Name, FieldRule>()
+  for number in 0..count { fields["{number}".pad_end(longest, 'f')] = rule }
+  fields
+}
+
+// This asks the types for their limits, so it grows if one of them is raised.
+fn largest_mapping() -> Mapping {
+  path: Pointer = path_of(most(size => Pointer.of(path_of(size)) is not none))
+  paths: Paths = List.filled(most(count => Paths.of(List.filled(count, path)) is not none), path)
+  rule = FieldRule { paths, kind: :boolean }
+  not_after = Timestamp.parse("9999-12-31T23:59:59.999999999Z")
+  Mapping {
+    customer: CustomerRule { paths },
+    event_time: TimeRule { paths, format: :unix_milliseconds, not_after },
+    fields: fields_of(most(count => FieldRules.of(fields_of(count, rule)) is not none), rule),
+  }
+}
+
+test "the largest mapping that the types allow is saved whole, by either route" with scenarios {
+  set_time_limit(120s)
+  largest = json.encode(largest_mapping())
+  with_server(() => {
+    expect create_inbox("billing", json.pretty(largest)).status() == 201
+    expect admin().post("/inboxes/billing/mappings", json.pretty(largest)).status() == 201
+    for version in 1..=2 {
+      expect analyst().get("/inboxes/billing/mappings/{version}").body == largest
+    }
+  })
+}
