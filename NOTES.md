@@ -53,5 +53,6 @@
 - A replay reads only the messages that another version of the mapping read. So after an upgrade
   that changes how messages are read, save the mapping again and replay that version.
 - A customer has a record only while some applied message names them, so a replay can remove one.
-- A body over 1 MiB is refused with 413, and isn't held. Senders have no quota. If the disk is full,
-  a new message is refused with 507.
+- A message over 1 MiB is refused with 413, and isn't held. Senders have no quota. If the disk is
+  full, a new message is refused with 507.
+- A request that saves a mapping or a field's ranks may be up to 2 MiB, which any valid mapping fits.

@@ -15,10 +15,16 @@ import ./records
 import ./replay
 import ./state { database }
 
+// The largest mapping takes 1.3 MB as JSON. This also has room to rank over 25,000 inboxes.
+const setting_up = http.Options { max_body: 2 << 20 }
+
 fn add_routes(edit router: http.Router<Text>) {
-  inboxes.add_routes(edit router)
+  router.with(setting_up, group => {
+    inboxes.add_routes(edit group)
+    rankings.add_routes(edit group)
+  })
+
   messages.add_routes(edit router)
-  rankings.add_routes(edit router)
   records.add_routes(edit router)
   replay.add_routes(edit router)
   router.health("/healthz", () => true)
