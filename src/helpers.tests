@@ -5,10 +5,11 @@ import ./main
 const admin_token = "the-administrators-test-token"
 const analyst_token = "the-analysts-test-token"
 
-pub fn with_server(scene: fn()) {
-  tokens: List<Text> = ["ADMIN_TOKENS=ada:{admin_token}", "ANALYST_TOKENS=ann:{analyst_token}"]
-  scenarios.run(main.main, settings: tokens, scene)
+pub fn tokens() -> List<Text> {
+  ["ADMIN_TOKENS=ada:{admin_token}", "ANALYST_TOKENS=ann:{analyst_token}"]
 }
+
+pub fn with_server(scene: fn()) { scenarios.run(main.main, settings: tokens(), scene) }
 
 pub fn bearer(name: Str, token: Str) -> TestClient {
   as_user(name).with_header("authorization", "Bearer {token}")

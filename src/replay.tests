@@ -1,9 +1,12 @@
 import tasks
+import server/rules
+import server/saved_state_disk
 import server/scenarios { becomes_true, kill, set_disk_fault, start }
 import ./helpers {
   TestSender, add_mapping, admin, analyst, await_replay, mapping, new_sender, rank, replay,
   with_server,
 }
+import ./main
 
 with scenarios
 
@@ -84,6 +87,36 @@ test "a replay needs an inbox and a mapping that exist" {
     }
 
     expect replay("billing", 1).int_at("left_to_replay") == 0
+  })
+}
+
+fn hold_every_message() {
+  with saved_state.Store = saved_state_disk.open(database) {
+    database.change(rules.no_caller(), (state, _) => {
+      reason = reading.Reason { code: :invalid_event_time, detail: "/at isn't a time" }
+      for key in state.messages.all().keys() {
+        _ = state.messages.update(key, message => { message.outcome = :held(reason) })
+      }
+    })
+  }
+}
+
+// Starts the server on data in which an earlier release has wrongly held every message.
+fn main_after_an_upgrade() -> u8 {
+  hold_every_message() catch _ { panic("the data couldn't be changed") }
+  main.main()
+}
+
+test "a replay of the version in use applies what an earlier release wrongly held" {
+  scenarios.run(main_after_an_upgrade, settings: helpers.tokens(), () => {
+    _ = new_sender("billing").send(`{"id":"c1","at":0.0000001,"email":"a@example.com"}`)
+    kill()
+    start([])
+    expect held() == 1
+
+    expect replay("billing", 1).status() == 202
+    await_replay("billing")
+    expect held() == 0 and email() == "a@example.com"
   })
 }
 
