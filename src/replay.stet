@@ -13,7 +13,7 @@ import ./access { Admin }
 import ./inboxes
 import ./names { Name }
 import ./reading { Content }
-import ./state { MessageKey, Replay, State, database }
+import ./state { Inbox, MessageKey, Replay, State, database }
 
 pub fn add_routes(edit router: http.Router<Text>) {
   router.write("POST /inboxes/:inbox/replay", start_replay)
@@ -25,16 +25,21 @@ data Wanted is Json { version: Int }
 
 fn start_replay(admin: Admin, request: Request, inbox: Name, wanted: Wanted) -> Response {
   database.write(request, admin, (state, tx) => {
-    var row = error.found(state.inboxes.get(inbox))
-    if not state.mappings.has((inbox, wanted.version)) {
-      fail error.bad_request("the inbox has no mapping with that version", code: "unknown_version")
-    }
-
-    row.mapping_version = wanted.version
-    state.inboxes.put(inbox, row)
-    state.replays.put(inbox, Replay { due: tx.now })
+    row = begin(edit state, inbox, wanted.version, tx.now)
     http.json_of(202, inboxes.view_of(state, inbox, row))
   })
+}
+
+fn begin(edit state: State, inbox: Str, version: Int, now: Moment) -> Inbox {
+  var row = error.found(state.inboxes.get(inbox))
+  if not state.mappings.has((inbox, version)) {
+    fail error.bad_request("the inbox has no mapping with that version", code: "unknown_version")
+  }
+
+  row.mapping_version = version
+  state.inboxes.put(inbox, row)
+  state.replays.put(inbox, Replay { due: now })
+  row
 }
 
 // One step ends after this many messages, or this many bytes of them.

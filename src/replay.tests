@@ -7,6 +7,8 @@ import ./helpers {
   with_server,
 }
 import ./main
+import ./mappings { Mapping }
+import ./state { Body, Message }
 
 with scenarios
 
@@ -175,4 +177,61 @@ test "a message that races with a replay ends up read by the new mapping" {
     await_replay("billing")
     expect email() == "a@example.com" and held() == 0
   })
+}
+
+// ## Replays of any saved data
+
+type Version = Int where 1 <= it <= 3
+type Count = Int where 0 <= it <= 120  // A replay of this many takes three steps.
+
+// `misread` saves wrong outcomes, as an earlier release might have.
+type Event = replay(Version) | step | misread(applied: Bool)
+
+fn inbox_with(count: Count) -> State {
+  var state = State {}
+  state.inboxes.insert("billing", Inbox { mapping_version: 1, token_hash: "hash" })
+  for at, path in ["/email", "/mail", "/absent"] {
+    state.mappings.insert(("billing", at + 1), json.decode<Mapping>(mapping(path)))
+  }
+
+  for id in 0..count {
+    body = json.object().put("id", id).put("at", 1).put("email", "a").put("mail", "b").finish()
+    outcome = reading.outcome_of(Content.of(body), json.decode<Mapping>(mapping()))
+    message = Message { received_at: Moment.epoch(), mapping_version: 1, outcome }
+    state.bodies.insert(("billing", "{id}"), Body { bytes: body.into_bytes() })
+    state.messages.insert(("billing", "{id}"), message)
+  }
+
+  state
+}
+
+fn undergo(edit state: State, event: Event) {
+  var tx = saved_state.fake_tx("", Moment.epoch())
+  match event {
+    :replay(version) => _ = begin(edit state, "billing", version, tx.now)
+    :step => if state.replays.has("billing") { step(edit state, edit tx, "billing") }
+    :misread(applied) => {
+      body = if applied { `{"id":"wrong","at":1,"plan":"wrong"}` } else { "wrong" }
+      wrong = reading.outcome_of(Content.of(body), json.decode<Mapping>(mapping()))
+      for key in state.messages.all().keys() {
+        _ = state.messages.update(key, message => { message.outcome = wrong })
+      }
+    }
+  }
+}
+
+test "whatever was saved before, a replay ends with each message as its mapping reads it" (
+  count: Count,
+  earlier: List<Event>,
+  version: Version,
+) {
+  set_time_limit(120s)
+  var state = inbox_with(count)
+  for event in earlier + [:replay(version), :step, :step, :step] { undergo(edit state, event) }
+  expect not state.replays.has("billing") and state.left_to_replay("billing") == 0
+
+  wanted = state.mappings.get(("billing", version)) else panic("it was saved")
+  for (key, body) in state.bodies.all().to_list() {
+    expect state.messages.get(key)?.outcome == reading.outcome_of(Content.of(body.bytes), wanted)
+  }
 }
