@@ -50,8 +50,8 @@
   negative or past the year 9999.
 - During a replay, new messages are read by the new mapping, and a record may mix values from both.
   Each value shows its `mapping_version`.
-- A replay reads only the messages that another version of the mapping read. So after an upgrade
-  that changes how messages are read, save the mapping again and replay that version.
+- Each replay reads all of the inbox's messages, even if it names the version in use. An upgrade
+  reads none, so after one that changes how messages are read, replay each inbox.
 - A customer has a record only while some applied message names them, so a replay can remove one.
 - A message over 1 MiB is refused with 413, and isn't held. Senders have no quota. If the disk is
   full, a new message is refused with 507.

@@ -9,7 +9,7 @@ import ./access { Analyst, Sender }
 import ./names { Name }
 import ./paging { Listing, Paging }
 import ./reading { Content, Outcome, Reason }
-import ./state { Body, Message, MessageKey, State, database }
+import ./state { Body, Inbox, Message, MessageKey, State, database }
 
 // A sender that hangs up may never try again, so its message is saved even then.
 const receiving = http.Options { max_body: 1 << 20, cpu: 1s, slow: :finish }
@@ -69,10 +69,15 @@ fn save(edit state: State, key: MessageKey, body: [u8], content: Content, now: M
   (inbox, id) = key
   duplicate = state.bodies.has(key)
   if not duplicate {
-    (mapping_version, mapping) = state.mapping_in_use(inbox)
+    (Inbox { mapping_version, replay_number, .. }, mapping) = state.mapping_in_use(inbox)
     outcome = reading.outcome_of(content, mapping)
     state.bodies.insert(key, Body { bytes: copy body })
-    state.messages.insert(key, Message { received_at: now, mapping_version, outcome })
+    state.messages.insert(key, Message {
+      received_at: now,
+      mapping_version,
+      outcome,
+      replay_number,
+    })
   }
 
   saved = (state.messages.get(key) else panic("every message is applied or held")).outcome
@@ -118,7 +123,7 @@ data MessageView is Json {
 
 fn view_of(key: MessageKey, message: Message) -> MessageView {
   (inbox, id) = key
-  Message { received_at, mapping_version, outcome } = message
+  Message { received_at, mapping_version, outcome, .. } = message
   MessageView {
     inbox,
     id,

@@ -1,8 +1,8 @@
 // Switches an inbox to another mapping, and reads its history again by that mapping.
 //
 // The work is done in the background, in small changes, so that senders aren't held up. It keeps no
-// place of its own: what's left is whichever messages another version read. So a replay goes on
-// after a crash, and one can be started while another is running.
+// place of its own: what's left is whichever messages were last read before it began. So a replay
+// goes on after a crash, and one can be started while another is running.
 import error
 import json { Json }
 import server/http { Request, Response }
@@ -36,6 +36,9 @@ fn begin(edit state: State, inbox: Str, version: Int, now: Moment) -> Inbox {
     fail error.bad_request("the inbox has no mapping with that version", code: "unknown_version")
   }
 
+  // Even a message that this version has read is read again, since an earlier release of the
+  // program may have read it differently.
+  row.replay_number += 1
   row.mapping_version = version
   state.inboxes.put(inbox, row)
   state.replays.put(inbox, Replay { due: now })
@@ -47,16 +50,17 @@ const step_messages = 50
 const step_bytes = 1 << 18
 
 fn step(edit state: State, edit tx: Tx, inbox: Str) {
-  (version, mapping) = state.mapping_in_use(inbox)
+  (row, mapping) = state.mapping_in_use(inbox)
   var bytes = 0
-  for (_, id) in next_to_replay(state, inbox, version) {
+  for (_, id) in next_to_replay(state, inbox, row) {
     if bytes >= step_bytes { break }
     key = (copy inbox, copy id)
     body = state.bodies.get(key) else panic("a message is never removed")
     bytes += body.bytes.size
 
     var message = state.messages.get(key) else panic("an indexed message is there")
-    message.mapping_version = version
+    message.mapping_version = row.mapping_version
+    message.replay_number = row.replay_number
     message.outcome = reading.outcome_of(Content.of(body.bytes), mapping)
     state.messages.put(key, message)
   }
@@ -69,9 +73,10 @@ fn step(edit state: State, edit tx: Tx, inbox: Str) {
 }
 
 // The version in use may be an old one, if the administrator has gone back to it.
-fn next_to_replay(state: State, inbox: Str, version: Int) -> List<MessageKey> {
-  older = state.messages.all_by(it => it.version).under(inbox).before((inbox, version))
-  newer = state.messages.all_by(it => it.version).under(inbox).after((inbox, version))
+fn next_to_replay(state: State, inbox: Str, row: Inbox) -> List<MessageKey> {
+  done = (copy inbox, row.mapping_version, row.replay_number)
+  older = state.messages.all_by(it => it.read_by).under(inbox).before(done)
+  newer = state.messages.all_by(it => it.read_by).under(inbox).after(done)
   keys = older.limit(step_messages).keys()
   if keys.is_empty() { newer.limit(step_messages).keys() } else { keys }
 }

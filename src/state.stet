@@ -9,8 +9,8 @@ import ./precedence { Ranks }
 import ./reading { Outcome, Update }
 
 // `mapping_version` says which of the inbox's mappings is in use, and `token_hash` is of the token
-// that its sender has.
-pub data Inbox { mapping_version: Int, token_hash: Text }
+// that its sender has. `replay_number` counts the replays that have been started.
+pub data Inbox { mapping_version: Int, token_hash: Text, replay_number: Int = 0 }
 
 pub data InboxIndexes { token: store.Index<Text> }
 
@@ -35,8 +35,14 @@ pub type MessageKey = (Text, Text)
 // A message as it first arrived.
 pub data Body { bytes: List<u8> }
 
-// What the mapping with this version made of a message.
-pub data Message { received_at: Moment, mapping_version: Int, outcome: Outcome }
+// What the mapping with this version made of a message. `replay_number` is what its inbox's was
+// at the time.
+pub data Message {
+  received_at: Moment,
+  mapping_version: Int,
+  outcome: Outcome,
+  replay_number: Int = 0,
+}
 
 // A customer, a field, an inbox and an event time.
 type FillKey = (Text, Text, Text, Timestamp)
@@ -49,9 +55,9 @@ spec fn is_fill_of(fill: FillKey, inbox: Str, update: Update) -> Bool {
 }
 
 pub data MessageIndexes {
-  arrival: store.Index<(Text, Moment)>,  // by inbox and when it was received
-  held: store.Index<(Text, Moment)>,     // the same, for the holding area
-  version: store.Index<(Text, Int)>,     // by inbox and the mapping that read it
+  arrival: store.Index<(Text, Moment)>,    // by inbox and when it was received
+  held: store.Index<(Text, Moment)>,       // the same, for the holding area
+  read_by: store.Index<(Text, Int, Int)>,  // by inbox, mapping version and replay number
 
   // By customer, field, inbox and event time, and then as in any index by the message's key. The
   // records are read from this.
@@ -69,7 +75,7 @@ MessageIndexes is store.Indexes<MessageKey, Message> {
 
     (inbox, _) = key
     @arrival.add((inbox, message.received_at))
-    @version.add((inbox, message.mapping_version))
+    @read_by.add((inbox, message.mapping_version, message.replay_number))
     match message.outcome {
       :held(_) => @held.add((inbox, message.received_at))
       :applied(update) => for field, _ in update.values {
@@ -101,16 +107,18 @@ pub State is store.Tables
 
 pub const database = saved_state.Database<State>.new()
 
-// Returns the mapping that an inbox is using, and its version.
-pub fn State.mapping_in_use(self, inbox: Str) -> (Int, Mapping) {
-  version = (@inboxes.get(inbox) else panic("an inbox is never removed")).mapping_version
-  (version, @mappings.get((inbox, version)) else panic("an inbox uses a saved mapping"))
+// Returns an inbox's row, and the mapping that it's using.
+pub fn State.mapping_in_use(self, inbox: Str) -> (Inbox, Mapping) {
+  row = @inboxes.get(inbox) else panic("an inbox is never removed")
+  mapping = @mappings.get((inbox, row.mapping_version)) else panic("an inbox uses a saved mapping")
+  (row, mapping)
 }
 
-// Counts an inbox's messages that were read by some other mapping than the one in use.
+// Counts an inbox's messages that haven't been read since its latest replay was started.
 pub fn State.left_to_replay(self, inbox: Str) -> Int {
-  version = (@inboxes.get(inbox) else panic("an inbox is never removed")).mapping_version
-  @messages.count_under(inbox) - @messages.count_by(it => it.version, (inbox, version))
+  row = @inboxes.get(inbox) else panic("an inbox is never removed")
+  done = @messages.count_by(it => it.read_by, (inbox, row.mapping_version, row.replay_number))
+  @messages.count_under(inbox) - done
 }
 
 fn State.will_be_up_to_date(self, inbox: Str) -> Bool {
@@ -186,6 +194,7 @@ pub State is saved_state.Stored {
 
     by_mapping_in_use = messages.all_changes(before.messages, ((inbox, _), _, new) => {
       new?.mapping_version == inboxes.get(inbox)?.mapping_version
+        and new?.replay_number == inboxes.get(inbox)?.replay_number
     })
 
     kept_version = tx.keeps_rule("a message is read by the mapping in use", by_mapping_in_use)

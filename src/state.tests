@@ -96,7 +96,8 @@ test "a message keeps the time that it arrived" {
 }
 
 test "a message is read by the mapping in use" {
-  expect refusal("", state => state.messages.put(saved, held_message(2)))
+  wrong = each(held_message(2), Message { ..held_message(1), replay_number: 1 })
+  expect refusal("", state => state.messages.put(saved, wrong))
     == "a message is read by the mapping in use"
 }
 
