@@ -49,7 +49,7 @@ An administrator may also do all that an analyst may.
 | Administrator | `POST /inboxes` | Creates an inbox from `name` and `mapping`, and shows its token once |
 | | `POST /inboxes/:inbox/token` | Replaces the sender's token |
 | | `POST /inboxes/:inbox/mappings` | Saves a mapping as the next `version`, without using it yet |
-| | `POST /inboxes/:inbox/replay` | Switches to `version`, even an older one, and reads the history again in the background |
+| | `POST /inboxes/:inbox/replay` | Switches to `version`, even an older one or the one in use, and reads the whole history again in the background |
 | | `PUT /rankings/:field` | Sets the `ranks` of inboxes for a field, which apply at once |
 | Analyst | `GET /record?customer=ID` | One record, with the message behind each value. Percent-encode the id |
 | | `GET /record/sources?customer=ID&field=NAME` | Every value that the field was offered |
@@ -94,13 +94,16 @@ latest event time, then the inbox whose name sorts last, then the message whose 
   writing JSON, following one pointer, and reading a time. So is a reason's `detail`.
 
 **What's saved,** by every route and replay (src/state.stet)
-- A message's id is made from its inbox and its saved body, and its outcome is what its version of
-  the mapping reads from that body. When the outcome is saved, that's the version in use.
+- A message's outcome is what its version of the mapping reads from its saved body. When the outcome
+  is saved, that's the version in use.
+- Its id is the one that `id_in` gives for its inbox and that body. That different messages get
+  different ids, so that none is taken for a repeat, is only tested.
 - Every saved message has an outcome. Its body and its time of arrival are never altered or removed,
   and nor is a saved mapping.
 - An inbox is never removed, and only ever switches to a saved mapping.
-- These cover what this version of the program saves. Nothing checks the messages that an earlier
-  version read, and the proofs assume that the store keeps rows as it says.
+- These cover what this release saves, whatever an earlier one left. A message that an earlier one
+  read keeps its outcome until its inbox is replayed. The proofs assume that the store keeps rows as
+  it says.
 
 **Receiving** (src/messages.stet)
 - A new message is saved with the bytes that it came with, and a repeat changes nothing. The receipt
@@ -132,8 +135,9 @@ latest event time, then the inbox whose name sorts last, then the message whose 
   That compares receipts, histories, previews, records, each field's sources, and which messages are
   held and why. Which items a list has, their order and its pages aren't proved.
 - The index's answers, against a search of a plain list, and on the built server's files.
-- That a replay finishes. That acknowledged messages and replays survive crashes, power failures and
-  disk faults, in simulation.
+- That a replay finishes, and that it reads every message again even by the version in use.
+- That acknowledged messages and replays survive crashes, power failures and disk faults, in
+  simulation.
 - Signing in, and who may read. That no reply tells a sender what another has sent, or an analyst
   anything about a sender's token.
 - The largest mapping and messages, on the built server.

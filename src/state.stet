@@ -138,6 +138,20 @@ pub spec fn State.is_read_right(self) -> Bool {
   }
 }
 
+// The same for just what one change saves, so it holds even beside messages that an earlier release
+// misread. A message that's read again keeps the id that it had.
+spec fn saves_right(before: State, after: State) -> Bool {
+  every key: MessageKey {
+    if after.messages.row(key) is some(message)
+        and not identical(before.messages.row(key), some(message)) {
+      after.bodies.row(key) is some(body)
+        and after.mappings.row((key.0, message.mapping_version)) is some(mapping)
+        and (before.messages.row(key) is not none or reading.has_id(key.0, body.bytes, key.1))
+        and reading.reads_as(body.bytes, mapping, message.outcome)
+    }
+  }
+}
+
 pub proof fn new_state_is_read_right() { claim State {}.is_read_right() }
 
 pub State is saved_state.Stored {
@@ -206,8 +220,9 @@ pub State is saved_state.Stored {
     ) and replays.all_changes(before.replays, (inbox, _, _) => after.will_be_up_to_date(inbox))
     tx.guard_rule("a replay runs until it has read every message", none_left)
 
-    // This has no guard, which would have to parse each message a second time.
+    // These have no guard, which would have to parse each message a second time.
     if not tx.skips_proof {
+      proved require saves_right(before, after)
       proved require if before.is_read_right() { after.is_read_right() }
     }
   }
