@@ -1,8 +1,10 @@
 // Each of these runs many times, with a different crash, power loss, full disk or failed sync.
 import json
 import tasks
-import server/scenarios { Reply, power_loss, start, wait }
-import ./helpers { add_mapping, analyst, await_replay, mapping, new_sender, replay, with_server }
+import server/scenarios { Reply, main_host, power_loss, start, wait }
+import ./helpers {
+  add_mapping, admin, analyst, await_replay, mapping, new_sender, replay, with_server,
+}
 
 with scenarios
 
@@ -54,5 +56,26 @@ test "whatever fails, a replay either never began or finishes by itself" {
     } else {
       expect reply.end is not :status(202) and inbox.int_at("held") == 3
     }
+  })
+}
+
+// `set_disk_fault(:full)` would also fail writes to the store's reserve, so that nothing could save
+// a token.
+test "a full disk refuses a new message, but not a repeat, a read or a new token" {
+  with_server(() => {
+    billing = new_sender("billing")
+    _ = billing.send(old_plan)
+    main_host().edit_disk(disk => { disk.free_bytes = 0 })
+    expect billing.send(new_plan.pad_end(1 << 20)).status() == 507
+    expect billing.send(old_plan).status() == 200
+    expect analyst().get("/record?customer=c1").text_at("fields.plan.value") == "free"
+
+    token = admin().post("/inboxes/billing/token", "").text_at("token")
+    expect billing.send(old_plan).status() == 401
+
+    main_host().edit_disk(disk => { disk.free_bytes = 1_000_000_000 })
+    wait(1m)
+    renewed = helpers.bearer("billing", token)
+    expect renewed.post("/inboxes/billing/messages", new_plan).status() == 201
   })
 }

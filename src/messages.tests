@@ -45,6 +45,15 @@ test "a body that isn't even text is held, and kept exactly" {
   })
 }
 
+test "a message over 1 MiB is refused, and isn't held" {
+  with_server(() => {
+    billing = new_sender("billing")
+    expect billing.send(fits.pad_end((1 << 20) + 1)).status() == 413
+    expect analyst().get("/inboxes/billing").int_at("messages") == 0
+    expect billing.send(fits.pad_end(1 << 20)).text_at("status") == "applied"
+  })
+}
+
 test "a repeat is recognized however it's spelled, but only in the same inbox" {
   with_server(() => {
     billing = new_sender("billing")

@@ -27,6 +27,45 @@ test "a message gives a customer, a time and the fields that it has" {
   expect update.values.values() == ["9007199254740993", "true", `["a"]`]
 }
 
+test "an event in a payment provider's usual shape is read" {
+  rules = json.decode_strict<Mapping>(`
+    {
+      "customer": {"paths": ["/data/object/id"]},
+      "event_time": {"paths": ["/created"], "format": "unix_seconds"},
+      "fields": {
+        "name": {"paths": ["/data/object/name"], "type": "text", "required": true},
+        "phone": {"paths": ["/data/object/phone"], "type": "text"},
+        "city": {"paths": ["/data/object/address/city"], "type": "text"},
+        "locale": {"paths": ["/data/object/preferred_locales/0"], "type": "text"},
+        "balance": {"paths": ["/data/object/balance"], "type": "number"}
+      }
+    }
+    `)
+
+  event = `
+    {
+      "id": "evt_1NG8Du2eZvKYlo2CUI79vXWy", "object": "event", "api_version": "2022-11-15",
+      "created": 1686089970, "livemode": false, "pending_webhooks": 1, "type": "customer.updated",
+      "request": {"id": null, "idempotency_key": null},
+      "data": {
+        "object": {
+          "id": "cus_NffrFeUfNV2Hib", "object": "customer", "address": null, "balance": -500,
+          "created": 1680893993, "metadata": {}, "name": "Zo\u00eb Rosen", "phone": null,
+          "preferred_locales": ["fr-CA", "en"]
+        },
+        "previous_attributes": {"name": "Zoe Rosen", "address": {"city": "Laval"}}
+      }
+    }
+    `
+
+  update = read_update(Content.of(event), rules)
+  expect update.customer == "cus_NffrFeUfNV2Hib" and "{update.event_time}" == "2023-06-06T22:19:30Z"
+
+  // The address is null, so there's no city to read.
+  expect update.values.keys() == ["name", "phone", "locale", "balance"]
+  expect update.values.values() == [`"Zoë Rosen"`, "null", `"fr-CA"`, "-500"]
+}
+
 test "the first path that's there is read, even if it's null" {
   expect update_from(`{"id":1,"at":1,"email":"old"}`).values["email"] == `"old"`
   both = `{"id":1,"at":1,"email":"old","contact":{"email":null}}`

@@ -65,6 +65,21 @@ test "a replay moves a message to the right customer, and leaves no record behin
   })
 }
 
+test "a time far in the future beats every sender of its rank, until a replay holds it" {
+  with_server(() => {
+    billing = new_sender("billing")
+    _ = billing.send(`{"id":"c1","at":17000000000,"email":"from 2508"}`)
+    _ = billing.send(`{"id":"c1","at":1800000000,"email":"billing's"}`)
+    _ = new_sender("support").send(`{"id":"c1","at":1800000001,"email":"support's"}`)
+    expect email() == "from 2508"
+
+    limited = mapping().replace(`"format"`, `"not_after":"2100-01-01T00:00:00Z","format"`)
+    _ = replay("billing", add_mapping("billing", limited))
+    await_replay("billing")
+    expect email() == "support's" and held() == 1
+  })
+}
+
 test "a preview shows what a replay would do, and changes nothing" {
   with_server(() => {
     id = new_sender("billing").send(`{"id":"c1","at":10,"mail":"a@example.com"}`).text_at("id")
