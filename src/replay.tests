@@ -1,7 +1,7 @@
 import tasks
 import server/rules
 import server/saved_state_disk
-import server/scenarios { becomes_true, kill, set_disk_fault, start }
+import server/scenarios { becomes_true, kill, move_clock, set_disk_fault, start }
 import ./helpers {
   TestSender, add_mapping, admin, analyst, await_replay, mapping, new_sender, rank, replay,
   with_server,
@@ -150,6 +150,23 @@ test "a long replay goes on after a crash" {
     start([])
     await_replay("billing")
     expect held() == 0 and analyst().get("/records?limit=200").int_at("items.size") == 150
+  })
+}
+
+test "a replay goes on when the machine's clock is set back" {
+  with_server(() => {
+    send_many(new_sender("billing"), 3 * step_messages)
+    version = add_mapping("billing", mapping("/mail"))
+    set_disk_fault(:slow(1s))
+    _ = replay("billing", version)
+    expect becomes_true(1m, () => held() < 3 * step_messages) and held() > 0
+
+    kill()
+    move_clock(-1h)
+    set_disk_fault(:ok)
+    start([])
+    await_replay("billing")
+    expect held() == 0
   })
 }
 
