@@ -237,8 +237,8 @@ fn inbox_with(count: Count) -> State {
   state
 }
 
-fn undergo(edit state: State, event: Event) {
-  var tx = saved_state.fake_tx("", Moment.epoch())
+fn undergo(edit state: State, event: Event, now: Moment = Moment.epoch()) {
+  var tx = saved_state.fake_tx("", now)
   match event {
     :replay(version) => _ = begin(edit state, "billing", version, tx.now)
     :step => if state.replays.has("billing") { step(edit state, edit tx, "billing") }
@@ -265,5 +265,20 @@ test "whatever was saved before, a replay ends with each message as its mapping 
   wanted = state.mappings.get(("billing", version)) else panic("it was saved")
   for (key, body) in state.bodies.all().to_list() {
     expect state.messages.get(key)?.outcome == reading.outcome_of(Content.of(body.bytes), wanted)
+  }
+}
+
+type Hours = Int where 0 <= it <= 1_000_000
+
+// A step that's due by the first hour of 1970 is due however far the clock is set back.
+test "whatever the clock has said, a replay's next step is due" (
+  count: Count,
+  events: List<(Event, Hours)>,
+) {
+  set_time_limit(120s)
+  var state = inbox_with(count)
+  for (event, hours) in events {
+    undergo(edit state, event, Moment.epoch() + 1h * hours)
+    if state.replays.get("billing") is some(running) { expect running.due < Moment.epoch() + 1h }
   }
 }
