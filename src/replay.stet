@@ -24,13 +24,13 @@ pub fn add_routes(edit router: http.Router<Text>) {
 data Wanted is Json { version: Int }
 
 fn start_replay(admin: Admin, request: Request, inbox: Name, wanted: Wanted) -> Response {
-  database.write(request, admin, (state, tx) => {
-    row = begin(edit state, inbox, wanted.version, tx.now)
+  database.write(request, admin, (state, _) => {
+    row = begin(edit state, inbox, wanted.version)
     http.json_of(202, inboxes.view_of(state, inbox, row))
   })
 }
 
-fn begin(edit state: State, inbox: Str, version: Int, now: Moment) -> Inbox {
+fn begin(edit state: State, inbox: Str, version: Int) -> Inbox {
   var row = error.found(state.inboxes.get(inbox))
   if not state.mappings.has((inbox, version)) {
     fail error.bad_request("the inbox has no mapping with that version", code: "unknown_version")
@@ -41,15 +41,22 @@ fn begin(edit state: State, inbox: Str, version: Int, now: Moment) -> Inbox {
   row.replay_number += 1
   row.mapping_version = version
   state.inboxes.put(inbox, row)
-  state.replays.put(inbox, Replay { due: now })
+  queue_step(edit state, inbox)
   row
+}
+
+// Puts the inbox's next step behind those of the other replays, so that they take turns. The times
+// count up from 1970, so each step is due even if the machine's clock is set back.
+fn queue_step(edit state: State, inbox: Str) {
+  last = state.replays.all().values().map(running => running.due).max() else Moment.epoch()
+  state.replays.put(inbox, Replay { due: last + 1ms })
 }
 
 // One step ends after this many messages, or this many bytes of them.
 const step_messages = 50
 const step_bytes = 1 << 18
 
-fn step(edit state: State, edit tx: Tx, inbox: Str) {
+fn step(edit state: State, edit _tx: Tx, inbox: Str) {
   (row, mapping) = state.mapping_in_use(inbox)
   var bytes = 0
   for (_, id) in next_to_replay(state, inbox, row) {
@@ -68,7 +75,7 @@ fn step(edit state: State, edit tx: Tx, inbox: Str) {
   if state.left_to_replay(inbox) == 0 {
     state.replays.remove(inbox)
   } else {
-    state.replays.put(inbox, Replay { due: tx.now + 1ms })
+    queue_step(edit state, inbox)
   }
 }
 

@@ -170,6 +170,23 @@ test "a replay goes on when the machine's clock is set back" {
   })
 }
 
+test "a short replay doesn't wait for a long one" {
+  set_time_limit(120s)
+  with_server(() => {
+    count = 12 * step_messages
+    send_many(new_sender("billing"), count)
+    send_many(new_sender("support"), 1)
+    version = add_mapping("billing", mapping("/mail"))
+    set_disk_fault(:slow(1s))
+    _ = replay("billing", version)
+    expect becomes_true(1m, () => held() < count - step_messages)
+
+    _ = replay("support", 1)
+    await_replay("support")
+    expect held() > 0
+  })
+}
+
 // Each message is as large as a step, so the replays take several.
 test "replays and messages at the same time end on one mapping" {
   set_time_limit(120s)
@@ -240,7 +257,7 @@ fn inbox_with(count: Count) -> State {
 fn undergo(edit state: State, event: Event, now: Moment = Moment.epoch()) {
   var tx = saved_state.fake_tx("", now)
   match event {
-    :replay(version) => _ = begin(edit state, "billing", version, tx.now)
+    :replay(version) => _ = begin(edit state, "billing", version)
     :step => if state.replays.has("billing") { step(edit state, edit tx, "billing") }
     :misread(applied) => {
       body = if applied { `{"id":"wrong","at":1,"plan":"wrong"}` } else { "wrong" }

@@ -18,7 +18,7 @@ InboxIndexes is store.Indexes<Text, Inbox> {
   fn add_keys(edit self, _name: Text, inbox: Inbox) { @token.add_unique(inbox.token_hash) }
 }
 
-// A replay that's running. `due` is when its next step is.
+// A replay that's running. `due` only orders the replays' steps, and isn't read from the clock.
 pub data Replay { due: Moment }
 
 pub data ReplayIndexes { due: store.Due }
