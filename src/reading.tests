@@ -161,10 +161,22 @@ test "half of a surrogate pair in a value is read as U+FFFD" {
   expect update_from(`{"id":1,"at":1,"email":"a\ud83d"}`).values["email"] == "\"a\u{FFFD}\""
 }
 
-test "any value is applied as it was sent" (value: json.Sample) {
-  sent = value.tree().json()
-  update = update_from(`{"id":1,"at":1,"tags":` + sent + "}")
-  expect update.values["tags"] == json.normalize(sent)
+fn expect_applied_unless_too_large(sent: Str) {
+  (body, expected) = (`{"id":1,"at":1,"tags":` + sent + "}", json.normalize(sent))
+  if expected.size > 65_536 {
+    expect problem_with(body) == :too_large
+  } else {
+    expect update_from(body).values["tags"] == expected
+  }
+}
+
+test "any value is applied as it was sent, unless it's too large" (value: json.Sample) {
+  expect_applied_unless_too_large(value.tree().json())
+}
+
+test "a value's names and escapes count toward its size" {
+  name = json.quote("\u{1e}".repeat(each(10_920, 10_921)))
+  expect_applied_unless_too_large("[\{{name}:null}]")
 }
 
 test "any bytes are applied or held with a reason" (body: List<u8>) {
