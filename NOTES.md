@@ -7,13 +7,24 @@
   nothing, and a replay is what switches an inbox to it, for old and new messages alike.
 - **What makes two messages the same?** Their inbox and their content, and not an event id that the
   sender gives. Otherwise, of two different messages with one id, the first to arrive would win.
-- **What about an event time far in the future?** It wins over that sender's later messages. Judging
-  it by the server's clock would make records depend on when it arrived, so it's applied, unless the
-  mapping has a `not_after`.
+- **What about an event time far in the future?** It wins over every later message from a sender of
+  the same rank, and inboxes that aren't ranked all share one. Judging it by the server's clock
+  would make records depend on when it arrived, so it's applied, unless the mapping has a
+  `not_after`. That's a fixed date, past which real messages are held too. The alternative is to let
+  an administrator hold one message by hand.
 - **Does null mean "cleared" or "no news"?** Cleared. It competes like any other value, so a
-  high-ranked null hides a low-ranked value. A part that's missing is no news.
+  high-ranked null hides a low-ranked value. A part that's missing is no news, and so is one inside
+  a null: `"address": null` doesn't clear a field that's read from `/address/city`.
 - **Is a message ever erased?** The spec gives no retention period and no way to delete a customer,
   and replay needs the history, so every message is kept.
+- **Should a sender have a quota?** It has none, so one can fill the disk, and then every sender
+  gets 507. A quota would turn away real messages, and the spec gives no size for one.
+- **Must it take senders that can't post one JSON event with a bearer token?** A provider's own
+  signature doesn't sign it in. A form or a gzipped body is held as `not_json`, and a list of events
+  is one message, so no mapping can apply all of them. The bytes are kept for a later release.
+- **May an analyst see a record halfway through a replay?** Today it may mix values from both
+  mappings, or be missing, and only `left_to_replay` says that it isn't final. The alternative is to
+  keep both readings of each message, and switch when the replay ends.
 
 ## Rules that must always hold
 
@@ -34,7 +45,8 @@
 - Senders have to share a customer id, such as an account number or an email address. Nothing links
   two different ids.
 - A customer id is at most 256 bytes, isn't blank, and has no ASCII control character or U+FFFD.
-  42 and "42" are the same customer. An id of over 21 digits has to be in quotes.
+  42 and "42" are the same customer. An id that's negative or has over 21 digits has to be in
+  quotes.
 - Two JSON bodies are the same message if they differ only in spacing, the order of names, or how a
   string or a number is spelled. The first to arrive is the body that's kept. Any other body is
   compared byte for byte, and an `Idempotency-Key` on a message is ignored.
@@ -48,11 +60,11 @@
   same type.
 - Event times count to the nanosecond. A Unix time may have a fraction or be in quotes, and can't be
   negative or past the year 9999.
-- During a replay, new messages are read by the new mapping, and a record may mix values from both.
-  Each value shows its `mapping_version`.
+- During a replay, new messages are read by the new mapping. Replays of several inboxes take turns.
 - Each replay reads all of the inbox's messages, even if it names the version in use. An upgrade
   reads none, so after one that changes how messages are read, replay each inbox.
+- A record is sent whole. One with about 200 MB of values gets 507, as does its page of `/records`.
 - A customer has a record only while some applied message names them, so a replay can remove one.
 - A message over 1 MiB is refused with 413, and isn't held. Senders have no quota. If the disk is
   full, a new message is refused with 507.
-- A request that saves a mapping or a field's ranks may be up to 2 MiB, which any valid mapping fits.
+- A request that saves a mapping or a field's ranks may be up to 2 MiB. Any valid mapping fits.

@@ -118,9 +118,9 @@ latest event time, then the inbox whose name sorts last, then the message whose 
   time and the tiebreak. It shows that message's value, event time, rank and mapping version.
 - Two servers that have read the same messages alike, and have the same ranks, show the same values
   and sources, whenever those messages came.
-- All three take it as given that the store's index answers one lookup, `last_fill`, correctly,
-  since a proof can't see into an index on disk. The keys that go into the index are proved, and its
-  answers are only tested. The proofs end at the record, before a route writes it as JSON.
+- All three take it as given that `last_fill`, this program's lookup of a field's latest message, is
+  right, since a proof can't see into an index on disk. The keys that go into the index are proved,
+  and the lookup is only tested. The proofs end at the record, before a route writes it as JSON.
 
 ### Checked on every change, as the server runs
 
@@ -135,7 +135,8 @@ latest event time, then the inbox whose name sorts last, then the message whose 
   That compares receipts, histories, previews, records, each field's sources, and which messages are
   held and why. Which items a list has, their order and its pages aren't proved.
 - The index's answers, against a search of a plain list, and on the built server's files.
-- That a replay finishes, and that it reads every message again even by the version in use.
+- That a replay finishes, even if the clock is set back, and that it reads every message again even
+  by the version in use.
 - That acknowledged messages and replays survive crashes, power failures and disk faults, in
   simulation.
 - Signing in, and who may read. That no reply tells a sender what another has sent, or an analyst
