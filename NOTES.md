@@ -2,29 +2,10 @@
 
 ## Open questions about the spec
 
-- **When does a fixed mapping take effect?** If it applied at once to new messages only, a record
-  would depend on whether a message arrived before the fix or after it. So saving a mapping changes
-  nothing, and a replay is what switches an inbox to it, for old and new messages alike.
-- **What makes two messages the same?** Their inbox and their content, and not an event id that the
-  sender gives. Otherwise, of two different messages with one id, the first to arrive would win.
-- **What about an event time far in the future?** It wins over every later message from a sender of
-  the same rank, and inboxes that aren't ranked all share one. Judging it by the server's clock
-  would make records depend on when it arrived, so it's applied, unless the mapping has a
-  `not_after`. That's a fixed date, past which real messages are held too. The alternative is to let
-  an administrator hold one message by hand.
-- **Does null mean "cleared" or "no news"?** Cleared. It competes like any other value, so a
-  high-ranked null hides a low-ranked value. A part that's missing is no news, and so is one inside
-  a null: `"address": null` doesn't clear a field that's read from `/address/city`.
-- **Is a message ever erased?** The spec gives no retention period and no way to delete a customer,
-  and replay needs the history, so every message is kept.
-- **Should a sender have a quota?** It has none, so one can fill the disk, and then every sender
-  gets 507. A quota would turn away real messages, and the spec gives no size for one.
-- **Must it take senders that can't post one JSON event with a bearer token?** A provider's own
-  signature doesn't sign it in. A form or a gzipped body is held as `not_json`, and a list of events
-  is one message, so no mapping can apply all of them. The bytes are kept for a later release.
-- **May an analyst see a record halfway through a replay?** Today it may mix values from both
-  mappings, or be missing, and only `left_to_replay` says that it isn't final. The alternative is to
-  keep both readings of each message, and switch when the replay ends.
+- **Does an entry in `except` have to be a usable id?** The ticket calls them ids, but looks in
+  `except` before it asks whether a part is usable. So any text may be listed, and a number matches
+  the text that spells it. Listing "-1" lets a sender's -1 give no link, where it would otherwise
+  hold the message.
 
 ## Rules that must always hold
 
@@ -32,39 +13,64 @@
 2. Each field has the value from the highest-ranked sender, then the latest event time, with a fixed
    tiebreak.
 3. A message that was accepted is never lost or altered. It's either applied, or held with a reason,
-   and a held message fills no field.
+   and a held message fills no field and links nothing.
 4. Every value in a record names the message that supplied it.
-5. After a replay, the records are what they'd be if the inbox had always had that mapping.
+5. After a replay, the records and their joins are what they'd be if the inbox had always had that
+   mapping.
 6. A sender can only post to its own inbox, only analysts and administrators can read, and only
-   administrators can change inboxes, mappings and ranks.
+   administrators can change inboxes, mappings and ranks. A receipt tells a sender nothing of what
+   others have sent.
+7. Two ids share a record exactly when applied messages link them, directly or through other ids, in
+   whatever order the messages arrived.
+8. Every id that an applied message gives is in exactly one record, and each field there has the
+   winning value among all of that record's messages.
 
 ## Other rules
 
 - An inbox's or a field's name is 1 to 64 lower-case letters, digits, `_` or `-`. An inbox can't be
   renamed or removed.
-- Senders have to share a customer id, such as an account number or an email address. Nothing links
-  two different ids.
-- A customer id is at most 256 bytes, isn't blank, and has no ASCII control character or U+FFFD.
-  42 and "42" are the same customer. An id that's negative or has over 21 digits has to be in
-  quotes.
+- A usable id, a customer's or a link's, is at most 256 bytes before its namespace, isn't blank, and
+  has no ASCII control character or U+FFFD. 42 and "42" are the same id. One that's negative or has
+  over 21 digits has to be in quotes.
+- Ids are the same when their whole texts are, so "billing:c1" from an inbox with no namespace is c1
+  in the namespace `billing`.
+- Ids are joined from the moment that the message is acknowledged. Ranks and event times don't
+  affect that, and a link doesn't expire, even if a later message has another one or a null.
+- A record may have any number of ids, and reading it takes no longer as messages repeat its links.
+- What makes two messages the same is their inbox and their content, and not an event id that the
+  sender gives.
 - Two JSON bodies are the same message if they differ only in spacing, the order of names, or how a
   string or a number is spelled. The first to arrive is the body that's kept. Any other body is
   compared byte for byte, and an `Idempotency-Key` on a message is ignored.
 - JSON that repeats a name in an object, or is over 100 levels deep, is held as `not_json`.
-- A message is applied whole or held whole. It's held if it fills no field, or if its values come to
-  over 64 KiB of JSON.
+- A message is applied whole or held whole. It's held if it neither fills a field nor gives a link,
+  or if its values come to over 64 KiB of JSON.
 - If several reasons are true of a message, it's given the first: about the customer, the event
-  time, and then each field in the mapping's order.
+  time, each link, and then each field, in the mapping's order.
+- A null clears a field. It competes like any other value, so a high-ranked null hides a low-ranked
+  value. A part that's missing is no news, and so is one inside a null: `"address": null` doesn't
+  clear a field that's read from `/address/city`.
 - Values aren't converted between types, and numbers aren't rounded, though 1.50 is shown as 1.5.
   Half of a surrogate pair in a text is shown as U+FFFD. Nothing makes two inboxes give a field the
   same type.
 - Event times count to the nanosecond. A Unix time may have a fraction or be in quotes, and can't be
   negative or past the year 9999.
+- An event time isn't judged by the server's clock. One far in the future wins over every later
+  message from a sender of the same rank, unless the mapping's `not_after` holds it. That's a fixed
+  date, past which real messages are held too. Nobody can hold a message by hand.
+- Saving a mapping changes nothing. A replay switches the inbox to it, for old and new messages
+  alike.
 - During a replay, new messages are read by the new mapping. Replays of several inboxes take turns.
+- A record that's read during a replay may mix values and joins from both mappings, or be missing.
+  Only `left_to_replay` says that it isn't final.
 - Each replay reads all of the inbox's messages, even if it names the version in use. An upgrade
   reads none, so after one that changes how messages are read, replay each inbox.
 - A record is sent whole. One with about 200 MB of values gets 507, as does its page of `/records`.
-- A customer has a record only while some applied message names them, so a replay can remove one.
-- A message over 1 MiB is refused with 413, and isn't held. Senders have no quota. If the disk is
-  full, a new message is refused with 507.
-- A request that saves a mapping or a field's ranks may be up to 2 MiB. Any valid mapping fits.
+- An id has a record only while some applied message gives it, so a replay can remove one.
+- Every message is kept for good, and there's no way to erase one or a customer.
+- A sender posts one JSON event with its bearer token, and a provider's own signature doesn't sign
+  it in. A form or a gzipped body is held as `not_json`, and a list of events is one message.
+- A message over 1 MiB is refused with 413, and isn't held. Senders have no quota, so one can fill
+  the disk, and then every sender's new messages are refused with 507.
+- A request that saves a mapping or a field's ranks may be up to 2 MiB. Any valid mapping fits, if
+  what it has in `except` are usable ids.
