@@ -44,7 +44,13 @@ pub spec fn is_said_by(update: Update, message: Tree, mapping: Mapping) -> Bool 
 pub spec fn is_customer_of(customer: Str, message: Tree, rule: CustomerRule) -> Bool {
   part_at(message, rule.paths) is some(part)
     and id_text(part) is some(id)
-    and customer == if rule.lowercase { id.lower_ascii() } else { id }
+    and customer == in_full(id, rule.lowercase, rule.namespace)
+}
+
+// The namespace, a colon and the id that was read.
+spec fn in_full(id: Str, lowercase: Bool, namespace: Name?) -> [u8] {
+  prefix: [u8] = if namespace is some(name) { name.bytes + [':'] } else { [] }
+  prefix + if lowercase { id.lower_ascii().bytes } else { id.bytes }
 }
 
 pub spec fn is_time_of(event_time: Timestamp, message: Tree, rule: TimeRule) -> Bool {

@@ -28,6 +28,11 @@ pub fn mapping(email_path: Str = "/email") -> Text {
     + `"],"type":"text"}}}`
 }
 
+// The same, with the customer's id in a namespace.
+pub fn mapping_in(namespace: Str) -> Text {
+  mapping().replace(`["/id"]`, "[\"/id\"],\"namespace\":\"{namespace}\"")
+}
+
 pub fn create_inbox(name: Str, rules: Str = mapping()) -> Reply {
   admin().post("/inboxes", "\{\"name\":\"{name}\",\"mapping\":{rules}}")
 }

@@ -1,6 +1,8 @@
 import tasks
 import server/scenarios { anonymous, count_writes_containing, kill, start, wait }
-import ./helpers { admin, analyst, bearer, create_inbox, mapping, new_sender, with_server }
+import ./helpers {
+  admin, analyst, bearer, create_inbox, mapping, mapping_in, new_sender, with_server,
+}
 
 with scenarios
 
@@ -30,6 +32,11 @@ test "a mistake in a mapping is refused, with where it is" {
     expect create_inbox("a", mapping().replace("unix_seconds", "days")).status() == 400
     expect create_inbox("a", mapping().replace(`"plan":`, `"Plan":`)).status() == 400
     expect create_inbox("a", mapping().replace(`"text"`, `"text","requierd":true`)).status() == 400
+    for namespace in ["", "Billing:", "n".repeat(65)] {
+      expect create_inbox("a", mapping_in(namespace)).text_at("field")
+        == "mapping.customer.namespace"
+    }
+
     expect analyst().get("/inboxes").int_at("items.size") == 0
   })
 }

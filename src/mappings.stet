@@ -13,8 +13,9 @@ pub Mapping is Json
 // old and the new shape of a sender's messages.
 pub type Paths = List<Pointer> where 1 <= it.size <= 8, "must have 1 to 8 paths"
 
-// `lowercase` suits an email address, which senders may capitalize differently.
-pub data CustomerRule { paths: Paths, lowercase: Bool = false }
+// `lowercase` suits an email address, which senders may capitalize differently. `namespace` keeps
+// one sender's 42 apart from another's.
+pub data CustomerRule { paths: Paths, lowercase: Bool = false, namespace: Name? = none }
 
 // A message whose time is past `not_after` is held, so that it can't outdate every real one.
 pub data TimeRule { paths: Paths, format: TimeFormat, not_after: Timestamp? = none }

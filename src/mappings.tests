@@ -11,10 +11,13 @@ fn most(is_allowed: fn(Size) -> Bool) -> Size {
 // No character takes more room in JSON than a control character does.
 fn path_of(size: Size) -> Text { "/".pad_end(size, '\u{1}') }
 
+fn longest_name(start: Str) -> Name {
+  start.pad_end(most(size => Name.of("f".repeat(size)) is not none), 'f')
+}
+
 fn fields_of(count: Size, rule: FieldRule) -> Map<Name, FieldRule> {
-  longest = most(size => Name.of("f".repeat(size)) is not none)
   var fields = Map<Name, FieldRule>()
-  for number in 0..count { fields["{number}".pad_end(longest, 'f')] = rule }
+  for number in 0..count { fields[longest_name("{number}")] = rule }
   fields
 }
 
@@ -25,7 +28,7 @@ fn largest_mapping() -> Mapping {
   rule = FieldRule { paths, kind: :boolean }
   not_after = Timestamp.parse("9999-12-31T23:59:59.999999999Z")
   Mapping {
-    customer: CustomerRule { paths },
+    customer: CustomerRule { paths, namespace: longest_name("n") },
     event_time: TimeRule { paths, format: :unix_milliseconds, not_after },
     fields: fields_of(most(count => FieldRules.of(fields_of(count, rule)) is not none), rule),
   }

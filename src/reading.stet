@@ -11,6 +11,7 @@ import ./fitting {
   has_field_problem, has_problem, is_absent, is_missing, is_wrong_type, part_at, size_of, value_at,
 }
 import ./mappings { CustomerRule, FieldRule, FieldRules, Kind, Mapping, Paths, TimeRule }
+import ./names { Name }
 import ./pointers
 
 pub type Outcome = applied(Update) | held(Reason)
@@ -123,7 +124,12 @@ fn read_customer(message: Tree, rule: CustomerRule) -> Text {
   customer = customer_id(part.value)
     else fail Reason { code: :invalid_customer, detail: "{part.path} isn't a usable customer id" }
 
-  if rule.lowercase { customer.lower_ascii() } else { customer }
+  whole_id(customer, rule.lowercase, rule.namespace)
+}
+
+fn whole_id(id: Str, lowercase: Bool, namespace: Name?) -> Text {
+  cased: Text = if lowercase { id.lower_ascii() } else { id }
+  if namespace is some(name) { "{name}:{cased}" } else { cased }
 }
 
 // 42 and "42" are the same customer.

@@ -76,6 +76,17 @@ test "a number and its digits name the same customer" {
   expect update_from(`{"id":` + each("42", "42.0", `"42"`) + `,"at":1,"seats":1}`).customer == "42"
 }
 
+test "a namespace is added to an id that's usable without it" {
+  var rules = mapping()
+  rules.customer.namespace = "billing"
+  longest = "A".repeat(256)
+  update = read_update(Content.of(`{"at":1,"seats":1,"id":"` + longest + `"}`), rules)
+  expect update.customer == "billing:" + "a".repeat(256)
+
+  unusable = each("", " ", longest + "A")
+  expect problem_with(`{"at":1,"seats":1,"id":"` + unusable + `"}`, rules) == :invalid_customer
+}
+
 test "a message that doesn't fit is held, with the reason" {
   expect problem_with(each("", "a=1", `{"id":1,"id":2,"at":1,"seats":1}`)) == :not_json
   expect problem_with("[".repeat(101) + "]".repeat(101)) == :not_json

@@ -162,7 +162,13 @@ fn sourced(key: MessageKey, message: Message, field: Str, ranks: Ranks) -> Sourc
   }
 }
 
-type CustomerId = Text where 1 <= it.size <= max_customer_bytes
+type CustomerId = Text where is_id_sized(it), "must be 1 to 256 bytes, apart from its namespace"
+
+fn is_id_sized(id: Str) -> Bool {
+  (namespace, rest) = id.cut(':')
+  1 <= id.size <= max_customer_bytes
+    or (Name.of(namespace) is not none and rest is some(own) and own.size <= max_customer_bytes)
+}
 
 // The id is in the query because senders choose it, and a path can't carry one such as "..".
 data Wanted is http.Query { customer: CustomerId }

@@ -1,5 +1,5 @@
 import server/scenarios { Reply }
-import ./helpers { analyst, new_sender, rank, with_server }
+import ./helpers { analyst, mapping_in, new_sender, rank, with_server }
 
 with scenarios
 
@@ -80,6 +80,30 @@ test "a record can be asked for, whatever is in the customer's id" {
       _ = billing.send(json.object().put("id", id).put("at", 1).put("plan", "pro").finish())
       expect analyst().get("/record?customer={id.percent_encode()}").text_at("customer") == id
     }
+  })
+}
+
+test "ids are the same when their whole texts are" {
+  with_server(() => {
+    _ = new_sender("signup", mapping_in("signup")).send(`{"id":42,"at":1,"plan":"pro"}`)
+    _ = new_sender("support", mapping_in("support")).send(`{"id":42,"at":2,"plan":"free"}`)
+    _ = new_sender("import").send(`{"id":"signup:42","at":3,"email":"a@example.com"}`)
+
+    expect analyst().get("/records").int_at("items.size") == 2
+    signup = analyst().get("/record?customer=signup:42")
+    expect signup.text_at("fields.plan.value") == "pro"
+    expect signup.text_at("fields.email.inbox") == "import"
+    expect analyst().get("/record?customer=42").status() == 404
+  })
+}
+
+test "the longest id can be asked for, in the longest namespace" {
+  with_server(() => {
+    (namespace, id) = ("n".repeat(64), ":".repeat(256))
+    message = json.object().put("id", id).put("at", 1).put("plan", "pro").finish()
+    _ = new_sender("billing", mapping_in(namespace)).send(message)
+    expect analyst().get("/record?customer={namespace}:{id}").status() == 200
+    expect analyst().get("/record?customer={namespace}:{id}a").status() == 400
   })
 }
 
