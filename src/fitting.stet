@@ -6,7 +6,7 @@
 import json { Tree }
 import time { Timestamp }
 import ./event_times
-import ./mappings { CustomerRule, FieldRule, FieldRules, Kind, Mapping, Paths, TimeRule }
+import ./mappings { CustomerRule, FieldRule, FieldRules, Kind, LinkRule, Mapping, Paths, TimeRule }
 import ./names { Name }
 import ./pointers
 import ./reading { Problem, Update }
@@ -20,6 +20,11 @@ pub spec fn has_problem(message: Tree, mapping: Mapping, problem: Problem) -> Bo
     :missing_event_time => part_at(message, mapping.event_time.paths) is none
     :invalid_event_time => part_at(message, mapping.event_time.paths) is some(part)
       and not is_time(part, mapping.event_time)
+    :invalid_link => customer_of(message, mapping.customer) is some(customer)
+      and any rule in mapping.links { is_invalid_link(message, rule, customer) }
+    :no_fields => (every _, rule in mapping.fields { is_absent(message, rule) })
+      and customer_of(message, mapping.customer) is some(customer)
+      and every rule in mapping.links { is_unlinked(message, rule, customer) }
     else => has_field_problem(message, mapping.fields, problem)
   }
 }
@@ -29,22 +34,22 @@ pub spec fn has_field_problem(message: Tree, rules: FieldRules, problem: Problem
     :missing_field => any _, rule in rules { is_missing(message, rule) }
     :wrong_type => any _, rule in rules { is_wrong_type(message, rule) }
     :too_large => size_of(message, rules.entry_list()) > 65_536
-    :no_fields => every _, rule in rules { is_absent(message, rule) }
     else => false
   }
 }
 
-// Whether the update has the message's customer, its event time and just its values.
+// Whether the update has the message's customer, its event time, and just its values and links.
 pub spec fn is_said_by(update: Update, message: Tree, mapping: Mapping) -> Bool {
-  is_customer_of(update.customer, message, mapping.customer)
+  customer_of(message, mapping.customer) == some(update.customer.bytes)
     and is_time_of(update.event_time, message, mapping.event_time)
     and are_values_of(update.values, message, mapping.fields)
+    and are_links_of(update.links, message, mapping.links, update.customer)
 }
 
-pub spec fn is_customer_of(customer: Str, message: Tree, rule: CustomerRule) -> Bool {
-  part_at(message, rule.paths) is some(part)
-    and id_text(part) is some(id)
-    and customer == in_full(id, rule.lowercase, rule.namespace)
+pub spec fn customer_of(message: Tree, rule: CustomerRule) -> [u8]? {
+  part = part_at(message, rule.paths) else return none
+  id = id_text(part) else return none
+  in_full(id, rule.lowercase, rule.namespace)
 }
 
 // The namespace, a colon and the id that was read.
@@ -61,6 +66,53 @@ pub spec fn is_time_of(event_time: Timestamp, message: Tree, rule: TimeRule) -> 
 pub spec fn are_values_of(values: Map<Text, Text>, message: Tree, rules: FieldRules) -> Bool {
   (every field, _ in values { rules.has(field) })
     and (every field, rule in rules { values.get(field) == value_at(message, rule) })
+}
+
+// They're sorted, each once, and are just the links that the rules find.
+pub spec fn are_links_of(links: [Text], message: Tree, rules: [LinkRule], customer: [u8]) -> Bool {
+  (every at in 1..links.size { links[at - 1] < links[at] })
+    and (every link in links {
+      any rule in rules { gives_link(message, rule, customer, link) }
+    })
+    and every rule in rules {
+      is_unlinked(message, rule, customer)
+        or any link in links { gives_link(message, rule, customer, link) }
+    }
+}
+
+pub spec fn gives_link(message: Tree, rule: LinkRule, customer: [u8], link: Str) -> Bool {
+  opaque
+  not is_unlinked(message, rule, customer)
+    and part_at(message, rule.paths) is some(part)
+    and is_id(part)
+    and id_text(part) is some(id)
+    and link == in_full(id, rule.lowercase, rule.namespace)
+}
+
+pub spec fn is_invalid_link(message: Tree, rule: LinkRule, customer: [u8]) -> Bool {
+  opaque
+  not is_unlinked(message, rule, customer)
+    and part_at(message, rule.paths) is some(part)
+    and not is_id(part)
+}
+
+// The link's part is missing, null, blank, in `except`, or comes to the customer's own id.
+pub spec fn is_unlinked(message: Tree, rule: LinkRule, customer: [u8]) -> Bool {
+  opaque
+  match part_at(message, rule.paths) {
+    none | some(:null) => true
+    some(:text(text)) => is_no_other_id(text, rule, customer)
+    some(:number(number)) => is_no_other_id(number.source, rule, customer)
+    else => false
+  }
+}
+
+spec fn is_no_other_id(text: Str, rule: LinkRule, customer: [u8]) -> Bool {
+  text.is_blank()
+    or in_full(text, rule.lowercase, rule.namespace) == customer
+    or any listed in rule.placeholders {
+      if rule.lowercase { listed.equals_no_case_ascii(text) } else { listed == text }
+    }
 }
 
 // What's at the first of the paths that the message has.

@@ -33,6 +33,11 @@ pub fn mapping_in(namespace: Str) -> Text {
   mapping().replace(`["/id"]`, "[\"/id\"],\"namespace\":\"{namespace}\"")
 }
 
+// Adds a list of links, as JSON, to a mapping.
+pub fn with_links(links: Str, rules: Str = mapping()) -> Text {
+  rules.replace(`"fields":`, "\"links\":{links},\"fields\":")
+}
+
 pub fn create_inbox(name: Str, rules: Str = mapping()) -> Reply {
   admin().post("/inboxes", "\{\"name\":\"{name}\",\"mapping\":{rules}}")
 }

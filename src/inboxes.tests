@@ -1,7 +1,8 @@
+import json
 import tasks
 import server/scenarios { anonymous, count_writes_containing, kill, start, wait }
 import ./helpers {
-  admin, analyst, bearer, create_inbox, mapping, mapping_in, new_sender, with_server,
+  admin, analyst, bearer, create_inbox, mapping, mapping_in, new_sender, with_links, with_server,
 }
 
 with scenarios
@@ -38,6 +39,38 @@ test "a mistake in a mapping is refused, with where it is" {
     }
 
     expect analyst().get("/inboxes").int_at("items.size") == 0
+  })
+}
+
+test "a mapping may have 8 links, each with 100 placeholders, and no more" {
+  with_server(() => {
+    for (links, placeholders, status) in [(9, 0, 400), (1, 101, 400), (8, 100, 201)] {
+      link = json.object().put("paths", ["/alias"]).put("except", List.filled(placeholders, "n/a"))
+      rules = with_links("[{List.filled(links, link.finish()).join(",")}]")
+      expect create_inbox("billing", rules).status() == status
+    }
+
+    for link in [
+      `{}`,
+      `{"paths":[]}`,
+      `{"paths":["alias"]}`,
+      `{"paths":["/alias"],"namespace":"Billing:"}`,
+      `{"paths":["/alias"],"except":[0]}`,
+      `{"paths":["/alias"],"placeholders":[]}`,
+    ] {
+      expect admin().post("/inboxes/billing/mappings", with_links("[{link}]")).status() == 400
+    }
+  })
+}
+
+test "a mapping without links or a namespace is shown without them" {
+  with_server(() => {
+    _ = create_inbox("billing")
+    expect analyst().get("/inboxes/billing/mappings/1").body
+      == `{"customer":{"paths":["/id"],"lowercase":false},`
+        + `"event_time":{"paths":["/at"],"format":"unix_seconds"},`
+        + `"fields":{"plan":{"paths":["/plan"],"type":"text","required":false},`
+        + `"email":{"paths":["/email"],"type":"text","required":false}}}`
   })
 }
 

@@ -15,7 +15,7 @@ import ./records
 import ./replay
 import ./state { database }
 
-// The largest mapping takes 1.3 MB as JSON. This also has room to rank over 25,000 inboxes.
+// The largest mapping takes 1.8 MB as JSON. This also has room to rank over 25,000 inboxes.
 const setting_up = http.Options { max_body: 2 << 20 }
 
 fn add_routes(edit router: http.Router<Text>) {

@@ -1,13 +1,19 @@
 // What an administrator says about an inbox's messages: which parts name the customer, give the
-// event time and fill each field.
+// event time, fill each field and give the customer's other ids.
 import json { Json }
 import time { Timestamp }
 import ./event_times { TimeFormat }
 import ./names { Name }
 import ./pointers { Pointer }
 
-pub data Mapping { customer: CustomerRule, event_time: TimeRule, fields: FieldRules }
-pub Mapping is Json
+pub data Mapping {
+  customer: CustomerRule,
+  event_time: TimeRule,
+  fields: FieldRules,
+  links: LinkRules = [],
+}
+
+pub Mapping is Json { omits_defaults = true }
 
 // The first of these that a message has is the one that's read. So one mapping can cover both the
 // old and the new shape of a sender's messages.
@@ -16,6 +22,21 @@ pub type Paths = List<Pointer> where 1 <= it.size <= 8, "must have 1 to 8 paths"
 // `lowercase` suits an email address, which senders may capitalize differently. `namespace` keeps
 // one sender's 42 apart from another's.
 pub data CustomerRule { paths: Paths, lowercase: Bool = false, namespace: Name? = none }
+
+pub type LinkRules = List<LinkRule> where it.size <= 8, "must have at most 8 links"
+
+// Another id of the same customer, such as an email address.
+pub data LinkRule {
+  paths: Paths,
+  lowercase: Bool = false,
+  namespace: Name? = none,
+  placeholders: Placeholders = [],
+}
+
+pub LinkRule is Json { placeholders as "except" }
+
+// What a sender writes when it has no real id, such as "none@example.com".
+pub type Placeholders = List<Text> where it.size <= 100, "must have at most 100 ids"
 
 // A message whose time is past `not_after` is held, so that it can't outdate every real one.
 pub data TimeRule { paths: Paths, format: TimeFormat, not_after: Timestamp? = none }

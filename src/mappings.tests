@@ -1,6 +1,7 @@
 import json
 import server/scenarios
 import ./helpers { admin, analyst, create_inbox, with_server }
+import ./reading
 
 fn most(is_allowed: fn(Size) -> Bool) -> Size {
   var size: Size = 1
@@ -21,13 +22,21 @@ fn fields_of(count: Size, rule: FieldRule) -> Map<Name, FieldRule> {
   fields
 }
 
+// No character of a usable id takes more room in JSON than a quote does.
+fn most_placeholders() -> Placeholders {
+  id = `"`.repeat(reading.max_customer_bytes)
+  List.filled(most(count => Placeholders.of(List.filled(count, id)) is not none), id)
+}
+
 // This asks the types for their limits, so it grows if one of them is raised.
 fn largest_mapping() -> Mapping {
   path: Pointer = path_of(most(size => Pointer.of(path_of(size)) is not none))
   paths: Paths = List.filled(most(count => Paths.of(List.filled(count, path)) is not none), path)
   rule = FieldRule { paths, kind: :boolean }
   not_after = Timestamp.parse("9999-12-31T23:59:59.999999999Z")
+  link = LinkRule { paths, namespace: longest_name("n"), placeholders: most_placeholders() }
   Mapping {
+    links: List.filled(most(count => LinkRules.of(List.filled(count, link)) is not none), link),
     customer: CustomerRule { paths, namespace: longest_name("n") },
     event_time: TimeRule { paths, format: :unix_milliseconds, not_after },
     fields: fields_of(most(count => FieldRules.of(fields_of(count, rule)) is not none), rule),

@@ -109,7 +109,12 @@ pub fn receipt_keeps_secret(
   save(edit without_it, key, body, content, now) == save(edit with_it, key, body, content, now)
 }
 
-data UpdateView { customer: Text, event_time: Timestamp, values: Map<Text, RawJson> }
+data UpdateView {
+  customer: Text,
+  event_time: Timestamp,
+  values: Map<Text, RawJson>,
+  links: List<Text>?,
+}
 
 data MessageView is Json {
   inbox: Text,
@@ -138,7 +143,8 @@ fn view_of(key: MessageKey, message: Message) -> MessageView {
 fn update_view(outcome: Outcome) -> UpdateView? {
   :applied(update) = outcome else return none
   values = Map.of(update.values.keys(), field => (copy field, update.value_of(field)))
-  UpdateView { customer: update.customer, event_time: update.event_time, values }
+  links: List<Text>? = if update.links.is_empty() { none } else { update.links }
+  UpdateView { customer: update.customer, event_time: update.event_time, values, links }
 }
 
 fn list(_: Analyst, request: Request, inbox: Name, paging: Paging) -> Listing<MessageView> {

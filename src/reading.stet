@@ -10,14 +10,20 @@ import ./event_times
 import ./fitting {
   has_field_problem, has_problem, is_absent, is_missing, is_wrong_type, part_at, size_of, value_at,
 }
-import ./mappings { CustomerRule, FieldRule, FieldRules, Kind, Mapping, Paths, TimeRule }
+import ./mappings { CustomerRule, FieldRule, FieldRules, Kind, LinkRule, Mapping, Paths, TimeRule }
 import ./names { Name }
 import ./pointers
 
 pub type Outcome = applied(Update) | held(Reason)
 
-// `values` has each field's value as JSON.
-pub data Update { customer: Text, event_time: Timestamp, values: Map<Text, Text> }
+// `values` has each field's value as JSON. `links` has the customer's other ids, sorted and each
+// once.
+pub data Update {
+  customer: Text,
+  event_time: Timestamp,
+  values: Map<Text, Text>,
+  links: List<Text> = [],
+}
 
 pub fn Update.value_of(self, field: Str) -> RawJson {
   value = @values.get(field) else panic("the update has this field")
@@ -37,6 +43,7 @@ pub type Problem =
   | wrong_type
   | too_large
   | no_fields
+  | invalid_link
 
 pub const max_customer_bytes = 256
 const max_update_bytes = 65_536
@@ -65,6 +72,7 @@ pub fn Content.id_in(self, inbox: Str) -> Text {
 // A message is applied whole or not at all.
 pub fn outcome_of(content: Content, mapping: Mapping) -> Outcome {
   claim if result is :applied(update) { fits(update.values, mapping.fields) }
+  claim if result is :applied(update) { update.values.size > 0 or update.links.size > 0 }
 
   // A message that fits is applied, and gives just what it says. Any other has a true reason.
   claim if parse(content) returns message {
@@ -96,10 +104,9 @@ pub spec fn reads_as(body: [u8], mapping: Mapping, outcome: Outcome) -> Bool {
   }
 }
 
-// The values fill some of the mapped fields, including all that are required, and no others.
+// The values fill only mapped fields, including all that are required.
 spec fn fits(values: Map<Text, Text>, rules: FieldRules) -> Bool {
-  values.size > 0
-    and (every field, _ in values { rules.has(field) })
+  (every field, _ in values { rules.has(field) })
     and (every field, rule in rules {
       if rule.required { values.has(field) }
     })
@@ -110,11 +117,15 @@ fn read_update(content: Content, mapping: Mapping) -> Update {
 
   message = parse(content) catch e { fail Reason { code: :not_json, detail: e.public_message() } }
 
-  Update {
-    customer: read_customer(message, mapping.customer),
-    event_time: read_event_time(message, mapping.event_time),
-    values: read_values(message, mapping.fields),
+  customer = read_customer(message, mapping.customer)
+  event_time = read_event_time(message, mapping.event_time)
+  links = read_links(message, mapping.links, customer)
+  values = read_values(message, mapping.fields)
+  if values.is_empty() and links.is_empty() {
+    fail Reason { code: :no_fields, detail: "no mapped field is present" }
   }
+
+  Update { customer, event_time, values, links }
 }
 
 fn parse(content: Content) -> Tree { json.parse_with(content.bytes, json.Options {}).tree() }
@@ -161,6 +172,44 @@ fn read_event_time(message: Tree, rule: TimeRule) -> Timestamp {
   event_time
 }
 
+fn read_links(message: Tree, rules: [LinkRule], customer: Str) -> List<Text> {
+  var links = List<Text>()
+  for rule in rules {
+    if read_link(message, rule, customer) is some(link) { links.push(link) }
+  }
+
+  links.sort()
+  links.dedup()
+  links
+}
+
+// Returns none if the message has no other id there.
+fn read_link(message: Tree, rule: LinkRule, customer: Str) -> Text? {
+  part = try first_part(message, rule.paths)
+  if gives_no_link(part.value, rule, customer) { return none }
+  id = customer_id(part.value)
+    else fail Reason { code: :invalid_link, detail: "{part.path} isn't a usable id to link" }
+
+  whole_id(id, rule.lowercase, rule.namespace)
+}
+
+// A placeholder needn't be a usable id, so that a mapping can list one such as -1.
+fn gives_no_link(value: Tree, rule: LinkRule, customer: Str) -> Bool {
+  written: Str = match value {
+    :text(text) => text
+    :number(number) => number.source
+    else => return value is :null
+  }
+
+  is_placeholder = rule.placeholders.any(listed => {
+    if rule.lowercase { listed.equals_no_case_ascii(written) } else { listed == written }
+  })
+
+  written.is_blank()
+    or is_placeholder
+    or whole_id(written, rule.lowercase, rule.namespace) == customer
+}
+
 fn read_values(message: Tree, rules: FieldRules) -> Map<Text, Text> {
   claim if succeeds { fits(result, rules) }
   claim if succeeds { fitting.are_values_of(result, message, rules) }
@@ -185,16 +234,8 @@ fn read_values(message: Tree, rules: FieldRules) -> Map<Text, Text> {
     values[field] = value
   }
 
-  if values.is_empty() {
-    fail Reason { code: :no_fields, detail: "no mapped field is present" }
-  }
-
   prove not has_field_problem(message, rules, :missing_field)
   prove not has_field_problem(message, rules, :wrong_type)
-
-  // Any one value shows that the message has a mapped field.
-  spec first = values.entry_list()[0].key
-  prove values.has(first) and rules.has(first)
   values
 }
 

@@ -1,3 +1,5 @@
+import ./mappings { LinkRules }
+
 fn mapping() -> Mapping {
   json.decode_strict<Mapping>("""
     \{
@@ -194,4 +196,61 @@ test "any bytes are applied or held with a reason" (body: List<u8>) {
   if outcome_of(Content.of(body), mapping()) is :held(reason) {
     expect not reason.detail.is_blank()
   }
+}
+
+// ## Links
+
+fn linking() -> Mapping {
+  links = json.decode_strict<LinkRules>(`
+    [
+      {"paths": ["/mail", "/old_mail"], "namespace": "email", "lowercase": true,
+       "except": ["NONE@example.com"]},
+      {"paths": ["/alias"], "except": ["Nobody", "0", "-1"]}
+    ]
+    `)
+  Mapping { ..mapping(), links }
+}
+
+fn links_in(members: Str) -> List<Text> {
+  read_update(Content.of(`{"id":"C1","at":1,"seats":1,` + members + "}"), linking()).links
+}
+
+test "a message's links are sorted, and each is there once" {
+  expect links_in(`"mail":"Zoe@example.com","alias":42`) == ["42", "email:zoe@example.com"]
+  expect links_in(`"old_mail":"Z","alias":"email:z"`) == ["email:z"]
+}
+
+test "a part that's null, blank, a placeholder or the customer's own id gives no link" {
+  alias = each("null", `""`, `" \t"`, `"Nobody"`, "0", `"0"`, "-1", `"c1"`)
+  expect links_in(`"alias":` + alias).is_empty()
+  expect links_in(`"mail":"None@Example.com"`).is_empty()
+  expect links_in(`"mail":null,"old_mail":"z"`).is_empty()
+}
+
+test "an id that's only like a placeholder or the customer's own is a link" {
+  expect links_in(`"alias":"nobody"`) == ["nobody"] and links_in(`"alias":"C1"`) == ["C1"]
+  expect links_in(`"mail":"c1"`) == ["email:c1"] and links_in(`"mail":0`) == ["email:0"]
+  expect links_in(`"mail":` + json.quote("a".repeat(256))) == ["email:" + "a".repeat(256)]
+}
+
+test "any other part that isn't a usable id holds the message" {
+  too_long = json.quote("a".repeat(257))
+  mail = each("true", "1.5", "-1", "[]", `{}`, `"a\u0000"`, `"a\ud83d"`, too_long)
+  expect problem_with(`{"id":1,"at":1,"seats":1,"alias":2,"mail":` + mail + "}", linking())
+    == :invalid_link
+}
+
+test "a link's reason comes after the event time's, and before the fields'" {
+  expect problem_with(`{"id":1,"at":"soon","alias":true}`, linking()) == :invalid_event_time
+  expect outcome_of(Content.of(`{"id":1,"at":1,"alias":true,"seats":"5"}`), linking())
+    == :held(Reason { code: :invalid_link, detail: "/alias isn't a usable id to link" })
+}
+
+test "a link is enough to apply a message, unless a field is required" {
+  expect problem_with(`{"id":1,"at":1,"alias":2}`, linking()) is none
+  expect problem_with(`{"id":1,"at":1,"alias":1}`, linking()) == :no_fields
+
+  var strict = linking()
+  strict.fields["seats"].required = true
+  expect problem_with(`{"id":1,"at":1,"alias":2}`, strict) == :missing_field
 }
