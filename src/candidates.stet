@@ -15,49 +15,56 @@ pub spec fn is_offered(state: State, customer: Str, field: Str, candidate: Candi
     and update.event_time == candidate.event_time
 }
 
-pub type ByField = Map<Text, List<Candidate>>
+// The same, for any of a record's ids.
+pub spec fn is_offered_to(state: State, ids: [Text], field: Str, candidate: Candidate) -> Bool {
+  any id in ids { is_offered(state, id, field, candidate) }
+}
 
-// Returns, for each field, the latest message from each inbox that fills it. This goes backward
-// through the index, and skips the earlier messages, so a long history costs no more to read.
-pub fn latest_by_field(state: State, customer: Str) -> ByField {
-  claim if index_was_right(state) { has_each_latest(result, state, customer) }
+// By field, and then by inbox.
+pub type ByField = Map<Text, Map<Text, Candidate>>
 
-  var latest: ByField = Map(), reached: Group? = none
-  while last_fill(state, customer, reached) is some((field, candidate)) {
-    invariant if index_was_right(state) {
-      every name: Text {
-        every kept in latest.get(name) else [] { is_offered(state, customer, name, kept) }
-      }
-    }
-
-    invariant if index_was_right(state) {
-      every name: Text {
-        every other: Candidate {
-          if is_offered(state, customer, name, other) and not is_before(name, other, reached) {
-            any kept in latest.get(name) else [] { is_no_earlier(kept, other) }
-          }
-        }
-      }
-    }
-
-    reached = (copy field, copy candidate.inbox)
-    latest.get_or_insert(field, []).push(candidate)
-  }
-
+// Returns, for each field, the latest message from each inbox that fills it for one of these ids.
+pub fn latest_by_field(state: State, ids: [Text]) -> ByField {
+  var latest: ByField = Map()
+  for id in ids { add_latest(edit latest, state, id) }
   latest
 }
 
-pub spec fn has_each_latest(latest: ByField, state: State, customer: Str) -> Bool {
+// This goes backward through the index, and skips the earlier messages, so a long history costs no
+// more to read.
+fn add_latest(edit latest: ByField, state: State, customer: Str) {
+  var reached: Group? = none
+  while last_fill(state, customer, reached) is some((field, candidate)) {
+    reached = (copy field, copy candidate.inbox)
+    keep_if_later(edit latest, field, candidate)
+  }
+}
+
+fn keep_if_later(edit latest: ByField, field: Str, take candidate: Candidate) {
+  edit by_inbox = latest.get_or_insert(field, Map())
+  if by_inbox.get(candidate.inbox) is some(kept)
+      and (kept.event_time, kept.message[..]) >= (candidate.event_time, candidate.message[..]) {
+    return
+  }
+
+  by_inbox[candidate.inbox] = candidate
+}
+
+pub spec fn has_each_latest(latest: ByField, state: State, ids: [Text]) -> Bool {
   every field: Text {
-    are_latest(latest.get(field) else [], state, customer, field)
+    if latest.get(field) is some(by_inbox) {
+      are_latest(by_inbox.values(), state, ids, field)
+    } else {
+      are_latest([], state, ids, field)
+    }
   }
 }
 
 // Whether these all fill the field, and each inbox's latest is among them.
-pub spec fn are_latest(kept: [Candidate], state: State, customer: Str, field: Str) -> Bool {
-  (every candidate in kept { is_offered(state, customer, field, candidate) })
+pub spec fn are_latest(kept: [Candidate], state: State, ids: [Text], field: Str) -> Bool {
+  (every candidate in kept { is_offered_to(state, ids, field, candidate) })
     and every other: Candidate {
-      if is_offered(state, customer, field, other) {
+      if is_offered_to(state, ids, field, other) {
         any candidate in kept { is_no_earlier(candidate, other) }
       }
     }
@@ -69,9 +76,10 @@ type Group = (Text, Text)
 // A field, and a message that fills it.
 type Fill = (Text, Candidate)
 
-// Returns the latest message of the last group that comes before the limit.
+// Returns the latest message of the last group that comes before the limit. Without `limit(1)`, the
+// store would read ahead, and that takes longer.
 fn last_fill(state: State, customer: Str, limit: Group?) -> Fill? {
-  var rows = state.messages.all_by(it => it.fills).under(customer).reversed()
+  var rows = state.messages.all_by(it => it.fills).under(customer).reversed().limit(1)
   if limit is some((field, inbox)) { rows = rows.before((customer, field, inbox)) }
   row = try rows.next()
   (_, field, inbox, event_time) = row.walk_key()

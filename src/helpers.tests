@@ -1,4 +1,5 @@
 // What the scenes share. A scene runs the real server on a simulated network, disk and clock.
+import json { Tree }
 import server/scenarios { Reply, TestClient, as_user, becomes_true }
 import ./main
 
@@ -68,4 +69,15 @@ pub fn replay(inbox: Str, version: Int) -> Reply {
 
 pub fn await_replay(inbox: Str) {
   expect becomes_true(2m, () => analyst().get("/inboxes/{inbox}").int_at("left_to_replay") == 0)
+}
+
+// Follows a list through all of its pages, which are small so that there are several.
+pub fn listed(path: Str, limit: Int = 2) -> List<Tree> {
+  separator = if path.contains("?") { "&" } else { "?" }
+  var items = List<Tree>(), from = ""
+  loop {
+    page = json.parse(analyst().get("{path}{separator}limit={limit}&from={from}").body)
+    for item in page.at("items").items() { items.push(item.tree()) }
+    from = page.at("next").opt_text() else return items
+  }
 }

@@ -3,7 +3,9 @@
 import json { Tree }
 import random
 import server/scenarios { kill, start, wait }
-import ./helpers { add_mapping, analyst, await_replay, new_sender, rank, replay, with_server }
+import ./helpers {
+  add_mapping, analyst, await_replay, listed, new_sender, rank, replay, with_server,
+}
 import ./samples { Field, Flaw, Instant, Part, Rules, Sent, Source, Spelling }
 
 with scenarios
@@ -103,18 +105,7 @@ fn Model.record(self, customer: Str) -> Text? {
   })
 
   if fields.is_empty() { return none }
-  "\{\"customer\":\"{customer}\",\"fields\":\{{fields.join(",")}}}"
-}
-
-// Follows a list through all of its pages, which are small so that there are several.
-fn listed(path: Str) -> List<Tree> {
-  separator = if path.contains("?") { "&" } else { "?" }
-  var items = List<Tree>(), from = ""
-  loop {
-    page = json.parse(analyst().get("{path}{separator}limit=2&from={from}").body)
-    for item in page.at("items").items() { items.push(item.tree()) }
-    from = page.at("next").opt_text() else return items
-  }
+  "\{\"customer\":\"{customer}\",\"ids\":[\"{customer}\"],\"fields\":\{{fields.join(",")}}}"
 }
 
 fn expect_status(shown: Tree, reading: Reading) {

@@ -7,17 +7,23 @@ import time { Timestamp }
 import server/http { Request }
 import server/verbs { Verbs }
 import ./access { Analyst }
-import ./candidates { ByField, has_each_latest, is_offered }
+import ./candidates { ByField, has_each_latest, is_offered_to }
+import ./joins
 import ./names { Name }
 import ./paging { Listing, Paging }
 import ./precedence { Candidate, Ranks }
 import ./reading { max_customer_bytes }
 import ./state { Message, MessageKey, State, database }
 
+// A record may have any number of ids, and the usual 30 seconds would only do for about 300,000.
+const reading_records = http.Options { time_limit: 10m }
+
 pub fn add_routes(edit router: http.Router<Text>) {
-  router.read("GET /record", show)
-  router.read("GET /record/sources", list_sources)
-  router.read("GET /records", list)
+  router.with(reading_records, group => {
+    group.read("GET /record", show)
+    group.read("GET /record/sources", list_sources)
+    group.read("GET /records", list)
+  })
 }
 
 // A value, and where it came from.
@@ -30,35 +36,43 @@ data Sourced {
   mapping_version: Int,
 }
 
-data Record is Json { customer: Text, fields: Map<Text, Sourced> }
+data Record is Json { customer: Text, ids: List<Text>, fields: Map<Text, Sourced> }
 
-fn record_of(state: State, customer: Str) -> Record {
-  claim result.customer == customer
-  claim if candidates.index_was_right(state) { is_record_of(result.fields, state, customer) }
+// Returns none if no applied message gives this id.
+fn find_record(state: State, id: Str) -> Record? {
+  record = record_of(state, joins.ids_of(state, id))
+  if record.ids.size == 1 and record.fields.is_empty() { none } else { record }
+}
 
-  record_from(state, customer, candidates.latest_by_field(state, customer))
+fn record_of(state: State, take ids: List<Text>) -> Record {
+  require not ids.is_empty()
+  claim result.ids == ids and result.customer == ids[0]
+  claim if candidates.index_was_right(state) { is_record_of(result.fields, state, ids) }
+
+  fields = fields_from(state, ids, candidates.latest_by_field(state, ids))
+  Record { customer: ids[0], ids, fields }
 }
 
 // Every field that some saved message fills is there, with the winning value, and no other is.
-spec fn is_record_of(fields: Map<Text, Sourced>, state: State, customer: Str) -> Bool {
-  (every field, shown in fields { is_winning_value(shown, state, customer, field) })
+spec fn is_record_of(fields: Map<Text, Sourced>, state: State, ids: [Text]) -> Bool {
+  (every field, shown in fields { is_winning_value(shown, state, ids, field) })
     and every field: Text {
       every offer: Candidate {
-        if is_offered(state, customer, field, offer) { fields.has(field) }
+        if is_offered_to(state, ids, field, offer) { fields.has(field) }
       }
     }
 }
 
 // The value comes from the message that it names, and by this field's ranks no other beats that.
-spec fn is_winning_value(shown: Sourced, state: State, customer: Str, field: Str) -> Bool {
+spec fn is_winning_value(shown: Sourced, state: State, ids: [Text], field: Str) -> Bool {
   opaque
   chosen = shown.candidate()
   ranks: Ranks = if state.rankings.row(field) is some(ranking) { ranking.ranks } else { Map() }
-  is_offered(state, customer, field, chosen)
+  is_offered_to(state, ids, field, chosen)
     and state.messages.row((shown.inbox, shown.message)) is some(message)
     and is_value_of(shown, message, field, ranks)
     and every other: Candidate {
-      if is_offered(state, customer, field, other) { not precedence.beats(other, chosen, ranks) }
+      if is_offered_to(state, ids, field, other) { not precedence.beats(other, chosen, ranks) }
     }
 }
 
@@ -76,30 +90,30 @@ spec fn is_value_of(shown: Sourced, message: Message, field: Str, ranks: Ranks) 
 pub proof fn arrival_is_ignored(
   a: State,
   b: State,
-  customer: Str,
+  ids: [Text],
   field: Str,
   in_a: Record,
   in_b: Record,
 ) {
   require every key: MessageKey { is_read_alike(a.messages.row(key), b.messages.row(key)) }
   require identical(a.rankings.row(field), b.rankings.row(field))
-  require is_record_of(in_a.fields, a, customer), is_record_of(in_b.fields, b, customer)
+  require is_record_of(in_a.fields, a, ids), is_record_of(in_b.fields, b, ids)
 
   claim identical(in_a.fields.get(field), in_b.fields.get(field))
 
   prove every offer: Candidate {
-    is_offered(a, customer, field, offer) == is_offered(b, customer, field, offer)
+    is_offered_to(a, ids, field, offer) == is_offered_to(b, ids, field, offer)
   }
 
   if in_a.fields.get(field) is some(x) {
-    prove is_winning_value(x, a, customer, field)
-    prove is_offered(b, customer, field, x.candidate())
+    prove is_winning_value(x, a, ids, field)
+    prove is_offered_to(b, ids, field, x.candidate())
     prove in_b.fields.has(field)
   }
 
   if in_b.fields.get(field) is some(y) {
-    prove is_winning_value(y, b, customer, field)
-    prove is_offered(a, customer, field, y.candidate())
+    prove is_winning_value(y, b, ids, field)
+    prove is_offered_to(a, ids, field, y.candidate())
     prove in_a.fields.has(field)
     prove in_a.fields[field].candidate() == y.candidate()
   }
@@ -113,28 +127,27 @@ spec fn is_read_alike(a: Message?, b: Message?) -> Bool {
   a?.mapping_version == b?.mapping_version and identical(a?.outcome, b?.outcome)
 }
 
-fn record_from(state: State, customer: Str, latest: ByField) -> Record {
-  claim result.customer == customer
-  claim if has_each_latest(latest, state, customer) { is_record_of(result.fields, state, customer) }
+fn fields_from(state: State, ids: [Text], latest: ByField) -> Map<Text, Sourced> {
+  claim if has_each_latest(latest, state, ids) { is_record_of(result, state, ids) }
 
   var fields = Map<Text, Sourced>()
   names = latest.keys().sorted()
   for done, field in names {
     invariant every name in names[..done] { fields.has(name) }
-    invariant if has_each_latest(latest, state, customer) {
-      every name, shown in fields { is_winning_value(shown, state, customer, name) }
+    invariant if has_each_latest(latest, state, ids) {
+      every name, shown in fields { is_winning_value(shown, state, ids, name) }
     }
 
-    fields[field] = choose_value(state, field, latest[field])
+    fields[field] = choose_value(state, field, latest[field].values())
   }
 
-  Record { customer, fields }
+  fields
 }
 
 fn choose_value(state: State, field: Str, latest: [Candidate]) -> Sourced {
-  claim every customer: Text {
-    if candidates.are_latest(latest, state, customer, field) {
-      is_winning_value(result, state, customer, field)
+  claim every ids: List<Text> {
+    if candidates.are_latest(latest, state, ids, field) {
+      is_winning_value(result, state, ids, field)
     }
   }
 
@@ -174,9 +187,7 @@ fn is_id_sized(id: Str) -> Bool {
 data Wanted is http.Query { customer: CustomerId }
 
 fn show(_: Analyst, request: Request, wanted: Wanted) -> Record {
-  record = database.read(request, state => record_of(state, wanted.customer))
-  if record.fields.is_empty() { fail error.not_found() }
-  record
+  error.found(database.read(request, state => find_record(state, wanted.customer)))
 }
 
 data WantedField is http.Query { customer: CustomerId, field: Name }
@@ -206,27 +217,58 @@ fn list_sources(
 const page_bytes = 1 << 20
 const bytes_beside_a_value = 200
 
-// The cursor is the last customer's id, in hex.
+// It also ends early once it has had to trace this many ids to records that were listed before. A
+// whole namespace may have only such ids, and one request couldn't get past them all.
+const page_traces = 10_000
+
+// The cursor is the last id that was passed, in hex.
 fn list(_: Analyst, request: Request, paging: Paging) -> Listing<Record> {
   start = error.check_field("from", codec.from_hex(paging.from)?.into_text(), "isn't a cursor")
-  database.read(request, state => {
-    var items = List<Record>(), last = copy start, bytes = 0
-    while customer_after(state, last) is some(customer) {
-      if items.size == paging.limit or bytes >= page_bytes {
-        return Listing { items, next: codec.hex(last) }
-      }
-
-      record = record_of(state, customer)
-      for _, field in record.fields { bytes += field.value.text().size + bytes_beside_a_value }
-      items.push(record)
-      last = customer
-    }
-
-    Listing { items, next: none }
-  })
+  database.read(request, state => page_after(state, start, paging.limit, page_traces))
 }
 
-fn customer_after(state: State, last: Text) -> Text? {
-  var rows = state.messages.all_by(it => it.fills).after(last)
-  (try rows.next()).walk_key().0
+// Goes through the ids in order, and lists each record at its first.
+fn page_after(state: State, start: Str, limit: Int, max_traces: Int) -> Listing<Record> {
+  var items = List<Record>(), last: Text = start, bytes = 0, traces = 0
+
+  // The ids that are known to be joined to an earlier one.
+  var passed = Set<Text>()
+  while id_after(state, last) is some(id) {
+    if not passed.has(id) {
+      match joins.search(state, id, other => other < id or passed.has(other)) {
+        :partly(ids) => {
+          if traces == max_traces { return Listing { items, next: codec.hex(id) } }
+          traces += 1
+          passed.extend(ids[1..])
+        }
+        :all(ids) => {
+          if items.size == limit or bytes >= page_bytes {
+            return Listing { items, next: codec.hex(last) }
+          }
+
+          passed.extend(ids[1..])
+          record = record_of(state, ids)
+          bytes += record.size()
+          items.push(record)
+        }
+      }
+    }
+
+    last = id
+  }
+
+  Listing { items, next: none }
+}
+
+fn Record.size(self) -> Int {
+  var bytes = @ids.sum(id => id.size)
+  for _, field in @fields { bytes += field.value.text().size + bytes_beside_a_value }
+  bytes
+}
+
+// Returns the next id that an applied message gives, which either has a field or is linked.
+fn id_after(state: State, last: Text) -> Text? {
+  var filled = state.messages.all_by(it => it.fills).after(last).limit(1)
+  var linked = state.messages.all_by(it => it.joins).after(last).limit(1)
+  [filled.next()?.walk_key().0, linked.next()?.walk_key().0].filter_map(id => id).min()
 }

@@ -152,3 +152,22 @@ test "a page of large records ends early, and the next one has the rest" {
     expect analyst().get("/records?from={first.text_at("next")}").int_at("items.size") == 4
   })
 }
+
+type Few = Int where 1 <= it <= 3
+
+test "wherever the pages end, each record is on one of them, in order" (
+  saves: List<joins.Saved>,
+  limit: Few,
+  max_traces: Few,
+) {
+  state = joins.state_after(saves)
+  var shown = List<List<Text>>(), last = ""
+  loop {
+    page = page_after(state, last, limit, max_traces)
+    expect page.items.size <= limit
+    for item in page.items { shown.push(item.ids) }
+    last = codec.from_hex(page.next else break)?.into_text() else panic("it's a cursor")
+  }
+
+  expect shown == joins.records_after(saves)
+}

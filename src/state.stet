@@ -62,6 +62,9 @@ pub data MessageIndexes {
   // By customer, field, inbox and event time, and then as in any index by the message's key. The
   // records are read from this.
   fills: store.Index<(Text, Text, Text, Timestamp)>,
+
+  // By the two ids of each link, both ways round. A record's ids are found from this.
+  joins: store.Index<(Text, Text)>,
 }
 
 MessageIndexes is store.Indexes<MessageKey, Message> {
@@ -87,6 +90,12 @@ MessageIndexes is store.Indexes<MessageKey, Message> {
 
         @fills.add((update.customer, field, inbox, update.event_time))
       }
+    }
+
+    :applied(update) = message.outcome else return
+    for linked in update.links {
+      @joins.add((update.customer, linked))
+      @joins.add((linked, update.customer))
     }
   }
 }

@@ -1,0 +1,163 @@
+// Three senders have their own ids for one customer, and an email address joins them.
+import json
+import tasks
+import server/scenarios { Reply, kill, start }
+import ./helpers {
+  TestSender, add_mapping, analyst, await_replay, listed, new_sender, rank, replay, with_server,
+}
+
+with scenarios
+
+fn rules_for(inbox: Str) -> Text {
+  `
+    {"customer": {"paths": ["/id"], "namespace": "NAME"},
+     "event_time": {"paths": ["/t"], "format": "unix_seconds"},
+     "links": [{"paths": ["/email"], "namespace": "email", "lowercase": true}],
+     "fields": {"name": {"paths": ["/name"], "type": "text"},
+                "plan": {"paths": ["/plan"], "type": "text"}}}
+    `.replace("NAME", inbox)
+}
+
+data Senders { signup: TestSender, billing: TestSender, support: TestSender }
+
+fn set_up() -> Senders {
+  senders = Senders {
+    signup: new_sender("signup", rules_for("signup")),
+    billing: new_sender("billing", rules_for("billing")),
+    support: new_sender("support", rules_for("support")),
+  }
+
+  _ = rank("name", `{"signup":10}`)
+  senders
+}
+
+// The last of these four is the one that joins billing's id to signup's.
+fn Senders.send(self, number: Int) -> Reply {
+  match number {
+    0 => @signup.send(`{"id":42,"t":1,"email":"Zoe@example.com","name":"Zoe"}`)
+    1 => @billing.send(`{"id":"c1","t":5,"name":"Z Ltd","plan":"pro"}`)
+    2 => @support.send(`{"id":42,"t":9,"name":"Bob"}`)
+    else => @billing.send(`{"id":"c1","t":2,"email":"zoe@example.com"}`)
+  }
+}
+
+const zoe: List<Text> = ["billing:c1", "email:zoe@example.com", "signup:42"]
+
+fn record(id: Str) -> Reply { analyst().get("/record?customer={id}") }
+
+fn customers() -> List<Text> { listed("/records").map(it => it.at("customer").text()) }
+
+fn expect_zoe_to_be_joined() {
+  all = analyst().get("/records?limit=2")
+  expect customers() == ["billing:c1", "support:42"] and all.json_at("next") == "null"
+  expect all.json_at("items.0.ids") == json.encode(zoe)
+  expect all.text_at("items.0.fields.name.value") == "Zoe"
+  expect all.text_at("items.0.fields.name.inbox") == "signup"
+  expect all.text_at("items.0.fields.plan.value") == "pro"
+  for id in zoe { expect record(id).body == all.json_at("items.0") }
+}
+
+test "a link joins two records, with the messages that came before it" {
+  with_server(() => {
+    senders = set_up()
+    for number in 0..3 { _ = senders.send(number) }
+    expect customers() == ["billing:c1", "email:zoe@example.com", "support:42"]
+    expect record("signup:42").json_at("ids") == `["email:zoe@example.com","signup:42"]`
+
+    link = analyst().get("/inboxes/billing/messages/{senders.send(3).text_at("id")}")
+    expect link.text_at("status") == "applied" and link.json_at("update.values") == "\{}"
+    expect link.json_at("update.links") == `["email:zoe@example.com"]`
+    expect_zoe_to_be_joined()
+  })
+}
+
+test "the messages give the same records in any order, with or without repeats" {
+  set_time_limit(120s)
+  var left: List<Int> = [0, 1, 2, 3], order = List<Int>()
+  while not left.is_empty() { order.push(left.remove(each(0..left.size))) }
+  with_server(() => {
+    senders = set_up()
+    for _ in 0..2 {
+      for number in order { _ = senders.send(number) }
+      expect_zoe_to_be_joined()
+    }
+  })
+}
+
+test "senders that link at the same time each see their link once it's acknowledged" {
+  set_time_limit(120s)
+  with_server(() => {
+    senders = set_up()
+    for number in [1, 2] { _ = senders.send(number) }
+    simulate(only: [], () => {
+      _ = tasks.map([(0, "signup:42"), (3, "billing:c1")], ((number, id)) => {
+        _ = senders.send(number)
+        expect record("email:zoe@example.com").json_at("ids").contains(id)
+      })
+    })
+
+    expect_zoe_to_be_joined()
+  })
+}
+
+test "a held message links nothing" {
+  with_server(() => {
+    senders = set_up()
+    for number in 0..4 { _ = senders.send(number) }
+    for (body, code) in [
+      (`{"id":7,"t":1,"email":true,"name":5}`, "invalid_link"),
+      (`{"id":7,"t":1,"email":"zoe@example.com","name":5}`, "wrong_type"),
+      (`{"id":7,"t":1,"email":""}`, "no_fields"),
+    ] {
+      expect senders.support.send(body).text_at("reason.code") == code
+    }
+
+    expect record("support:7").status() == 404
+    expect_zoe_to_be_joined()
+  })
+}
+
+test "a record may have only ids, and a later address doesn't end the earlier link" {
+  with_server(() => {
+    signup = set_up().signup
+    _ = signup.send(`{"id":1,"t":1,"email":"a"}`)
+    _ = signup.send(`{"id":1,"t":2,"email":"B"}`)
+    only_ids = `{"customer":"email:a","ids":["email:a","email:b","signup:1"],"fields":{}}`
+    expect record("email:b").body == only_ids
+    expect listed("/records").map(it => it.json()) == [only_ids]
+  })
+}
+
+fn expect_ann_and_cy_to_be_joined() {
+  expect customers() == ["email:none@example.com"] and record("support:8").int_at("ids.size") == 3
+  expect record("support:8").text_at("fields.name.value") == "Cy"
+}
+
+fn expect_ann_and_cy_to_be_apart() {
+  expect customers() == ["support:8", "support:9"]
+  expect record("support:8").text_at("fields.name.value") == "Ann"
+  expect record("support:9").text_at("fields.name.value") == "Cy"
+  expect record("email:none@example.com").status() == 404
+}
+
+test "a replay undoes a wrong join, and each value goes with its own message's id" {
+  with_server(() => {
+    support = set_up().support
+    _ = support.send(`{"id":8,"t":1,"email":"none@example.com","name":"Ann"}`)
+    _ = support.send(`{"id":9,"t":2,"email":"None@example.com","name":"Cy"}`)
+    fixed = rules_for("support").replace("true", `true, "except": ["NONE@example.com"]`)
+    expect add_mapping("support", fixed) == 2
+    expect_ann_and_cy_to_be_joined()
+
+    _ = replay("support", 2)
+    await_replay("support")
+    expect_ann_and_cy_to_be_apart()
+    kill()
+    start([])
+    expect_ann_and_cy_to_be_apart()
+
+    _ = replay("support", 1)
+    await_replay("support")
+    expect_ann_and_cy_to_be_joined()
+  })
+}
