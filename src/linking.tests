@@ -54,7 +54,11 @@ fn expect_zoe_to_be_joined() {
   expect all.text_at("items.0.fields.name.value") == "Zoe"
   expect all.text_at("items.0.fields.name.inbox") == "signup"
   expect all.text_at("items.0.fields.plan.value") == "pro"
-  for id in zoe { expect record(id).body == all.json_at("items.0") }
+  for id in zoe {
+    expect record(id).body == all.json_at("items.0")
+    sources = listed("/record/sources?customer={id}&field=name", limit: 1)
+    expect sources.map(it => it.at("value").text()) == ["Zoe", "Z Ltd"]
+  }
 }
 
 test "a link joins two records, with the messages that came before it" {
@@ -125,6 +129,22 @@ test "a record may have only ids, and a later address doesn't end the earlier li
     only_ids = `{"customer":"email:a","ids":["email:a","email:b","signup:1"],"fields":{}}`
     expect record("email:b").body == only_ids
     expect listed("/records").map(it => it.json()) == [only_ids]
+  })
+}
+
+test "the sources of joined ids are merged, and a page of large ones ends early" {
+  with_server(() => {
+    billing = set_up().billing
+    for t in 0..20 {
+      message = json.object().put("id", t % 3).put("t", t).put("email", "a")
+      _ = billing.send(message.put("plan", "{t} ".pad_end(65_534, 'p')).finish())
+    }
+
+    path = "/record/sources?customer=billing:1&field=plan"
+    expect analyst().get(path).int_at("items.size") == 16
+    expect analyst().get("{path}&from=zz").body == analyst().get(path).body
+    times = listed(path, limit: 50).map(it => it.at("value").text().cut(' ').0.to_int())
+    expect times == List.filled_by(20, at => some(19 - at))
   })
 }
 

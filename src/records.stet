@@ -10,9 +10,10 @@ import ./access { Analyst }
 import ./candidates { ByField, has_each_latest, is_offered_to }
 import ./joins
 import ./names { Name }
-import ./paging { Listing, Paging }
+import ./paging { Listing, Paging, cursor_at }
 import ./precedence { Candidate, Ranks }
 import ./reading { max_customer_bytes }
+import ./sources
 import ./state { Message, MessageKey, State, database }
 
 // A record may have any number of ids, and the usual 30 seconds would only do for about 300,000.
@@ -202,6 +203,10 @@ fn list_sources(
 ) -> Listing<Sourced> {
   WantedField { customer, field } = wanted
   database.read(request, state => {
+    ids = joins.ids_of(state, customer)
+    if ids.size > 1 { return merged_sources(state, ids, field, paging) }
+
+    // One id's are already in order, and walking them is several times faster than merging.
     ranks = ranks_for(state, field)
     rows = state.messages.all_by(it => it.fills).under((customer, field)).reversed()
     page = rows.page(
@@ -211,6 +216,24 @@ fn list_sources(
     )
     Listing { items: page.items, next: page.next }
   })
+}
+
+fn merged_sources(state: State, ids: [Text], field: Str, paging: Paging) -> Listing<Sourced> {
+  ranks = ranks_for(state, field)
+  var merge = sources.Merge(state, ids, field, paging.position<sources.Position>())
+  var items = List<Sourced>(), bytes = 0
+  while merge.next(state) is some(position) {
+    key = (copy position.0, copy position.2)
+    message = state.messages.get(key) else panic("an indexed message is there")
+    item = sourced(key, message, field, ranks)
+    bytes += item.size()
+    items.push(item)
+    if (items.size == paging.limit or bytes >= page_bytes) and not merge.is_done() {
+      return Listing { items, next: cursor_at(position) }
+    }
+  }
+
+  Listing { items, next: none }
 }
 
 // A page ends early once it's about this large, so that large records can't make it huge or slow.
@@ -262,9 +285,11 @@ fn page_after(state: State, start: Str, limit: Int, max_traces: Int) -> Listing<
 
 fn Record.size(self) -> Int {
   var bytes = @ids.sum(id => id.size)
-  for _, field in @fields { bytes += field.value.text().size + bytes_beside_a_value }
+  for _, field in @fields { bytes += field.size() }
   bytes
 }
+
+fn Sourced.size(self) -> Int { @value.text().size + bytes_beside_a_value }
 
 // Returns the next id that an applied message gives, which either has a field or is linked.
 fn id_after(state: State, last: Text) -> Text? {

@@ -1,0 +1,41 @@
+// Compares the merge with a sort of a plain list.
+import ./joins { Id }
+import ./reading { Update }
+import ./state { Message }
+
+// There are few of each, so that ties are common.
+type Few = Int where 0 <= it <= 2
+
+data Saved { inbox: Few, message: Few, customer: Id, seconds: Few, is_other_field: Bool }
+
+fn Saved.position(self) -> Position {
+  event_time = Timestamp.from_stand_in((@seconds - 1, 0)) else panic("it's in range")
+  ("a" + "-".repeat(@inbox), event_time, "m{@message}")
+}
+
+test "the merge gives the rest of the list, after any position" (
+  saves: List<Saved>,
+  left_out: Id,
+  start: Saved?,
+) {
+  var state = State {}, history = Map<MessageKey, Saved>()
+  for saved in saves {
+    (inbox, event_time, id) = saved.position()
+    var values = Map<Text, Text>()
+    values[if saved.is_other_field { "plan-id" } else { "plan" }] = "null"
+    outcome = reading.Outcome.applied(Update { customer: saved.customer.text, event_time, values })
+    message = Message { received_at: Moment.epoch(), mapping_version: 1, outcome }
+    state.messages.put((inbox, id), message)
+    history[(inbox, id)] = saved
+  }
+
+  ids = Id.all.filter(id => id != left_out).map(id => copy id.text)
+  last = start.map(saved => saved.position())
+  var merge = Merge(state, ids, "plan", last), merged = List<Position>()
+  while merge.next(state) is some(position) { merged.push(position) }
+
+  offers = history.values().filter(it => it.customer != left_out and not it.is_other_field)
+  rest =
+    offers.map(it => it.position()).filter(it => if last is some(end) { it < end } else { true })
+  expect merged == rest.sorted().reversed()
+}
