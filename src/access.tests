@@ -3,7 +3,9 @@ import server/access_test { Customer }
 import server/request_search
 import server/scenarios { anonymous }
 import server/two_worlds
-import ./helpers { add_mapping, admin, analyst, mapping, new_sender, rank, replay, with_server }
+import ./helpers {
+  add_mapping, admin, analyst, mapping, new_sender, rank, replay, with_links, with_server,
+}
 
 with scenarios
 
@@ -25,6 +27,7 @@ test "each route lets in just the callers that it's for" {
       "/records",
       "/record?customer=c1",
       "/record/sources?customer=c1&field=plan",
+      "/record/links?customer=c1",
     ]
 
     for path in reads {
@@ -89,6 +92,22 @@ test "a sender can't tell what another has sent, even by sending the same" {
     }
 
     worlds.also_get(["/record?customer=c1", "/record/sources?customer=c1&field=plan"])
+  })
+}
+
+test "a sender can't tell that another has linked its customer" {
+  set_time_limit(5m)
+  two_worlds.run(with_server, worlds => {
+    rules = with_links(`[{"paths":["/alias"]}]`)
+    (billing, support) = (new_sender("billing", rules), new_sender("support", rules))
+    message = `{"id":"c1","at":1,"alias":"a"}`
+    _ = worlds.secretly(owner: analyst(), outsiders: [support.client], () => billing.send(message))
+    for body in [message, `{"id":"c2","at":1,"alias":"a"}`, `{"id":"a","at":1}`] {
+      _ = support.send(body)
+    }
+
+    _ = support.client.post("/inboxes/billing/token", "")
+    worlds.also_get(["/record?customer=a", "/record/links?customer=a"])
   })
 }
 

@@ -5,6 +5,7 @@ import server/scenarios { Reply, kill, start }
 import ./helpers {
   TestSender, add_mapping, analyst, await_replay, listed, new_sender, rank, replay, with_server,
 }
+import ./paging
 
 with scenarios
 
@@ -104,6 +105,50 @@ test "senders that link at the same time each see their link once it's acknowled
   })
 }
 
+fn link_item(customer: Str, inbox: Str, receipt: Reply) -> Text {
+  pair = json.object().put("customer", customer).put("linked", "email:zoe@example.com")
+  pair.put("inbox", inbox).put("message", receipt.text_at("id")).finish()
+}
+
+test "a record's links each name the message that last gave them" {
+  with_server(() => {
+    senders = set_up()
+    receipts = List.filled_by(4, number => senders.send(number))
+    latest = senders.billing.send(`{"id":"c1","t":3,"email":"ZOE@example.com"}`)
+    _ = senders.billing.send(`{"id":"c1","t":0,"email":"zoe@example.com"}`)
+    links = [
+      link_item("billing:c1", "billing", latest),
+      link_item("signup:42", "signup", receipts[0]),
+    ]
+    for id in zoe {
+      for limit in [1, 50] {
+        expect listed("/record/links?customer={id}", limit).map(it => it.json()) == links
+      }
+    }
+
+    expect analyst().get("/record/links?customer=signup:42&limit=2").json_at("next") == "null"
+    expect analyst().get("/record/links?customer=support:42").body == `{"items":[],"next":null}`
+    expect senders.signup.client.get("/record/links?customer=signup:42").status() == 403
+  })
+}
+
+test "a made-up cursor shows nothing of another record" {
+  with_server(() => {
+    senders = set_up()
+    for number in 0..4 { _ = senders.send(number) }
+    _ = senders.support.send(`{"id":42,"t":1,"email":"bob@example.com"}`)
+    for text in ["", "support:42", "a".repeat(2_000)] {
+      from = paging.cursor_at((copy text, copy text))
+      links = analyst().get("/record/links?customer=signup:42&from={from}")
+      expect links.status() == 200 and not links.contains("bob")
+
+      position = paging.cursor_at((copy text, "9999-12-31T23:59:59Z", copy text))
+      sources = analyst().get("/record/sources?customer=signup:42&field=name&from={position}")
+      expect sources.status() == 200 and not sources.contains("Bob")
+    }
+  })
+}
+
 test "a held message links nothing" {
   with_server(() => {
     senders = set_up()
@@ -117,6 +162,7 @@ test "a held message links nothing" {
     }
 
     expect record("support:7").status() == 404
+    expect analyst().get("/record/links?customer=support:7").status() == 404
     expect_zoe_to_be_joined()
   })
 }

@@ -9,6 +9,7 @@ import server/saved_state
 import server/saved_state_disk
 import ./access
 import ./inboxes
+import ./links
 import ./messages
 import ./rankings
 import ./records
@@ -26,6 +27,7 @@ fn add_routes(edit router: http.Router<Text>) {
 
   messages.add_routes(edit router)
   records.add_routes(edit router)
+  links.add_routes(edit router)
   replay.add_routes(edit router)
   router.health("/healthz", () => true)
 }

@@ -17,7 +17,7 @@ import ./sources
 import ./state { Message, MessageKey, State, database }
 
 // A record may have any number of ids, and the usual 30 seconds would only do for about 300,000.
-const reading_records = http.Options { time_limit: 10m }
+pub const reading_records = http.Options { time_limit: 10m }
 
 pub fn add_routes(edit router: http.Router<Text>) {
   router.with(reading_records, group => {
@@ -28,7 +28,7 @@ pub fn add_routes(edit router: http.Router<Text>) {
 }
 
 // A value, and where it came from.
-data Sourced {
+pub data Sourced {
   value: RawJson,
   inbox: Text,
   message: Text,
@@ -37,10 +37,10 @@ data Sourced {
   mapping_version: Int,
 }
 
-data Record is Json { customer: Text, ids: List<Text>, fields: Map<Text, Sourced> }
+pub data Record is Json { customer: Text, ids: List<Text>, fields: Map<Text, Sourced> }
 
 // Returns none if no applied message gives this id.
-fn find_record(state: State, id: Str) -> Record? {
+pub fn find_record(state: State, id: Str) -> Record? {
   record = record_of(state, joins.ids_of(state, id))
   if record.ids.size == 1 and record.fields.is_empty() { none } else { record }
 }
@@ -176,7 +176,7 @@ fn sourced(key: MessageKey, message: Message, field: Str, ranks: Ranks) -> Sourc
   }
 }
 
-type CustomerId = Text where is_id_sized(it), "must be 1 to 256 bytes, apart from its namespace"
+pub type CustomerId = Text where is_id_sized(it), "must be 1 to 256 bytes, apart from its namespace"
 
 fn is_id_sized(id: Str) -> Bool {
   (namespace, rest) = id.cut(':')
@@ -185,7 +185,7 @@ fn is_id_sized(id: Str) -> Bool {
 }
 
 // The id is in the query because senders choose it, and a path can't carry one such as "..".
-data Wanted is http.Query { customer: CustomerId }
+pub data Wanted is http.Query { customer: CustomerId }
 
 fn show(_: Analyst, request: Request, wanted: Wanted) -> Record {
   error.found(database.read(request, state => find_record(state, wanted.customer)))

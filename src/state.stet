@@ -65,6 +65,8 @@ pub data MessageIndexes {
 
   // By the two ids of each link, both ways round. A record's ids are found from this.
   joins: store.Index<(Text, Text)>,
+
+  links: store.Index<(Text, Text, Timestamp)>,  // by customer, linked id and event time
 }
 
 MessageIndexes is store.Indexes<MessageKey, Message> {
@@ -96,6 +98,7 @@ MessageIndexes is store.Indexes<MessageKey, Message> {
     for linked in update.links {
       @joins.add((update.customer, linked))
       @joins.add((linked, update.customer))
+      @links.add((update.customer, linked, update.event_time))
     }
   }
 }
