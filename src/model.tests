@@ -6,13 +6,13 @@ import server/scenarios { kill, start, wait }
 import ./helpers {
   add_mapping, analyst, await_replay, listed, new_sender, rank, replay, with_server,
 }
-import ./samples { Field, Flaw, Instant, Part, Rules, Sent, Source, Spelling }
+import ./samples { Alias, Field, Flaw, Instant, Part, Rules, Sent, Source, Spelling }
 
 with scenarios
 
 // ## The model
 
-data Says { customer: Text, event_time: Instant, values: Map<Field, Part> }
+data Says { customer: Text, event_time: Instant, values: Map<Field, Part>, links: List<Text> }
 
 // `path` is the part that's at fault, which the reason's detail has to name.
 type Reading = applied(Says) | held(code: Text, path: Text)
@@ -29,6 +29,8 @@ fn reading_of(sent: Sent, rules: Rules) -> Reading {
   if sent.flaw == no_customer { return :held("missing_customer", rules.customer_path()) }
   if sent.flaw == bad_customer { return :held("invalid_customer", rules.customer_path()) }
   id = (if rules.by_owner { sent.owner } else { sent.id }).id
+  var customer: Text = if rules.lowercase { id.lower_ascii() } else { id }
+  if rules.has_namespace { customer = "n:{customer}" }
 
   (no_time, bad_time): (Flaw, Flaw) = if rules.by_seen {
     (:no_seen, :dateless_seen)
@@ -42,6 +44,15 @@ fn reading_of(sent: Sent, rules: Rules) -> Reading {
     return :held("invalid_event_time", rules.time_path())
   }
 
+  if rules.links_alias and sent.alias is :unusable { return :held("invalid_link", "/alias") }
+  if rules.links_owner and sent.flaw == :negative_owner { return :held("invalid_link", "/owner") }
+  is_excepted = rules.lists_placeholder and sent.alias is :placeholder
+  links = samples.ids.filter(other => {
+    is_alias = rules.links_alias and not is_excepted and other == sent.alias.id
+    is_owner = rules.links_owner and sent.flaw != :no_owner and other == sent.owner.id
+    (is_alias or is_owner) and other != customer
+  })
+
   if rules.prefers_tier and sent.flaw == :huge_tier { return :held("too_large", "/tier") }
   from_tier = rules.prefers_tier and sent.tier is not :absent
   (plan, path) = if from_tier { (sent.tier, "/tier") } else { (sent.plan, "/plan") }
@@ -50,12 +61,8 @@ fn reading_of(sent: Sent, rules: Rules) -> Reading {
 
   var values: Map<Field, Part> = Map.of_pairs([(Field.plan, plan), (Field.plan_id, sent.code)])
   values.retain((_, part) => part is not :absent)
-  if values.is_empty() { return :held("no_fields", "") }
-  :applied(Says {
-    customer: if rules.lowercase { id.lower_ascii() } else { id },
-    event_time,
-    values,
-  })
+  if values.is_empty() and links.is_empty() { return :held("no_fields", "") }
+  :applied(Says { customer, event_time, values, links })
 }
 
 // A message as it first came.
@@ -76,10 +83,30 @@ fn Model.reading(self, sent: Sent) -> Reading {
 
 fn Model.rank(self, field: Field, source: Source) -> Int { @ranks.get((field, source)) else 0 }
 
-fn Model.offers(self, customer: Str, field: Field) -> List<Offer> {
+fn Model.applied(self) -> List<(Kept, Says)> {
   @history.filter_map(kept => {
     :applied(says) = @reading(kept.sent) else return none
-    if says.customer != customer { return none }
+    some((kept, says))
+  })
+}
+
+// The ids of the record that has this one, or an empty list if there's no such record.
+fn Model.ids(self, id: Str) -> List<Text> {
+  given = @applied().map(((_, says)) => says.links + [copy says.customer])
+  var joined = Set<Text>()
+  for _ in samples.ids {
+    for ids in given {
+      if ids.any(other => other == id or joined.has(other)) { joined.extend(ids) }
+    }
+  }
+
+  joined.keys().sorted()
+}
+
+fn Model.offers(self, customer: Str, field: Field) -> List<Offer> {
+  ids = @ids(customer)
+  @applied().filter_map(((kept, says)) => {
+    if not ids.has(says.customer) { return none }
     part = try says.values.get(field)
     some(Offer { source: kept.sent.source, id: kept.id, event_time: says.event_time, part })
   })
@@ -104,8 +131,21 @@ fn Model.record(self, customer: Str) -> Text? {
     some("\"{field.title}\":{@sourced(field, try @winner(customer, field))}")
   })
 
-  if fields.is_empty() { return none }
-  "\{\"customer\":\"{customer}\",\"ids\":[\"{customer}\"],\"fields\":\{{fields.join(",")}}}"
+  ids = @ids(customer)
+  first = try ids.first()
+  "\{\"customer\":\"{first}\",\"ids\":{json.encode(ids)},\"fields\":\{{fields.join(",")}}}"
+}
+
+fn Model.links(self, id: Str) -> List<Text> {
+  (ids, applied) = (@ids(id), @applied())
+  ids.flat_map(customer => ids.filter_map(linked => {
+    giving = applied.filter(((_, says)) => says.customer == customer and says.links.has(linked))
+    (_, inbox, message) = try giving
+      .map(((kept, says)) => (Int(says.event_time), copy kept.sent.source.inbox, copy kept.id))
+      .max()
+    pair = json.object().put("customer", customer).put("linked", linked)
+    some(pair.put("inbox", inbox).put("message", message).finish())
+  }))
 }
 
 fn expect_status(shown: Tree, reading: Reading) {
@@ -124,9 +164,10 @@ fn expect_message(shown: Tree, kept: Kept, version: Int, reading: Reading) {
   expect_status(shown, reading)
   if reading is :applied(says) {
     values = says.values.map((field, part) => "\"{field.title}\":{part.as_json}").join(",")
+    links: Text = if says.links.is_empty() { "" } else { ",\"links\":{json.encode(says.links)}" }
     expect shown.at("update").json()
       == "\{\"customer\":\"{says.customer}\",\"event_time\":\"{says.event_time.rfc3339}\","
-        + "\"values\":\{{values}}}"
+        + "\"values\":\{{values}}{links}}"
   }
 }
 
@@ -165,14 +206,15 @@ fn Model.expect_inboxes(self) {
 }
 
 fn Model.expect_records(self) {
-  customers = ["7", "7A", "7a"]
+  customers = samples.ids.filter(id => @ids(id).first() == id)
   expect listed("/records").map(it => it.json()) == customers.filter_map(it => @record(it))
-  for customer in customers {
+  for customer in samples.ids {
     reply = analyst().get("/record?customer={customer}")
-    expect if @record(customer) is some(record) {
-      reply.body == record
+    links = "/record/links?customer={customer}"
+    if @record(customer) is some(record) {
+      expect reply.body == record and listed(links).map(it => it.json()) == @links(customer)
     } else {
-      reply.status() == 404
+      expect reply.status() == 404 and analyst().get(links).status() == 404
     }
 
     for field in Field.all {
@@ -283,6 +325,7 @@ fn busy_messages(edit rng: random.Rng) -> List<Sent> {
     plan: one_of(edit rng, Part.all),
     tier: one_of(edit rng, Part.all),
     flaw: if rng.below(5) == 0 { one_of(edit rng, Flaw.all) } else { none },
+    alias: if rng.below(3) == 0 { one_of(edit rng, Alias.all) } else { :absent },
   })
 }
 
@@ -310,6 +353,22 @@ test "shuffling and repeating the messages, around replays, gives the same recor
   expect play(shuffled) == play(setup + sends)
 }
 
+// Here every inbox links, and then one is replayed by rules that may not.
+test "joining and splitting records, among busy messages, matches the model" (
+  fixed: Rules,
+  seed: u64,
+) {
+  set_time_limit(5m)
+  var rng = random.new(seed)
+  var steps = Source.all.map(source => {
+    (has_namespace, links_owner) = (rng.below(2) == 0, rng.below(4) == 0)
+    Step.remap(source, Rules { has_namespace, links_owner, links_alias: true })
+  })
+
+  steps.extend(busy_messages(edit rng).map(sent => Step.send(sent, :plain)))
+  _ = play(steps + [:rank(:plan, 1, 0), :compare, :remap(:bill, fixed), :crash])
+}
+
 // The tests above needn't meet each reason, so this one does.
 test "replays hold and release a message with each flaw" {
   set_time_limit(5m)
@@ -328,9 +387,12 @@ test "replays hold and release a message with each flaw" {
   messages =
     Flaw.all.map(flaw => Sent { ..good, flaw }) + Part.all.map(plan => Sent { ..good, plan })
   var steps = messages.map(sent => Step.send(sent, :escaped))
+  steps.extend(Alias.all.map(alias => Step.send(Sent { ..good, plan: :absent, alias }, :escaped)))
   for rules in [
     Rules { by_owner: true, lowercase: true, by_seen: true, prefers_tier: true, needs_plan: true },
     Rules { has_limit: true },
+    Rules { links_owner: true, links_alias: true },
+    Rules { has_namespace: true, links_alias: true, lists_placeholder: true },
     Rules {},
   ] {
     steps.extend([:compare, :remap(:bill, rules)])

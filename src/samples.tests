@@ -38,6 +38,21 @@ pub table Part | as_json: Str {
   number       | `7`
 }
 
+// What's at /alias. `id` is what it comes to, if it's usable.
+pub table Alias | as_json: Str | id: Str {
+  absent        | ""           | ""
+  null          | `null`       | ""
+  blank         | `" "`        | ""
+  unusable      | `true`       | ""
+  number        | `7`          | "n:7"
+  upper         | `"7A"`       | "n:7a"
+  other         | `"x"`        | "n:x"
+  placeholder   | `"None"`     | "n:none"
+}
+
+// Every id that a message can give, in order.
+pub const ids: List<Text> = ["7", "7A", "7a", "n:7", "n:7A", "n:7a", "n:none", "n:x"]
+
 // A flaw in a part that the mapping doesn't read makes no difference until a replay.
 pub type Flaw =
   | no_id
@@ -62,11 +77,13 @@ pub data Sent {
   plan: Part,
   tier: Part,
   flaw: Flaw?,
+  alias: Alias = :absent,
 }
 
 // Each part's name and its JSON, in order of name.
 fn Sent.members(self) -> List<(Text, Text)> {
   var members = Map<Text, Text>()
+  members["alias"] = @alias.as_json
   members["at"] = if @flaw == :negative_at { "-1" } else { @at.unix }
   members["code"] = @code.as_json
   members["id"] = if @flaw == :blank_id { `" "` } else { @id.as_json }
@@ -97,7 +114,7 @@ pub fn Sent.body(self, spelling: Spelling) -> Text {
 }
 
 fn escaped(value: Str) -> Text {
-  if value == "null" { return value }
+  if value is "null" | "true" { return value }
   if value.starts_with(`"`) { "\"\\u{value[1].hex(4)}{value[2..]}" } else { "{value}E+0" }
 }
 
@@ -115,6 +132,10 @@ pub data Rules {
   has_limit: Bool = false,
   prefers_tier: Bool = false,
   needs_plan: Bool = false,
+  has_namespace: Bool = false,
+  links_owner: Bool = false,
+  links_alias: Bool = false,
+  lists_placeholder: Bool = false,
 }
 
 pub fn Rules.customer_path(self) -> Text {
@@ -138,10 +159,19 @@ pub fn Rules.as_json(self) -> Text {
     .object("plan", plan.put("type", "text").put("required", @needs_plan))
     .object("plan-id", reads(["/code"]).put("type", "json"))
 
+  var customer = reads([@customer_path()]).put("lowercase", @lowercase)
+  if @has_namespace { customer = customer.put("namespace", "n") }
+
+  var links = List<Text>(), alias = reads(["/alias"]).put("namespace", "n").put("lowercase", true)
+  if @lists_placeholder { alias = alias.put("except", ["NONE"]) }
+  if @links_alias { links.push(alias.finish()) }
+  if @links_owner { links.push(reads(["/owner"]).finish()) }
+
   json
     .object()
-    .object("customer", reads([@customer_path()]).put("lowercase", @lowercase))
+    .object("customer", customer)
     .object("event_time", event_time)
+    .raw("links", "[{links.join(",")}]")
     .object("fields", fields)
     .finish()
 }
