@@ -2,35 +2,13 @@
 // files, and then kills it during a replay.
 import exec
 import json
-import settings
 import tasks
 import web
+import ./built { admin_token, client, rule, start }
 
-const admin_token: Literal = "the-administrators-test-token"
 const largest_body = 1 << 20
 const most_fields = 100
 const customers = 500
-
-// Starts the server, and waits until it says that it's ready.
-fn start() -> exec.Child {
-  program = settings.program("PROGRAM") else panic("PROGRAM isn't set")
-  options = exec.Start {
-    output: :pipe,
-    settings: [exec.EnvVar { name: "ADMIN_TOKENS", value: "ada:{admin_token}" }],
-    overrides: exec.any_environment(),
-  }
-
-  :started(server) = exec.start(program, options) else panic("the server didn't start")
-  if Exec.stream(server, :output)?.next() is none { panic("the server didn't start") }
-  server
-}
-
-fn client(token: Str) -> web.Client {
-  url = settings.url("URL") else panic("URL isn't set")
-  web.Client { site: web.site(url), auth: web.bearer_from_secret(copy token, url) }
-}
-
-fn rule(paths: List<Text>) -> json.Writer { json.object().put("paths", paths) }
 
 fn field_name(field: Int) -> Text { "f{field}".pad_end(64, 'x') }
 
