@@ -25,22 +25,62 @@ pub type ByField = Map<Text, Map<Text, Candidate>>
 
 // Returns, for each field, the latest message from each inbox that fills it for one of these ids.
 pub fn latest_by_field(state: State, ids: [Text]) -> ByField {
+  claim if index_was_right(state) { has_each_latest(result, state, ids) }
+
   var latest: ByField = Map()
-  for id in ids { add_latest(edit latest, state, id) }
+  for done, id in ids {
+    invariant if index_was_right(state) { has_each_latest(latest, state, ids[..done]) }
+
+    add_latest(edit latest, state, id)
+  }
+
   latest
 }
 
 // This goes backward through the index, and skips the earlier messages, so a long history costs no
 // more to read.
 fn add_latest(edit latest: ByField, state: State, customer: Str) {
+  claim if index_was_right(state) { only_gains(latest, old latest, state, customer) }
+  claim if index_was_right(state) {
+    every name: Text {
+      every other: Candidate {
+        if is_offered(state, customer, name, other) { covers(latest, name, other) }
+      }
+    }
+  }
+
   var reached: Group? = none
   while last_fill(state, customer, reached) is some((field, candidate)) {
+    invariant if index_was_right(state) { only_gains(latest, old latest, state, customer) }
+    invariant if index_was_right(state) {
+      every name: Text {
+        every other: Candidate {
+          if is_offered(state, customer, name, other) and not is_before(name, other, reached) {
+            covers(latest, name, other)
+          }
+        }
+      }
+    }
+
     reached = (copy field, copy candidate.inbox)
     keep_if_later(edit latest, field, candidate)
   }
 }
 
 fn keep_if_later(edit latest: ByField, field: Str, take candidate: Candidate) {
+  claim every name: Text {
+    every inbox: Text {
+      kept_for(latest, name, inbox)
+        == if name == field
+            and inbox == (old candidate).inbox
+            and not covers(old latest, field, old candidate) {
+              some(old candidate)
+            } else {
+              kept_for(old latest, name, inbox)
+            }
+    }
+  }
+
   edit by_inbox = latest.get_or_insert(field, Map())
   if by_inbox.get(candidate.inbox) is some(kept)
       and (kept.event_time, kept.message[..]) >= (candidate.event_time, candidate.message[..]) {
@@ -50,14 +90,57 @@ fn keep_if_later(edit latest: ByField, field: Str, take candidate: Candidate) {
   by_inbox[candidate.inbox] = candidate
 }
 
+spec fn kept_for(latest: ByField, field: Str, inbox: Str) -> Candidate? {
+  if latest.get(field) is some(by_inbox) { by_inbox.get(inbox) } else { none }
+}
+
+// Whether what's kept for the candidate's inbox is no earlier than it.
+spec fn covers(latest: ByField, field: Str, other: Candidate) -> Bool {
+  kept_for(latest, field, other.inbox) is some(kept)
+    and (kept.event_time > other.event_time
+      or (kept.event_time == other.event_time and kept.message >= other.message))
+}
+
+// Whatever has changed is now a later message, which fills that field for this customer.
+spec fn only_gains(latest: ByField, before: ByField, state: State, customer: Str) -> Bool {
+  (every field: Text {
+    every other: Candidate {
+      if covers(before, field, other) { covers(latest, field, other) }
+    }
+  })
+    and every field: Text {
+      every inbox: Text {
+        if kept_for(latest, field, inbox) is some(kept) and kept_for(before, field, inbox) != kept {
+          kept.inbox == inbox and is_offered(state, customer, field, kept)
+        }
+      }
+    }
+}
+
 pub spec fn has_each_latest(latest: ByField, state: State, ids: [Text]) -> Bool {
-  every field: Text {
-    if latest.get(field) is some(by_inbox) {
-      are_latest(by_inbox.values(), state, ids, field)
-    } else {
-      are_latest([], state, ids, field)
+  (every field: Text {
+    every inbox: Text {
+      if kept_for(latest, field, inbox) is some(kept) {
+        kept.inbox == inbox and is_offered_to(state, ids, field, kept)
+      }
+    }
+  })
+    and every field: Text {
+      every other: Candidate {
+        if is_offered_to(state, ids, field, other) { covers(latest, field, other) }
+      }
+    }
+}
+
+pub fn latest_for(latest: ByField, field: Str) -> List<Candidate> {
+  require latest.has(field)
+  claim every state: State {
+    every ids: List<Text> {
+      if has_each_latest(latest, state, ids) { are_latest(result, state, ids, field) }
     }
   }
+
+  latest[field].values()
 }
 
 // Whether these all fill the field, and each inbox's latest is among them.

@@ -53,7 +53,7 @@ pub spec fn customer_of(message: Tree, rule: CustomerRule) -> [u8]? {
 }
 
 // The namespace, a colon and the id that was read.
-spec fn in_full(id: Str, lowercase: Bool, namespace: Name?) -> [u8] {
+pub spec fn in_full(id: Str, lowercase: Bool, namespace: Name?) -> [u8] {
   prefix: [u8] = if namespace is some(name) { name.bytes + [':'] } else { [] }
   prefix + if lowercase { id.lower_ascii().bytes } else { id.bytes }
 }

@@ -1,9 +1,94 @@
 // Finds the ids that applied messages have joined. Nothing is saved about that but the messages, so
 // it can't depend on the order that they came in, or outlast a replay.
-import ./state { State }
+//
+// A proof can't see into an index that's on disk. So `next_linked` is the one function that reads
+// it here, its answers are tested, and the rest is proved for when they're right.
+import ./state { MessageKey, State }
+
+// Whether a saved message is applied, and links one of these ids to the other.
+pub spec fn is_linked(state: State, a: Str, b: Str) -> Bool {
+  opaque
+  any key: MessageKey {
+    state.messages.row(key) is some(message)
+      and (message.gives_link(a, b) or message.gives_link(b, a))
+  }
+}
+
+// Whether no link leads out of these ids.
+pub spec fn is_closed(ids: [Text], state: State) -> Bool {
+  every a: Text {
+    every b: Text {
+      if ids.has(a) and is_linked(state, a, b) { ids.has(b) }
+    }
+  }
+}
+
+// Whether these can't be parted from the id without cutting a link. That's so just if each is
+// linked to it, directly or through others.
+pub spec fn are_joined_to(ids: [Text], id: Str, state: State) -> Bool {
+  every part: List<Text> {
+    if is_closed(part, state) {
+      every other in ids { part.has(other) == part.has(id) }
+    }
+  }
+}
+
+// Whether these are the id and all that are joined to it, in order and each once.
+pub spec fn are_ids_of(ids: [Text], id: Str, state: State) -> Bool {
+  ids.has(id)
+    and is_closed(ids, state)
+    and are_joined_to(ids, id, state)
+    and every at in 1..ids.size { ids[at - 1] < ids[at] }
+}
+
+// No id is in two records. That holds across servers too, if they have the same links.
+pub proof fn records_never_overlap(
+  a: State,
+  b: State,
+  in_a: List<Text>,
+  in_b: List<Text>,
+  x: Str,
+  y: Str,
+  shared: Str,
+) {
+  require every one: Text {
+    every other: Text { is_linked(a, one, other) == is_linked(b, one, other) }
+  }
+
+  require are_ids_of(in_a, x, a), are_ids_of(in_b, y, b)
+  require in_a.has(shared), in_b.has(shared)
+
+  claim in_a == in_b
+
+  prove is_closed(in_a, b) and is_closed(in_b, a)
+  prove in_b.has(x) and in_a.has(y)
+  prove every id in in_a { in_b.has(id) }
+  prove every id in in_b { in_a.has(id) }
+
+  same_members_sorted(in_a, in_b, (one, other) => one < other)
+}
+
+// Nobody is taken for someone else unless a message says so.
+pub proof fn only_a_link_joins(state: State, id: Str, ids: List<Text>) {
+  require are_ids_of(ids, id, state)
+
+  claim (ids.size > 1) == has_a_link(state, id)
+
+  if not has_a_link(state, id) {
+    alone: List<Text> = [id]
+    prove is_closed(alone, state)
+    prove every other in ids { alone.has(other) }
+  }
+}
+
+pub spec fn has_a_link(state: State, id: Str) -> Bool {
+  any other: Text { other != id and is_linked(state, id, other) }
+}
 
 // Returns all of the ids that share a record with this one, itself included, in order.
 pub fn ids_of(state: State, id: Str) -> List<Text> {
+  claim if index_was_right(state) { are_ids_of(result, id, state) }
+
   :all(ids) = search(state, id, _ => false) else panic("nothing cuts this search short")
   ids
 }
@@ -13,10 +98,29 @@ pub type Found = all(List<Text>) | partly(List<Text>)
 
 // Follows the links outward from an id, unless it comes to one that it stops at.
 pub fn search(state: State, id: Str, stops_at: fn(Str) -> Bool) -> Found {
+  claim if index_was_right(state) and result is :all(ids) { are_ids_of(ids, id, state) }
+
   var ids: List<Text> = [id], seen = Set.of(ids), done: Size = 0
   while done < ids.size {
+    invariant is_listed(ids, seen, id)
+    invariant if index_was_right(state) { are_joined_to(ids, id, state) }
+    invariant if index_was_right(state) { are_followed(ids[..done], seen, state) }
+
     var last: Text? = none
     while next_linked(state, ids[done], last) is some(other) {
+      invariant done < ids.size and is_listed(ids, seen, id)
+      invariant if index_was_right(state) { are_joined_to(ids, id, state) }
+      invariant if index_was_right(state) { are_followed(ids[..done], seen, state) }
+      invariant if index_was_right(state) {
+        every linked: Text {
+          if is_linked(state, ids[done], linked) and not is_after(linked, last) { seen.has(linked) }
+        }
+      }
+
+      prove if index_was_right(state) {
+        is_linked(state, ids[done], other) and is_linked(state, other, ids[done])
+      }
+
       if stops_at(other) { return :partly(ids) }
       if seen.add(other) { ids.push(other) }
       last = other
@@ -29,10 +133,44 @@ pub fn search(state: State, id: Str, stops_at: fn(Str) -> Bool) -> Found {
   :all(ids)
 }
 
+spec fn is_listed(ids: [Text], seen: Set<Text>, id: Str) -> Bool {
+  ids.has(id)
+    and (every other: Text { seen.has(other) == ids.has(other) })
+    and every later in 0..ids.size {
+      every earlier in 0..later { ids[earlier] != ids[later] }
+    }
+}
+
+spec fn are_followed(ids: [Text], seen: Set<Text>, state: State) -> Bool {
+  every id in ids {
+    every linked: Text {
+      if is_linked(state, id, linked) { seen.has(linked) }
+    }
+  }
+}
+
 // Returns the first id after `last` that a message links to this one. It skips the other messages
 // that linked `last`, so repeats cost nothing to read.
 fn next_linked(state: State, id: Str, last: Text?) -> Text? {
   var rows = state.messages.all_by(it => it.joins).under(id).limit(1)
   if last is some(other) { rows = rows.after((id, other)) }
   (try rows.next()).walk_key().1
+}
+
+// What the proofs take as given, and joins.tests checks.
+pub spec fn index_was_right(state: State) -> Bool {
+  every next_linked(_, id, last) returned found { is_next_linked(found, state, id, last) }
+}
+
+spec fn is_next_linked(found: Text?, state: State, id: Str, last: Text?) -> Bool {
+  (if found is some(next) { is_linked(state, id, next) and is_after(next, last) })
+    and every other: Text {
+      if is_linked(state, id, other) and is_after(other, last) {
+        found is some(next) and next <= other
+      }
+    }
+}
+
+spec fn is_after(id: Str, last: Text?) -> Bool {
+  if last is some(earlier) { earlier < id }
 }

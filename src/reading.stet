@@ -8,7 +8,8 @@ import sha256
 import time { Timestamp }
 import ./event_times
 import ./fitting {
-  has_field_problem, has_problem, is_absent, is_missing, is_wrong_type, part_at, size_of, value_at,
+  gives_link, has_field_problem, has_problem, is_absent, is_invalid_link, is_unlinked, is_missing,
+  is_wrong_type, part_at, size_of, value_at,
 }
 import ./mappings { CustomerRule, FieldRule, FieldRules, Kind, LinkRule, Mapping, Paths, TimeRule }
 import ./names { Name }
@@ -131,6 +132,19 @@ fn read_update(content: Content, mapping: Mapping) -> Update {
 fn parse(content: Content) -> Tree { json.parse_with(content.bytes, json.Options {}).tree() }
 
 fn read_customer(message: Tree, rule: CustomerRule) -> Text {
+  claim if succeeds { fitting.customer_of(message, rule) == some(result.bytes) }
+  claim if succeeds {
+    part_at(message, rule.paths) is some(part) and fitting.is_id(part)
+  }
+
+  claim if fails reason {
+    if part_at(message, rule.paths) is some(part) {
+      reason.code is :invalid_customer and not fitting.is_id(part)
+    } else {
+      reason.code is :missing_customer
+    }
+  }
+
   part = first_part(message, rule.paths) else fail missing(:missing_customer, rule.paths)
   customer = customer_id(part.value)
     else fail Reason { code: :invalid_customer, detail: "{part.path} isn't a usable customer id" }
@@ -139,6 +153,8 @@ fn read_customer(message: Tree, rule: CustomerRule) -> Text {
 }
 
 fn whole_id(id: Str, lowercase: Bool, namespace: Name?) -> Text {
+  claim result == fitting.in_full(id, lowercase, namespace)
+
   cased: Text = if lowercase { id.lower_ascii() } else { id }
   if namespace is some(name) { "{name}:{cased}" } else { cased }
 }
@@ -173,8 +189,30 @@ fn read_event_time(message: Tree, rule: TimeRule) -> Timestamp {
 }
 
 fn read_links(message: Tree, rules: [LinkRule], customer: Str) -> List<Text> {
+  claim if succeeds { fitting.are_links_of(result, message, rules, customer) }
+  claim if succeeds {
+    (every rule in rules { not is_invalid_link(message, rule, customer) })
+      and result.is_empty() == every rule in rules { is_unlinked(message, rule, customer) }
+  }
+
+  claim if fails reason {
+    reason.code is :invalid_link and any rule in rules { is_invalid_link(message, rule, customer) }
+  }
+
   var links = List<Text>()
-  for rule in rules {
+  for at, rule in rules {
+    invariant every link in links {
+      any done in rules { gives_link(message, done, customer, link) }
+    }
+
+    invariant every done in rules[..at] {
+      is_unlinked(message, done, customer)
+        or any link in links { gives_link(message, done, customer, link) }
+    }
+
+    invariant every done in rules[..at] { not is_invalid_link(message, done, customer) }
+    invariant links.is_empty() == every done in rules[..at] { is_unlinked(message, done, customer) }
+
     if read_link(message, rule, customer) is some(link) { links.push(link) }
   }
 
@@ -185,6 +223,11 @@ fn read_links(message: Tree, rules: [LinkRule], customer: Str) -> List<Text> {
 
 // Returns none if the message has no other id there.
 fn read_link(message: Tree, rule: LinkRule, customer: Str) -> Text? {
+  claim succeeds == not is_invalid_link(message, rule, customer)
+  claim if fails reason { reason.code is :invalid_link }
+  claim if succeeds { (result is none) == is_unlinked(message, rule, customer) }
+  claim if succeeds and result is some(link) { gives_link(message, rule, customer, link) }
+
   part = try first_part(message, rule.paths)
   if gives_no_link(part.value, rule, customer) { return none }
   id = customer_id(part.value)
@@ -217,6 +260,10 @@ fn read_values(message: Tree, rules: FieldRules) -> Map<Text, Text> {
     every problem: Problem { not has_field_problem(message, rules, problem) }
   }
 
+  claim if succeeds {
+    result.is_empty() == every _, rule in rules { is_absent(message, rule) }
+  }
+
   claim if fails reason { has_field_problem(message, rules, reason.code) }
 
   var values = Map<Text, Text>(), room = max_update_bytes
@@ -236,6 +283,12 @@ fn read_values(message: Tree, rules: FieldRules) -> Map<Text, Text> {
 
   prove not has_field_problem(message, rules, :missing_field)
   prove not has_field_problem(message, rules, :wrong_type)
+
+  // Any one value shows that the message has a mapped field.
+  prove if not values.is_empty() {
+    values.has(values.entry_list()[0].key) and rules.has(values.entry_list()[0].key)
+  }
+
   values
 }
 

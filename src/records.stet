@@ -41,7 +41,22 @@ pub data Record is Json { customer: Text, ids: List<Text>, fields: Map<Text, Sou
 
 // Returns none if no applied message gives this id.
 pub fn find_record(state: State, id: Str) -> Record? {
+  claim if joins.index_was_right(state) and candidates.index_was_right(state) {
+    if result is some(record) {
+      is_record_for(record, state, id) and is_given(state, id)
+    } else {
+      not is_given(state, id)
+    }
+  }
+
   record = record_of(state, joins.ids_of(state, id))
+  prove if joins.are_ids_of(record.ids, id, state) {
+    (record.ids.size > 1) == joins.has_a_link(state, id)
+  } by {
+    joins.only_a_link_joins(state, id, record.ids)
+  }
+
+  prove if not record.fields.is_empty() { record.fields.has(record.fields.entry_list()[0].key) }
   if record.ids.size == 1 and record.fields.is_empty() { none } else { record }
 }
 
@@ -52,6 +67,19 @@ fn record_of(state: State, take ids: List<Text>) -> Record {
 
   fields = fields_from(state, ids, candidates.latest_by_field(state, ids))
   Record { customer: ids[0], ids, fields }
+}
+
+// Whether an applied message fills a field for this id, or links it to another.
+spec fn is_given(state: State, id: Str) -> Bool {
+  joins.has_a_link(state, id) or any field: Text {
+    any offer: Candidate { candidates.is_offered(state, id, field, offer) }
+  }
+}
+
+spec fn is_record_for(record: Record, state: State, id: Str) -> Bool {
+  joins.are_ids_of(record.ids, id, state)
+    and record.ids.first() == record.customer
+    and is_record_of(record.fields, state, record.ids)
 }
 
 // Every field that some saved message fills is there, with the winning value, and no other is.
@@ -86,21 +114,46 @@ spec fn is_value_of(shown: Sourced, message: Message, field: Str, ranks: Ranks) 
     and shown.mapping_version == message.mapping_version
 }
 
-// Only one value can win. So two servers that have read the same messages, and have the same ranks,
-// show the same one, whenever and in whatever order those messages came.
+// Two servers that have read the same messages, and have the same ranks, show the same record for
+// any of its ids, whenever and in whatever order those messages came.
 pub proof fn arrival_is_ignored(
   a: State,
   b: State,
-  ids: [Text],
+  id: Str,
+  other_id: Str,
   field: Str,
   in_a: Record,
   in_b: Record,
 ) {
   require every key: MessageKey { is_read_alike(a.messages.row(key), b.messages.row(key)) }
   require identical(a.rankings.row(field), b.rankings.row(field))
+  require is_record_for(in_a, a, id), is_record_for(in_b, b, other_id), in_a.ids.has(other_id)
+
+  claim in_a.customer == in_b.customer and in_a.ids == in_b.ids
+  claim identical(in_a.fields.get(field), in_b.fields.get(field))
+
+  prove every one: Text {
+    every other: Text {
+      joins.is_linked(a, one, other) == joins.is_linked(b, one, other)
+    }
+  }
+
+  joins.records_never_overlap(a, b, in_a.ids, in_b.ids, id, other_id, other_id)
+  one_value_wins(a, b, in_a.ids, field, in_a, in_b)
+}
+
+proof fn one_value_wins(a: State, b: State, ids: [Text], field: Str, in_a: Record, in_b: Record) {
+  require every key: MessageKey { is_read_alike(a.messages.row(key), b.messages.row(key)) }
+  require identical(a.rankings.row(field), b.rankings.row(field))
   require is_record_of(in_a.fields, a, ids), is_record_of(in_b.fields, b, ids)
 
   claim identical(in_a.fields.get(field), in_b.fields.get(field))
+
+  prove every id: Text {
+    every offer: Candidate {
+      candidates.is_offered(a, id, field, offer) == candidates.is_offered(b, id, field, offer)
+    }
+  }
 
   prove every offer: Candidate {
     is_offered_to(a, ids, field, offer) == is_offered_to(b, ids, field, offer)
@@ -139,7 +192,7 @@ fn fields_from(state: State, ids: [Text], latest: ByField) -> Map<Text, Sourced>
       every name, shown in fields { is_winning_value(shown, state, ids, name) }
     }
 
-    fields[field] = choose_value(state, field, latest[field].values())
+    fields[field] = choose_value(state, field, candidates.latest_for(latest, field))
   }
 
   fields

@@ -54,6 +54,11 @@ spec fn is_fill_of(fill: FillKey, inbox: Str, update: Update) -> Bool {
     and fill.3 == update.event_time
 }
 
+// Whether the message is applied, and links its customer to the other id.
+pub spec fn Message.gives_link(self, customer: Str, linked: Str) -> Bool {
+  @outcome is :applied(update) and update.customer == customer and update.links.has(linked)
+}
+
 pub data MessageIndexes {
   arrival: store.Index<(Text, Moment)>,    // by inbox and when it was received
   held: store.Index<(Text, Moment)>,       // the same, for the holding area
@@ -78,6 +83,14 @@ MessageIndexes is store.Indexes<MessageKey, Message> {
           or (message.outcome is :applied(update) and is_fill_of(fill, key.0, update)))
     }
 
+    // It joins just the ids that it links, so a held one joins none.
+    claim every pair: (Text, Text) {
+      @joins.has(pair)
+        == ((old @joins).has(pair)
+          or message.gives_link(pair.0, pair.1)
+          or message.gives_link(pair.1, pair.0))
+    }
+
     (inbox, _) = key
     @arrival.add((inbox, message.received_at))
     @read_by.add((inbox, message.mapping_version, message.replay_number))
@@ -95,7 +108,14 @@ MessageIndexes is store.Indexes<MessageKey, Message> {
     }
 
     :applied(update) = message.outcome else return
-    for linked in update.links {
+    for at, linked in update.links {
+      invariant every pair: (Text, Text) {
+        @joins.has(pair)
+          == ((old @joins).has(pair)
+            or (pair.0 == update.customer and update.links[..at].has(pair.1))
+            or (pair.1 == update.customer and update.links[..at].has(pair.0)))
+      }
+
       @joins.add((update.customer, linked))
       @joins.add((linked, update.customer))
       @links.add((update.customer, linked, update.event_time))
