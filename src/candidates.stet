@@ -28,12 +28,7 @@ pub fn latest_by_field(state: State, ids: [Text]) -> ByField {
   claim if index_was_right(state) { has_each_latest(result, state, ids) }
 
   var latest: ByField = Map()
-  for done, id in ids {
-    invariant if index_was_right(state) { has_each_latest(latest, state, ids[..done]) }
-
-    add_latest(edit latest, state, id)
-  }
-
+  for id in ids { add_latest(edit latest, state, id) }
   latest
 }
 
@@ -51,7 +46,6 @@ fn add_latest(edit latest: ByField, state: State, customer: Str) {
 
   var reached: Group? = none
   while last_fill(state, customer, reached) is some((field, candidate)) {
-    invariant if index_was_right(state) { only_gains(latest, old latest, state, customer) }
     invariant if index_was_right(state) {
       every name: Text {
         every other: Candidate {

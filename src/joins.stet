@@ -60,8 +60,7 @@ pub proof fn records_never_overlap(
 
   claim in_a == in_b
 
-  prove is_closed(in_a, b) and is_closed(in_b, a)
-  prove in_b.has(x) and in_a.has(y)
+  // No link leads out of either, so each has all that's joined to the id that they share.
   prove every id in in_a { in_b.has(id) }
   prove every id in in_b { in_a.has(id) }
 
@@ -77,7 +76,6 @@ pub proof fn only_a_link_joins(state: State, id: Str, ids: List<Text>) {
   if not has_a_link(state, id) {
     alone: List<Text> = [id]
     prove is_closed(alone, state)
-    prove every other in ids { alone.has(other) }
   }
 }
 

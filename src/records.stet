@@ -132,12 +132,6 @@ pub proof fn arrival_is_ignored(
   claim in_a.customer == in_b.customer and in_a.ids == in_b.ids
   claim identical(in_a.fields.get(field), in_b.fields.get(field))
 
-  prove every one: Text {
-    every other: Text {
-      joins.is_linked(a, one, other) == joins.is_linked(b, one, other)
-    }
-  }
-
   joins.records_never_overlap(a, b, in_a.ids, in_b.ids, id, other_id, other_id)
   one_value_wins(a, b, in_a.ids, field, in_a, in_b)
 }
@@ -149,28 +143,11 @@ proof fn one_value_wins(a: State, b: State, ids: [Text], field: Str, in_a: Recor
 
   claim identical(in_a.fields.get(field), in_b.fields.get(field))
 
-  prove every id: Text {
-    every offer: Candidate {
-      candidates.is_offered(a, id, field, offer) == candidates.is_offered(b, id, field, offer)
-    }
-  }
-
   prove every offer: Candidate {
     is_offered_to(a, ids, field, offer) == is_offered_to(b, ids, field, offer)
   }
 
-  if in_a.fields.get(field) is some(x) {
-    prove is_winning_value(x, a, ids, field)
-    prove is_offered_to(b, ids, field, x.candidate())
-    prove in_b.fields.has(field)
-  }
-
-  if in_b.fields.get(field) is some(y) {
-    prove is_winning_value(y, b, ids, field)
-    prove is_offered_to(a, ids, field, y.candidate())
-    prove in_a.fields.has(field)
-    prove in_a.fields[field].candidate() == y.candidate()
-  }
+  if in_b.fields.get(field) is some(y) { prove is_winning_value(y, b, ids, field) }
 }
 
 spec fn Sourced.candidate(self) -> Candidate {
