@@ -6,6 +6,10 @@
   `except` before it asks whether a part is usable. So any text may be listed, and a number matches
   the text that spells it. Listing "-1" lets a sender's -1 give no link, where it would otherwise
   hold the message.
+- **Must a record of over about 300,000 ids be readable?** Nothing limits how many are joined, but
+  they're found at each read, and a request has 30 seconds. Past that, the record and its page of
+  `/records` time out, until a replay splits it. A longer limit on those routes made every small
+  read a third slower. The alternative is to store the joins, and rework them in each replay.
 
 ## Rules that must always hold
 
@@ -65,6 +69,10 @@
   Only `left_to_replay` says that it isn't final.
 - Each replay reads all of the inbox's messages, even if it names the version in use. An upgrade
   reads none, so after one that changes how messages are read, replay each inbox.
+- A page may end early. One of `/records` may even have no items, where it passes many ids of
+  records that were already listed, so a list has only ended when `next` is null.
+- A `from` that isn't a cursor gets 400 from `/records`, and the first page of any other list.
+  `/record/sources` also starts again if the record has gone from one id to several, or back.
 - A record is sent whole. One with about 200 MB of values gets 507, as does its page of `/records`.
 - An id has a record only while some applied message gives it, so a replay can remove one.
 - Every message is kept for good, and there's no way to erase one or a customer.

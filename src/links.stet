@@ -6,12 +6,10 @@ import server/verbs { Verbs }
 import ./access { Analyst }
 import ./joins
 import ./paging { Listing, Paging, cursor_at }
-import ./records { Wanted, reading_records }
+import ./records { Wanted }
 import ./state { State, database }
 
-pub fn add_routes(edit router: http.Router<Text>) {
-  router.with(reading_records, group => group.read("GET /record/links", list))
-}
+pub fn add_routes(edit router: http.Router<Text>) { router.read("GET /record/links", list) }
 
 // A message's customer, and an id that it links.
 type Pair = (Text, Text)

@@ -16,15 +16,10 @@ import ./reading { max_customer_bytes }
 import ./sources
 import ./state { Message, MessageKey, State, database }
 
-// A record may have any number of ids, and the usual 30 seconds would only do for about 300,000.
-pub const reading_records = http.Options { time_limit: 10m }
-
 pub fn add_routes(edit router: http.Router<Text>) {
-  router.with(reading_records, group => {
-    group.read("GET /record", show)
-    group.read("GET /record/sources", list_sources)
-    group.read("GET /records", list)
-  })
+  router.read("GET /record", show)
+  router.read("GET /record/sources", list_sources)
+  router.read("GET /records", list)
 }
 
 // A value, and where it came from.
