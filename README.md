@@ -3,7 +3,8 @@
 An HTTP service that maps other systems' webhook messages into one shared record per customer. An
 administrator creates an inbox for each sender, says which parts of its messages fill which fields,
 and ranks the senders for each field. Messages that don't fit are held, and the history can be
-replayed once the mapping is fixed. Analysts can see which message supplied every value.
+replayed once the mapping is fixed. A second id in a message, such as an email address, joins the
+senders' ids into one record. Analysts can see which message supplied every value and every link.
 
 ## Running it
 
@@ -51,8 +52,9 @@ An administrator may also do all that an analyst may.
 | | `POST /inboxes/:inbox/mappings` | Saves a mapping as the next `version`, without using it yet |
 | | `POST /inboxes/:inbox/replay` | Switches to `version`, even an older one or the one in use, and reads the whole history again in the background |
 | | `PUT /rankings/:field` | Sets the `ranks` of inboxes for a field, which apply at once |
-| Analyst | `GET /record?customer=ID` | One record, with the message behind each value. Percent-encode the id |
-| | `GET /record/sources?customer=ID&field=NAME` | Every value that the field was offered |
+| Analyst | `GET /record?customer=ID` | One record, by any of its ids, with the message behind each value. Percent-encode the id |
+| | `GET /record/sources?customer=ID&field=NAME` | Every value that the field was offered, for any of the record's ids |
+| | `GET /record/links?customer=ID` | The record's pairs of `customer` and `linked` id, each with the `inbox` and `message` that last gave it |
 | | `GET /records`, `GET /rankings` | All of them |
 | | `GET /held`, `GET /held?inbox=NAME` | The holding area, with each message's reason |
 | | `GET /inboxes`, `GET /inboxes/:inbox` | Versions and counts. A replay is done when `left_to_replay` is 0 |
@@ -61,37 +63,77 @@ An administrator may also do all that an analyst may.
 | | `GET /inboxes/:inbox/messages/:id` | What was read from a message. Add `/body` for its bytes, or `/preview/:version` for what another mapping would read |
 | Anyone | `GET /healthz` | Whether the server is ready |
 
-A list is `{"items": […], "next": …}`. Pass `next` as `?from=` for the next page, and `?limit=` for
-up to 200 items. An error is `{"error": code, "message": …}`.
+A list is `{"items": […], "next": …}`. Pass `next` as `?from=` for the next page, until it's null,
+and `?limit=` for up to 200 items. An error is `{"error": code, "message": …}`.
 
 ## Mappings and ranks
 
 Each part of a mapping has 1 to 8 `paths`. They're JSON Pointers, and the first that the message has
 is read, so one mapping can cover a sender's old and new formats.
 
-- `customer` is a text or a whole number. With `"lowercase": true`, A to Z are lowered.
+- `customer` is a text or a whole number. With `"lowercase": true`, A to Z are lowered. With a
+  `namespace`, which is spelled like an inbox's name, the id `c1` becomes `billing:c1`.
+- `links` is optional, and lists up to 8 other ids of that customer. Each has `paths`, and may have
+  `lowercase` and `namespace` too. Its `except` lists up to 100 placeholder ids, as texts without
+  the namespace, and `lowercase` applies to them.
 - `event_time` has a `format` of `rfc3339`, `unix_seconds` or `unix_milliseconds`. If `not_after` is
   given, as an RFC 3339 time, a message from later than that is held.
 - `fields` has 1 to 100 fields. Each has a `type` of `text`, `number`, `boolean` or `json` (any
   value). With `"required": true`, a message where it's missing or null is held.
 
 A held message's `reason` has a `detail` and one of these codes: `not_json`, `missing_customer`,
-`invalid_customer`, `missing_event_time`, `invalid_event_time`, `missing_field`, `wrong_type`,
-`too_large` or `no_fields`.
+`invalid_customer`, `missing_event_time`, `invalid_event_time`, `invalid_link`, `missing_field`,
+`wrong_type`, `too_large` or `no_fields`.
 
 A rank is 0 to 1,000,000, and an inbox that isn't ranked has 0. The highest rank wins, then the
 latest event time, then the inbox whose name sorts last, then the message whose id sorts last.
+
+## Linking ids
+
+Give each sender's own ids a namespace, so that support's 42 isn't taken for signup's. Then link the
+ids that they have in common, in one namespace:
+
+    "customer": {"paths": ["/id"], "namespace": "billing"},
+    "links": [{"paths": ["/email"], "namespace": "email", "lowercase": true,
+               "except": ["none@example.com"]}]
+
+An applied message joins its customer's id to each of its links, which its `update` lists. It's
+applied even if it fills no field. A part gives no link if it's missing, null, blank, in `except` or
+the customer's own id. Anything else that isn't a usable id holds the message as `invalid_link`.
+
+Ids that are joined, directly or through others, have one record. Its `ids` are sorted by bytes, and
+its `customer` is the first, so that can change when a link arrives. Each field is chosen from the
+messages of all of them, and `fields` may be empty.
+
+**A shared or reused address joins two people.** A family's address, one that's passed to a new
+employee, or a placeholder such as none@example.com makes one record of everyone who has it, with
+their values mixed. Links don't expire, and even the lowest-ranked sender's count. To undo a join:
+
+1. Find the address in `/record/links`, and the inboxes that gave it.
+2. Save each one's mapping with the address in that link's `except`, or without the link.
+3. Replay each by its new version. The record splits, and each value goes with its own message's id.
+
+`/record/links` only names the inbox that last gave a pair, so look again after the replays.
+
+A record's ids are found each time that it's read, so that takes longer the more it has. On a small
+machine, 5,000 ids with two fields each took 0.2 s, or 9 s with 100 fields each, and 100,000 took
+6 s.
+
+The first start on data from before links goes through the messages to build the new indexes. Once a
+mapping or a message has been saved after that, the earlier release may refuse the data.
 
 ## What's proved and what's tested
 
 ### Proved
 
 **Reading a message** (src/reading.stet, against the rules in src/fitting.stet)
-- A message that fits its mapping is applied. It gives the customer, the event time and the values
-  that are at the mapping's paths, and no other values.
+- A message that fits its mapping is applied. It gives the customer, the event time, the values and
+  the links that are at the mapping's paths, and no others. The links are sorted, and each is there
+  once.
 - Any other message is held, and its reason's `code` is true of it.
 - The claims share some code with what they check, so that's only tested: parsing, normalizing and
-  writing JSON, following one pointer, and reading a time. So is a reason's `detail`.
+  writing JSON, following one pointer, and reading a time. So is a reason's `detail`, and which
+  reason is given when several are true.
 
 **What's saved,** by every route and replay (src/state.stet)
 - A message's outcome is what its version of the mapping reads from its saved body. When the outcome
@@ -112,15 +154,21 @@ latest event time, then the inbox whose name sorts last, then the message whose 
 - These are about the function that the route calls. That the route passes it the request's body and
   sends its receipt is only tested, and so is which bodies share an id.
 
-**A record** (src/records.stet, src/candidates.stet and src/precedence.stet)
-- It has each field that an applied message fills for that customer, and no others.
-- Each field names the message that's first, of all those saved, by that field's ranks, the event
-  time and the tiebreak. It shows that message's value, event time, rank and mapping version.
-- Two servers that have read the same messages alike, and have the same ranks, show the same values
-  and sources, whenever those messages came.
-- All three take it as given that `last_fill`, this program's lookup of a field's latest message, is
-  right, since a proof can't see into an index on disk. The keys that go into the index are proved,
-  and the lookup is only tested. The proofs end at the record, before a route writes it as JSON.
+**A record,** as `/record` finds it (src/records.stet, src/joins.stet, src/candidates.stet and
+src/precedence.stet)
+- An id has a record just if an applied message fills a field for it, or links it to another id.
+- The record's `ids` are that id and just those that applied messages link to it, directly or
+  through others. They're sorted, each is there once, and `customer` is the first. No id is in two
+  records, and one that no message links is alone.
+- It has each field that an applied message fills for one of those ids, and no others.
+- Each field names the message that's first, of all those saved for them, by that field's ranks, the
+  event time and the tiebreak. It shows that message's value, event time, rank and mapping version.
+- Two servers that have read the same messages alike, and have the same ranks, show the same ids,
+  values and sources, whenever those messages came and whichever of the ids is asked for.
+- These take it as given that two lookups are right, since a proof can't see into an index on disk:
+  `last_fill`, of a field's latest message, and `next_linked`, of an id's links. The keys that go
+  into those indexes are proved, and the lookups are only tested. The proofs end at the record,
+  before a route writes it as JSON.
 
 ### Checked on every change, as the server runs
 
@@ -131,14 +179,17 @@ latest event time, then the inbox whose name sorts last, then the message whose 
 ### Only tested
 
 - The whole server is compared with a plain model, under shuffled, repeated, respelled and flawed
-  messages, new ranks, crashes, and replays that change the customer, the event time or the fields.
-  That compares receipts, histories, previews, records, each field's sources, and which messages are
-  held and why. Which items a list has, their order and its pages aren't proved.
-- The index's answers, against a search of a plain list, and on the built server's files.
+  messages, new ranks, crashes, and replays that change the customer, the event time, the links or
+  the fields. That compares receipts, histories, previews, records, their links, each field's
+  sources, and which messages are held and why. Which items a list has, their order and its pages
+  aren't proved, so that `/records` has each record once is only tested, as is all of
+  `/record/links`.
+- The indexes' answers, against a search of a plain list, and on the built server's files.
 - That a replay finishes, even if the clock is set back, and that it reads every message again even
   by the version in use.
 - That acknowledged messages and replays survive crashes, power failures and disk faults, in
   simulation.
 - Signing in, and who may read. That no reply tells a sender what another has sent, or an analyst
   anything about a sender's token.
-- The largest mapping and messages, on the built server.
+- That rows from before links still open, and give the same records.
+- The largest mapping and messages, and a record of 5,001 ids, on the built server.
