@@ -308,8 +308,9 @@ fn page_after(state: State, start: Str, limit: Int, max_traces: Int) -> Listing<
   Listing { items, next: none }
 }
 
+// Each linked id counts as a value does, since it takes as long to find.
 fn Record.size(self) -> Int {
-  var bytes = @ids.sum(id => id.size)
+  var bytes = @ids[1..].sum(id => id.size + bytes_beside_a_value)
   for _, field in @fields { bytes += field.size() }
   bytes
 }

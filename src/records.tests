@@ -1,5 +1,5 @@
 import server/scenarios { Reply }
-import ./helpers { analyst, mapping_in, new_sender, rank, with_server }
+import ./helpers { analyst, listed, mapping_in, new_sender, rank, with_links, with_server }
 
 with scenarios
 
@@ -170,4 +170,22 @@ test "wherever the pages end, each record is on one of them, in order" (
   }
 
   expect shown == joins.records_after(saves)
+}
+
+test "a page ends early after a record that has many ids" {
+  set_time_limit(120s)
+  with_server(() => {
+    links = List.filled_by(8, at => json.object().put("paths", ["/of/{at}"]).finish())
+    billing = new_sender("billing", with_links("[{links.join(",")}]"))
+    for number in 0..300 {
+      of = List.filled_by(8, at => "z{number} {at}".pad_end(256, 'z'))
+      _ = billing.send(json.object().put("id", "c1").put("at", 1).put("of", of).finish())
+    }
+
+    expect analyst().get("/records").json_at("next") == "null"
+    _ = billing.send(`{"id":"c2","at":1,"plan":"pro"}`)
+    first = analyst().get("/records")
+    expect first.int_at("items.size") == 1 and first.int_at("items.0.ids.size") == 2_401
+    expect listed("/records").map(it => it.at("customer").text()) == ["c1", "c2"]
+  })
 }
