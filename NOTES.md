@@ -6,7 +6,7 @@
   `except` before it asks whether a part is usable. So any text may be listed, and a number matches
   the text that spells it. Listing "-1" lets a sender's -1 give no link, where it would otherwise
   hold the message.
-- **Must a record of over about 300,000 ids be readable?** Nothing limits how many are joined, but
+- **Must a record of over about 250,000 ids be readable?** Nothing limits how many are joined, but
   they're found at each read, and a request has 30 seconds. Past that, the record and its page of
   `/records` time out, until a replay splits it. A longer limit on those routes made every small
   read a third slower. The alternative is to store the joins, and rework them in each replay.

@@ -117,7 +117,7 @@ their values mixed. Links don't expire, and even the lowest-ranked sender's coun
 
 A record's ids are found each time that it's read, so that takes longer the more it has. On a small
 machine, 5,000 ids with two fields each took 0.2 s, or 9 s with 100 fields each, and 100,000 took
-6 s. A read times out after 30 s, which is at about 300,000.
+6 s. A read times out after 30 s, which is at about 250,000.
 
 The first start on data from before links goes through the messages to build the new indexes. Once a
 mapping or a message has been saved after that, the earlier release may refuse the data.
