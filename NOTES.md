@@ -2,20 +2,17 @@
 
 ## Open questions about the spec
 
-- **Does an entry in `except` have to be a usable id?** The ticket calls them ids, but looks in
-  `except` before it asks whether a part is usable. So any text may be listed, and a number matches
-  the text that spells it. Listing "-1" lets a sender's -1 give no link, where it would otherwise
-  hold the message.
-- **Must a record of over about 250,000 ids be readable?** Nothing limits how many are joined, but
-  they're found at each read, and a request has 30 seconds. Past that, the record and its page of
-  `/records` time out, until a replay splits it. A longer limit on those routes made every small
-  read a third slower. The alternative is to store the joins, and rework them in each replay.
+- **Does a message with no sequence number lose to one that has a number?** For the same inbox and
+  event time it does, even to 0. The ticket could be read as leaving that pair to the message ids,
+  but then three messages can go in a circle: 2 beats 1, 1 beats the unnumbered one by its id, and
+  that beats 2 by its id. No value would be the winner, and the sources would have no order. The
+  alternative is that the unnumbered one always wins.
 
 ## Rules that must always hold
 
 1. The same messages give the same records, in whatever order they arrive and however often.
 2. Each field has the value from the highest-ranked sender, then the latest event time, with a fixed
-   tiebreak.
+   tiebreak. Within one inbox, that starts with the sequence number.
 3. A message that was accepted is never lost or altered. It's either applied, or held with a reason,
    and a held message fills no field and links nothing.
 4. Every value in a record names the message that supplied it.
@@ -28,6 +25,9 @@
    whatever order the messages arrived.
 8. Every id that an applied message gives is in exactly one record, and each field there has the
    winning value among all of that record's messages.
+9. An event never undoes a higher-numbered one that has the same inbox and event time.
+10. A sequence number never overrules a rank or an event time, and numbers from different inboxes
+    are never compared.
 
 ## Other rules
 
@@ -40,7 +40,11 @@
   in the namespace `billing`.
 - Ids are joined from the moment that the message is acknowledged. Ranks and event times don't
   affect that, and a link doesn't expire, even if a later message has another one or a null.
+- `except` may list any text, even one that isn't a usable id, and a number matches the text that
+  spells it. So listing "-1" lets a sender's -1 give no link, where it would hold the message.
 - A record may have any number of ids, and reading it takes no longer as messages repeat its links.
+- A record of over about 250,000 ids needn't be readable. It and its page of `/records` time out,
+  until a replay splits it.
 - What makes two messages the same is their inbox and their content, and not an event id that the
   sender gives.
 - Two JSON bodies are the same message if they differ only in spacing, the order of names, or how a
@@ -50,7 +54,7 @@
 - A message is applied whole or held whole. It's held if it neither fills a field nor gives a link,
   or if its values come to over 64 KiB of JSON.
 - If several reasons are true of a message, it's given the first: about the customer, the event
-  time, each link, and then each field, in the mapping's order.
+  time, the sequence number, each link, and then each field, in the mapping's order.
 - A null clears a field. It competes like any other value, so a high-ranked null hides a low-ranked
   value. A part that's missing is no news, and so is one inside a null: `"address": null` doesn't
   clear a field that's read from `/address/city`.
@@ -62,6 +66,9 @@
 - An event time isn't judged by the server's clock. One far in the future wins over every later
   message from a sender of the same rank, unless the mapping's `not_after` holds it. That's a fixed
   date, past which real messages are held too. Nobody can hold a message by hand.
+- A sequence number that isn't in quotes counts by its value, so 10.0 and 1e1 are 10, and -0 is 0.
+  One in quotes has only the digits 0 to 9. "007" is 7, and its zeros count toward the 18.
+- Messages that share a sequence number aren't repeats, and a gap in the numbers holds nothing up.
 - Saving a mapping changes nothing. A replay switches the inbox to it, for old and new messages
   alike.
 - During a replay, new messages are read by the new mapping. Replays of several inboxes take turns.
@@ -72,7 +79,8 @@
 - A page may end early. One of `/records` may even have no items, where it passes many ids of
   records that were already listed, so a list has only ended when `next` is null.
 - A `from` that isn't a cursor gets 400 from `/records`, and the first page of any other list.
-  `/record/sources` also starts again if the record has gone from one id to several, or back.
+  `/record/sources` also starts again if the record has gone from one id to several, or back, or if
+  the cursor is from the release before sequence numbers.
 - A record is sent whole. One with about 200 MB of values gets 507, as does its page of `/records`.
 - An id has a record only while some applied message gives it, so a replay can remove one.
 - Every message is kept for good, and there's no way to erase one or a customer.
