@@ -1,5 +1,5 @@
 // What an administrator says about an inbox's messages: which parts name the customer, give the
-// event time, fill each field and give the customer's other ids.
+// event time and the sequence number, fill each field and give the customer's other ids.
 import json { Json }
 import time { Timestamp }
 import ./event_times { TimeFormat }
@@ -11,6 +11,7 @@ pub data Mapping {
   event_time: TimeRule,
   fields: FieldRules,
   links: LinkRules = [],
+  sequence: SequenceRule? = none,
 }
 
 pub Mapping is Json { omits_defaults = true }
@@ -40,6 +41,9 @@ pub type Placeholders = List<Text> where it.size <= 100, "must have at most 100 
 
 // A message whose time is past `not_after` is held, so that it can't outdate every real one.
 pub data TimeRule { paths: Paths, format: TimeFormat, not_after: Timestamp? = none }
+
+// The sender's own number for an event, which orders those that have the same event time.
+pub data SequenceRule { paths: Paths }
 
 pub type FieldRules = Map<Name, FieldRule> where 1 <= it.size <= 100, "must have 1 to 100 fields"
 

@@ -39,6 +39,7 @@ fn largest_mapping() -> Mapping {
     links: List.filled(most(count => LinkRules.of(List.filled(count, link)) is not none), link),
     customer: CustomerRule { paths, namespace: longest_name("n") },
     event_time: TimeRule { paths, format: :unix_milliseconds, not_after },
+    sequence: SequenceRule { paths },
     fields: fields_of(most(count => FieldRules.of(fields_of(count, rule)) is not none), rule),
   }
 }

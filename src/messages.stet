@@ -112,6 +112,7 @@ pub fn receipt_keeps_secret(
 data UpdateView {
   customer: Text,
   event_time: Timestamp,
+  sequence: Int?,
   values: Map<Text, RawJson>,
   links: List<Text>?,
 }
@@ -144,7 +145,13 @@ fn update_view(outcome: Outcome) -> UpdateView? {
   :applied(update) = outcome else return none
   values = Map.of(update.values.keys(), field => (copy field, update.value_of(field)))
   links: List<Text>? = if update.links.is_empty() { none } else { update.links }
-  UpdateView { customer: update.customer, event_time: update.event_time, values, links }
+  UpdateView {
+    customer: update.customer,
+    event_time: update.event_time,
+    sequence: update.sequence,
+    values,
+    links,
+  }
 }
 
 fn list(_: Analyst, request: Request, inbox: Name, paging: Paging) -> Listing<MessageView> {

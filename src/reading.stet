@@ -11,9 +11,12 @@ import ./fitting {
   gives_link, has_field_problem, has_problem, is_absent, is_invalid_link, is_unlinked, is_missing,
   is_wrong_type, part_at, size_of, value_at,
 }
-import ./mappings { CustomerRule, FieldRule, FieldRules, Kind, LinkRule, Mapping, Paths, TimeRule }
+import ./mappings {
+  CustomerRule, FieldRule, FieldRules, Kind, LinkRule, Mapping, Paths, SequenceRule, TimeRule,
+}
 import ./names { Name }
 import ./pointers
+import ./sequences { Sequence }
 
 pub type Outcome = applied(Update) | held(Reason)
 
@@ -24,6 +27,7 @@ pub data Update {
   event_time: Timestamp,
   values: Map<Text, Text>,
   links: List<Text> = [],
+  sequence: Sequence? = none,
 }
 
 pub fn Update.value_of(self, field: Str) -> RawJson {
@@ -45,6 +49,7 @@ pub type Problem =
   | too_large
   | no_fields
   | invalid_link
+  | invalid_sequence
 
 pub const max_customer_bytes = 256
 const max_update_bytes = 65_536
@@ -120,13 +125,14 @@ fn read_update(content: Content, mapping: Mapping) -> Update {
 
   customer = read_customer(message, mapping.customer)
   event_time = read_event_time(message, mapping.event_time)
+  sequence = read_sequence(message, mapping.sequence)
   links = read_links(message, mapping.links, customer)
   values = read_values(message, mapping.fields)
   if values.is_empty() and links.is_empty() {
     fail Reason { code: :no_fields, detail: "no mapped field is present" }
   }
 
-  Update { customer, event_time, values, links }
+  Update { customer, event_time, values, links, sequence }
 }
 
 fn parse(content: Content) -> Tree { json.parse_with(content.bytes, json.Options {}).tree() }
@@ -186,6 +192,16 @@ fn read_event_time(message: Tree, rule: TimeRule) -> Timestamp {
   }
 
   event_time
+}
+
+// Returns none if the mapping reads no number, or the message has none.
+fn read_sequence(message: Tree, rule: SequenceRule?) -> Sequence? {
+  part = try first_part(message, (try rule).paths)
+  if part.value is :null { return none }
+  sequences.read_number(part.value) else fail Reason {
+    code: :invalid_sequence,
+    detail: "{part.path} isn't a whole number of 0 or more, with up to 18 digits",
+  }
 }
 
 fn read_links(message: Tree, rules: [LinkRule], customer: Str) -> List<Text> {

@@ -254,3 +254,70 @@ test "a link is enough to apply a message, unless a field is required" {
   strict.fields["seats"].required = true
   expect problem_with(`{"id":1,"at":1,"alias":2}`, strict) == :missing_field
 }
+
+// ## Sequence numbers
+
+fn numbering() -> Mapping {
+  Mapping { ..linking(), sequence: SequenceRule { paths: ["/seq", "/old/seq"] } }
+}
+
+fn sequence_in(members: Str) -> Sequence? {
+  read_update(Content.of(`{"id":1,"at":1,"seats":1,` + members + "}"), numbering()).sequence
+}
+
+test "any sequence number is read exactly, in quotes or not" (number: Sequence) {
+  expect sequence_in("\"seq\":{number}") == number and sequence_in("\"seq\":\"{number}\"") == number
+}
+
+test "a sequence number's spelling makes no difference" {
+  for ten in ["10.0", "1e1", "100e-1", `"010"`, `"000000000000000010"`, `"\u00310"`] {
+    expect sequence_in(`"seq":` + ten) == 10
+  }
+
+  expect sequence_in(`"seq":-0`) == 0
+}
+
+test "a sequence is read from the first path that's there, and a null is no number" {
+  expect sequence_in(`"old":{"seq":2}`) == 2 and sequence_in(`"seq":1,"old":{"seq":"x"}`) == 1
+  expect sequence_in(each(`"seq":null,"old":{"seq":2}`, `"old":null`)) is none
+}
+
+test "any other sequence holds the message, if the mapping reads it" {
+  for seq in [
+    "-1",
+    "1.5",
+    "1e-7",
+    "1e18",
+    "1e400",
+    "18446744073709551616",
+    "false",
+    "[1]",
+    `{}`,
+    `""`,
+    `" 1"`,
+    `"1\n"`,
+    `"+1"`,
+    `"-0"`,
+    `"1.0"`,
+    `"1e1"`,
+    `"1_0"`,
+    `"١"`,
+    `"0000000000000000001"`,
+  ] {
+    body = `{"id":1,"at":1,"seats":1,"seq":` + seq + "}"
+    expect problem_with(body, numbering()) == :invalid_sequence and problem_with(body) is none
+  }
+}
+
+test "a sequence's reason comes after the event time's, and before the links'" {
+  expect problem_with(`{"id":1,"seq":"x"}`, numbering()) == :missing_event_time
+  expect outcome_of(Content.of(`{"id":1,"at":1,"seq":"x","alias":true}`), numbering())
+    == :held(Reason {
+      code: :invalid_sequence,
+      detail: "/seq isn't a whole number of 0 or more, with up to 18 digits",
+    })
+}
+
+test "a sequence number isn't enough to apply a message" {
+  expect problem_with(`{"id":1,"at":1,"seq":1}`, numbering()) == :no_fields
+}
