@@ -2,7 +2,8 @@
 //
 // A proof can't see into an index that's on disk. So `last_fill` is the one function that reads it
 // here, its answers are tested, and the rest is proved for when they're right.
-import ./precedence { Candidate, is_no_earlier }
+import ./precedence { Candidate, is_no_earlier, wins_tie }
+import ./sequences { sort_key }
 import ./state { State }
 
 // Whether the candidate is a saved message that's applied, and fills this customer's field.
@@ -13,6 +14,7 @@ pub spec fn is_offered(state: State, customer: Str, field: Str, candidate: Candi
     and update.customer == customer
     and update.values.has(field)
     and update.event_time == candidate.event_time
+    and update.sequence == candidate.sequence
 }
 
 // The same, for any of a record's ids.
@@ -77,7 +79,8 @@ fn keep_if_later(edit latest: ByField, field: Str, take candidate: Candidate) {
 
   edit by_inbox = latest.get_or_insert(field, Map())
   if by_inbox.get(candidate.inbox) is some(kept)
-      and (kept.event_time, kept.message[..]) >= (candidate.event_time, candidate.message[..]) {
+      and (kept.event_time, sort_key(kept.sequence), kept.message[..])
+        >= (candidate.event_time, sort_key(candidate.sequence), candidate.message[..]) {
     return
   }
 
@@ -92,7 +95,7 @@ spec fn kept_for(latest: ByField, field: Str, inbox: Str) -> Candidate? {
 spec fn covers(latest: ByField, field: Str, other: Candidate) -> Bool {
   kept_for(latest, field, other.inbox) is some(kept)
     and (kept.event_time > other.event_time
-      or (kept.event_time == other.event_time and kept.message >= other.message))
+      or (kept.event_time == other.event_time and not wins_tie(other, kept)))
 }
 
 // Whatever has changed is now a later message, which fills that field for this customer.
@@ -159,8 +162,9 @@ fn last_fill(state: State, customer: Str, limit: Group?) -> Fill? {
   var rows = state.messages.all_by(it => it.fills).under(customer).reversed().limit(1)
   if limit is some((field, inbox)) { rows = rows.before((customer, field, inbox)) }
   row = try rows.next()
-  (_, field, inbox, event_time) = row.walk_key()
-  (field, Candidate { inbox, event_time, message: row.key().1 })
+  (_, field, inbox, event_time, number) = row.walk_key()
+  sequence = sequences.from_sort_key(number)
+  (field, Candidate { inbox, event_time, sequence, message: row.key().1 })
 }
 
 // What the proofs take as given, and candidates.tests checks.

@@ -2,6 +2,7 @@
 // of a plain list.
 import time { Timestamp }
 import ./reading { Outcome, Reason, Update }
+import ./sequences { Sequence }
 import ./state { Message }
 
 // Each begins another, and "-" and "0" sort on either side of a likely separator such as "/".
@@ -24,9 +25,18 @@ fn When.timestamp(self) -> Timestamp {
   Timestamp.from_stand_in((@seconds, @nanos)) else panic("it's in range")
 }
 
+// In order. The two in the middle would change places if an index put the low byte first.
+pub table Number | sequence: Sequence? {
+  absent         | none
+  zero           | 0
+  one_byte       | 255
+  two_bytes      | 256
+  largest        | 999_999_999_999_999_999
+}
+
 // A message that has no fields is held. One that repeats an inbox and an id replaces the earlier
 // one, as in a replay.
-data Saved { inbox: Word, id: Word, customer: Word, at: When, fields: Set<Word> }
+data Saved { inbox: Word, id: Word, customer: Word, at: When, number: Number, fields: Set<Word> }
 
 fn Saved.outcome(self) -> Outcome {
   if @fields.is_empty() {
@@ -34,21 +44,26 @@ fn Saved.outcome(self) -> Outcome {
   }
 
   values: Map<Text, Text> = Map.of(@fields.keys(), field => (copy field.text, "null"))
-  :applied(Update { customer: @customer.text, event_time: @at.timestamp(), values })
+  :applied(Update {
+    customer: @customer.text,
+    event_time: @at.timestamp(),
+    values,
+    sequence: @number.sequence,
+  })
 }
 
 fn search(history: [Saved], customer: Word, limit: Group?) -> Fill? {
-  var fills = List<(Text, Text, Timestamp, Text)>()
+  var fills = List<(Text, Text, Timestamp, Int, Text)>()
   for saved in history.filter(saved => saved.customer == customer) {
     for field in saved.fields {
       group: Group = (field.text, saved.inbox.text)
       if limit is some(end) and group >= end { continue }
-      fills.push((group.0, group.1, saved.at.timestamp(), saved.id.text))
+      fills.push((group.0, group.1, saved.at.timestamp(), Int(saved.number), saved.id.text))
     }
   }
 
-  (field, inbox, event_time, message) = try fills.max()
-  (field, Candidate { inbox, event_time, message })
+  (field, inbox, event_time, number, message) = try fills.max()
+  (field, Candidate { inbox, event_time, sequence: Number.all[number].sequence, message })
 }
 
 test "the index gives the last fill before any limit" (saves: List<Saved>) {

@@ -142,9 +142,11 @@ test "a made-up cursor shows nothing of another record" {
       links = analyst().get("/record/links?customer=signup:42&from={from}")
       expect links.status() == 200 and not links.contains("bob")
 
-      position = paging.cursor_at((copy text, "9999-12-31T23:59:59Z", copy text))
-      sources = analyst().get("/record/sources?customer=signup:42&field=name&from={position}")
-      expect sources.status() == 200 and not sources.contains("Bob")
+      for number in [Int.min_value(), -1, Int.max_value()] {
+        position = paging.cursor_at((copy text, "9999-12-31T23:59:59Z", number, copy text))
+        sources = analyst().get("/record/sources?customer=signup:42&field=name&from={position}")
+        expect sources.status() == 200 and not sources.contains("Bob")
+      }
     }
   })
 }

@@ -2,9 +2,10 @@
 must only panic explicitly
 
 import time { Timestamp }
+import ./sequences { Sequence }
 
 // A message that has a value for one field of one customer's record.
-pub data Candidate { inbox: Text, event_time: Timestamp, message: Text }
+pub data Candidate { inbox: Text, event_time: Timestamp, sequence: Sequence?, message: Text }
 
 pub type Rank = Int where 0 <= it <= 1_000_000
 
@@ -31,16 +32,27 @@ pub fn winner(candidates: [Candidate], ranks: Ranks) -> Candidate? {
     }
   }
 
-  candidates.max_by(it => (rank_of(ranks, it.inbox), it.event_time, it.inbox[..], it.message[..]))
+  // The inbox comes before the number, so two inboxes' numbers are never compared.
+  candidates.max_by(it => {
+    number = sequences.sort_key(it.sequence)
+    (rank_of(ranks, it.inbox), it.event_time, it.inbox[..], number, it.message[..])
+  })
 }
 
-// The spec's rule. The tiebreak is the inbox's name and then the message's id, since neither
-// depends on when a message arrived.
+// The spec's rule. The tiebreak is the inbox's name, then the sender's number and then the
+// message's id, since none of those depends on when a message arrived.
 pub spec fn beats(a: Candidate, b: Candidate, ranks: Ranks) -> Bool {
   (rank_a, rank_b) = (rank_of(ranks, a.inbox), rank_of(ranks, b.inbox))
   if rank_a != rank_b { return rank_a > rank_b }
   if a.event_time != b.event_time { return a.event_time > b.event_time }
-  if a.inbox != b.inbox { a.inbox > b.inbox } else { a.message > b.message }
+  if a.inbox != b.inbox { return a.inbox > b.inbox }
+  wins_tie(a, b)
+}
+
+// For two messages that have the same inbox and event time.
+pub spec fn wins_tie(a: Candidate, b: Candidate) -> Bool {
+  if a.sequence == b.sequence { return a.message > b.message }
+  a.sequence is some(own) and if b.sequence is some(other) { own > other }
 }
 
 pub proof fn order_and_repeats_are_ignored(a: [Candidate], b: [Candidate], ranks: Ranks) {
@@ -62,5 +74,5 @@ pub proof fn each_latest_is_enough(everything: [Candidate], latest: [Candidate],
 
 pub spec fn is_no_earlier(a: Candidate, b: Candidate) -> Bool {
   a.inbox == b.inbox
-    and (a.event_time > b.event_time or (a.event_time == b.event_time and a.message >= b.message))
+    and (a.event_time > b.event_time or (a.event_time == b.event_time and not wins_tie(b, a)))
 }

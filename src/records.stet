@@ -90,7 +90,7 @@ spec fn is_record_of(fields: Map<Text, Sourced>, state: State, ids: [Text]) -> B
 // The value comes from the message that it names, and by this field's ranks no other beats that.
 spec fn is_winning_value(shown: Sourced, state: State, ids: [Text], field: Str) -> Bool {
   opaque
-  chosen = shown.candidate()
+  chosen = shown.candidate(state)
   ranks: Ranks = if state.rankings.row(field) is some(ranking) { ranking.ranks } else { Map() }
   is_offered_to(state, ids, field, chosen)
     and state.messages.row((shown.inbox, shown.message)) is some(message)
@@ -145,8 +145,11 @@ proof fn one_value_wins(a: State, b: State, ids: [Text], field: Str, in_a: Recor
   if in_b.fields.get(field) is some(y) { prove is_winning_value(y, b, ids, field) }
 }
 
-spec fn Sourced.candidate(self) -> Candidate {
-  Candidate { inbox: @inbox, event_time: @event_time, message: @message }
+// A value doesn't show its sequence number, so that's taken from the message that it names.
+spec fn Sourced.candidate(self, state: State) -> Candidate {
+  outcome = state.messages.row((@inbox, @message))?.outcome
+  sequence = if outcome is some(:applied(update)) { update.sequence } else { none }
+  Candidate { inbox: @inbox, event_time: @event_time, sequence, message: @message }
 }
 
 spec fn is_read_alike(a: Message?, b: Message?) -> Bool {
@@ -248,7 +251,7 @@ fn merged_sources(state: State, ids: [Text], field: Str, paging: Paging) -> List
   var merge = sources.Merge(state, ids, field, paging.position<sources.Position>())
   var items = List<Sourced>(), bytes = 0
   while merge.next(state) is some(position) {
-    key = (copy position.0, copy position.2)
+    key = (copy position.0, copy position.3)
     message = state.messages.get(key) else panic("an indexed message is there")
     item = sourced(key, message, field, ranks)
     bytes += item.size()

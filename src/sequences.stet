@@ -19,3 +19,8 @@ pub fn read_number(part: Tree) -> Sequence? {
   if digits.size > max_digits { return none }
   Sequence.of(try digits.to_u64())
 }
+
+// A message that has no number sorts below all that have one. NOTES.md says why.
+pub fn sort_key(sequence: Sequence?) -> Int { sequence else -1 }
+
+pub fn from_sort_key(key: Int) -> Sequence? { Sequence.of(key) }

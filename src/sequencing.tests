@@ -1,6 +1,8 @@
 // Billing's times are whole seconds, so only its sequence numbers say which event came last.
+import json
+import tasks
 import server/scenarios { Reply }
-import ./helpers { TestSender, admin, analyst, create_inbox, new_sender, with_server }
+import ./helpers { TestSender, admin, analyst, create_inbox, listed, new_sender, rank, with_server }
 
 with scenarios
 
@@ -62,5 +64,90 @@ test "a mapping's sequence has 1 to 8 paths, and is only shown if it was given" 
     _ = create_inbox("support", rules(sequence: ""))
     plain = analyst().get("/inboxes/support/mappings/1")
     expect plain.status() == 200 and not plain.contains("sequence")
+  })
+}
+
+fn status_of(id: Str) -> Text {
+  analyst().get("/record?customer={id}").text_at("fields.status.value")
+}
+
+fn sources_of(id: Str) -> List<Text> {
+  listed("/record/sources?customer={id}&field=status", limit: 1).map(it => it.at("value").text())
+}
+
+const activated = `{"id":"c1","t":700,"seq":"10","status":"active"}`
+const created = `{"id":"c1","t":700,"seq":9,"status":"incomplete"}`
+
+test "the higher number wins within a second, and the event time still comes first" {
+  bodies = each([activated, created], [created, activated])
+  with_billing(billing => {
+    for body in bodies { _ = billing.send(body) }
+    expect status_of("c1") == "active" and sources_of("c1") == ["active", "incomplete"]
+
+    _ = billing.send(`{"id":"c1","t":699,"seq":500,"status":"trial"}`)
+    expect status_of("c1") == "active"
+    _ = billing.send(`{"id":"c1","t":701,"seq":0,"status":"canceled"}`)
+    expect status_of("c1") == "canceled"
+    expect sources_of("c1") == ["canceled", "active", "incomplete", "trial"]
+  })
+}
+
+test "an event that races a higher-numbered one doesn't undo it" {
+  set_time_limit(120s)
+  with_billing(billing => {
+    simulate(only: [], () => {
+      _ = tasks.map([activated, created], body => {
+        _ = billing.send(body)
+        if body == activated { expect status_of("c1") == "active" }
+      })
+    })
+
+    expect status_of("c1") == "active" and sources_of("c1") == ["active", "incomplete"]
+  })
+}
+
+test "two inboxes' numbers aren't compared, and rank still comes first" {
+  with_billing(billing => {
+    _ = billing.send(`{"id":"c2","t":700,"seq":7,"status":"active"}`)
+    _ = new_sender("support", rules()).send(`{"id":"c2","t":700,"seq":1,"status":"leaving"}`)
+    expect status_of("c2") == "leaving"
+    _ = rank("status", `{"billing":10}`)
+    expect status_of("c2") == "active"
+  })
+}
+
+test "numbers order the messages of all of a record's ids" {
+  with_billing(billing => {
+    _ = billing.send(`{"id":"c3","t":700,"seq":3,"email":"z@example.com","status":"active"}`)
+    _ = billing.send(`{"id":"c4","t":700,"seq":2,"email":"z@example.com","status":"trial"}`)
+    _ = billing.send(`{"id":"c3","t":700,"seq":1,"email":"z@example.com"}`)
+    expect listed("/records").map(it => it.at("fields").at("status").at("value").text())
+      == ["active"]
+    for id in ["c3", "c4"] {
+      expect status_of(id) == "active" and sources_of(id) == ["active", "trial"]
+    }
+  })
+}
+
+test "the largest numbers aren't rounded" {
+  with_billing(billing => {
+    _ = billing.send(`{"id":"c5","t":700,"seq":999999999999999999,"status":"active"}`)
+    _ = billing.send(`{"id":"c5","t":700,"seq":999999999999999998,"status":"trial"}`)
+    expect status_of("c5") == "active"
+  })
+}
+
+test "messages without a number come below the numbered ones of their second, whatever their ids" {
+  with_billing(billing => {
+    zero = billing.send(`{"id":"c1","t":700,"seq":0,"status":"active"}`).text_at("id")
+    others = List.filled_by(10, at => {
+      body = json.object().put("id", "c1").put("t", 700).put("status", "s{at}").finish()
+      billing.send(body).text_at("id")
+    })
+
+    expect others.any(id => id > zero) and others.any(id => id < zero)
+    expect status_of("c1") == "active" and sources_of("c1")[0] == "active"
+    _ = billing.send(`{"id":"c1","t":701,"status":"canceled"}`)
+    expect status_of("c1") == "canceled"
   })
 }

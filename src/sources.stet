@@ -3,8 +3,9 @@
 import time { Timestamp }
 import ./state { MessageKey, State }
 
-// A message's inbox, event time and id. The list goes from the greatest of these to the least.
-pub type Position = (Text, Timestamp, Text)
+// A message's inbox, event time, sequence number's sort key and id. The list goes from the greatest
+// of these to the least.
+pub type Position = (Text, Timestamp, Int, Text)
 
 // The next message for each id that has one left, with that id.
 pub type Merge { field: Text, heads: Heap<(Position, Text)> }
@@ -28,16 +29,16 @@ pub fn Merge.next(edit self, state: State) -> Position? {
 
 fn next_for(state: State, id: Str, field: Str, last: Position?) -> Position? {
   var rows = state.messages.all_by(it => it.fills).under((id, field)).reversed().limit(1)
-  if last is some((inbox, event_time, message)) {
-    // Messages that have the same event time share a key in the index, so only their ids tell them
-    // apart.
-    shared = (copy id, copy field, copy inbox, event_time)
+  if last is some((inbox, event_time, number, message)) {
+    // Messages that have the same event time and number share a key in the index, so only their ids
+    // tell them apart.
+    shared = (copy id, copy field, copy inbox, event_time, number)
     tied = state.messages.all_with_key(it => it.fills, shared).before((inbox, message))
-    if tied.reversed().limit(1).keys() is [(_, next)] { return (inbox, event_time, next) }
+    if tied.reversed().limit(1).keys() is [(_, next)] { return (inbox, event_time, number, next) }
     rows = rows.before(shared)
   }
 
   row = try rows.next()
-  (_, _, inbox, event_time) = row.walk_key()
-  (inbox, event_time, row.key().1)
+  (_, _, inbox, event_time, number) = row.walk_key()
+  (inbox, event_time, number, row.key().1)
 }

@@ -1,16 +1,25 @@
 // Compares the merge with a sort of a plain list.
+import ./candidates { Number }
 import ./joins { Id }
 import ./reading { Update }
+import ./sequences
 import ./state { Message }
 
 // There are few of each, so that ties are common.
 type Few = Int where 0 <= it <= 2
 
-data Saved { inbox: Few, message: Few, customer: Id, seconds: Few, is_other_field: Bool }
+data Saved {
+  inbox: Few,
+  message: Few,
+  customer: Id,
+  seconds: Few,
+  number: Number,
+  is_other_field: Bool,
+}
 
 fn Saved.position(self) -> Position {
   event_time = Timestamp.from_stand_in((@seconds - 1, 0)) else panic("it's in range")
-  ("a" + "-".repeat(@inbox), event_time, "m{@message}")
+  ("a" + "-".repeat(@inbox), event_time, sequences.sort_key(@number.sequence), "m{@message}")
 }
 
 test "the merge gives the rest of the list, after any position" (
@@ -20,10 +29,11 @@ test "the merge gives the rest of the list, after any position" (
 ) {
   var state = State {}, history = Map<MessageKey, Saved>()
   for saved in saves {
-    (inbox, event_time, id) = saved.position()
+    (inbox, event_time, _, id) = saved.position()
     var values = Map<Text, Text>()
     values[if saved.is_other_field { "plan-id" } else { "plan" }] = "null"
-    outcome = reading.Outcome.applied(Update { customer: saved.customer.text, event_time, values })
+    (customer, sequence) = (saved.customer.text, saved.number.sequence)
+    outcome = reading.Outcome.applied(Update { customer, event_time, values, sequence })
     message = Message { received_at: Moment.epoch(), mapping_version: 1, outcome }
     state.messages.put((inbox, id), message)
     history[(inbox, id)] = saved

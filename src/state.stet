@@ -7,6 +7,7 @@ import ./access { admin_role, sender_id }
 import ./mappings { Mapping }
 import ./precedence { Ranks }
 import ./reading { Outcome, Update }
+import ./sequences
 
 // `mapping_version` says which of the inbox's mappings is in use, and `token_hash` is of the token
 // that its sender has. `replay_number` counts the replays that have been started.
@@ -44,14 +45,15 @@ pub data Message {
   replay_number: Int = 0,
 }
 
-// A customer, a field, an inbox and an event time.
-type FillKey = (Text, Text, Text, Timestamp)
+// A customer, a field, an inbox, an event time and a sequence number's sort key.
+type FillKey = (Text, Text, Text, Timestamp, Int)
 
 spec fn is_fill_of(fill: FillKey, inbox: Str, update: Update) -> Bool {
   fill.0 == update.customer
     and update.values.has(fill.1)
     and fill.2 == inbox
     and fill.3 == update.event_time
+    and fill.4 == sequences.sort_key(update.sequence)
 }
 
 // Whether the message is applied, and links its customer to the other id.
@@ -64,9 +66,9 @@ pub data MessageIndexes {
   held: store.Index<(Text, Moment)>,       // the same, for the holding area
   read_by: store.Index<(Text, Int, Int)>,  // by inbox, mapping version and replay number
 
-  // By customer, field, inbox and event time, and then as in any index by the message's key. The
-  // records are read from this.
-  fills: store.Index<(Text, Text, Text, Timestamp)>,
+  // By customer, field, inbox, event time and sequence number, and then as in any index by the
+  // message's key. The records are read from this.
+  fills: store.Index<(Text, Text, Text, Timestamp, Int)>,
 
   // By the two ids of each link, both ways round. A record's ids are found from this.
   joins: store.Index<(Text, Text)>,
@@ -103,7 +105,8 @@ MessageIndexes is store.Indexes<MessageKey, Message> {
               or (is_fill_of(fill, inbox, update) and not _rest.has(fill.1)))
         }
 
-        @fills.add((update.customer, field, inbox, update.event_time))
+        number = sequences.sort_key(update.sequence)
+        @fills.add((update.customer, field, inbox, update.event_time, number))
       }
     }
 
