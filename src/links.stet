@@ -43,7 +43,7 @@ fn pair_after(state: State, customer: Str, last: Pair) -> Pair? {
   (customer, (try rows.next()).walk_key().1)
 }
 
-// The index has a pair's messages by event time, and then by inbox and id, which is the tiebreak.
+// The index has a pair's messages by event time, and then by the tiebreak: inbox, number and id.
 fn last_given(state: State, pair: Pair) -> Link {
   latest = state.messages.all_by(it => it.links).under(pair).reversed().limit(1).keys()
   [(inbox, message)] = latest else panic("a listed pair has a message")

@@ -118,7 +118,7 @@ test "two inboxes' numbers aren't compared, and rank still comes first" {
 
 test "numbers order the messages of all of a record's ids" {
   with_billing(billing => {
-    _ = billing.send(`{"id":"c3","t":700,"seq":3,"email":"z@example.com","status":"active"}`)
+    third = billing.send(`{"id":"c3","t":700,"seq":3,"email":"z@example.com","status":"active"}`)
     _ = billing.send(`{"id":"c4","t":700,"seq":2,"email":"z@example.com","status":"trial"}`)
     _ = billing.send(`{"id":"c3","t":700,"seq":1,"email":"z@example.com"}`)
     expect listed("/records").map(it => it.at("fields").at("status").at("value").text())
@@ -126,6 +126,32 @@ test "numbers order the messages of all of a record's ids" {
     for id in ["c3", "c4"] {
       expect status_of(id) == "active" and sources_of(id) == ["active", "trial"]
     }
+
+    expect first_link("c3") == third.text_at("id")
+  })
+}
+
+// The message that's named for a record's first pair.
+fn first_link(id: Str) -> Text {
+  analyst().get("/record/links?customer={id}").text_at("items.0.message")
+}
+
+fn send_link(sender: TestSender, t: Int, seq: Int) -> Text {
+  body = json.object().put("id", "c1").put("t", t).put("seq", seq).put("email", "z").finish()
+  sender.send(body).text_at("id")
+}
+
+test "a link names its latest message, by event time, then inbox and then number" {
+  with_billing(billing => {
+    highest = send_link(billing, 700, 20)
+    for seq in 0..20 { _ = send_link(billing, 700, seq) }
+    _ = send_link(billing, 699, 500)
+    expect first_link("c1") == highest
+
+    from_support = send_link(new_sender("support", rules()), 700, 1)
+    expect first_link("c1") == from_support
+    later = send_link(billing, 701, 0)
+    expect first_link("c1") == later
   })
 }
 

@@ -73,7 +73,9 @@ pub data MessageIndexes {
   // By the two ids of each link, both ways round. A record's ids are found from this.
   joins: store.Index<(Text, Text)>,
 
-  links: store.Index<(Text, Text, Timestamp)>,  // by customer, linked id and event time
+  // By customer, linked id, event time, inbox and sequence number. The inbox comes before the
+  // number, so that two inboxes' numbers are never compared.
+  links: store.Index<(Text, Text, Timestamp, Text, Int)>,
 }
 
 MessageIndexes is store.Indexes<MessageKey, Message> {
@@ -121,7 +123,8 @@ MessageIndexes is store.Indexes<MessageKey, Message> {
 
       @joins.add((update.customer, linked))
       @joins.add((linked, update.customer))
-      @links.add((update.customer, linked, update.event_time))
+      number = sequences.sort_key(update.sequence)
+      @links.add((update.customer, linked, update.event_time, inbox, number))
     }
   }
 }
