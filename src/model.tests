@@ -6,13 +6,19 @@ import server/scenarios { kill, start, wait }
 import ./helpers {
   add_mapping, analyst, await_replay, listed, new_sender, rank, replay, with_server,
 }
-import ./samples { Alias, Field, Flaw, Instant, Part, Rules, Sent, Source, Spelling }
+import ./samples { Alias, Field, Flaw, Instant, Part, Rules, Sent, Seq, Source, Spelling }
 
 with scenarios
 
 // ## The model
 
-data Says { customer: Text, event_time: Instant, values: Map<Field, Part>, links: List<Text> }
+data Says {
+  customer: Text,
+  event_time: Instant,
+  sequence: Int?,
+  values: Map<Field, Part>,
+  links: List<Text>,
+}
 
 // `path` is the part that's at fault, which the reason's detail has to name.
 type Reading = applied(Says) | held(code: Text, path: Text)
@@ -44,6 +50,9 @@ fn reading_of(sent: Sent, rules: Rules) -> Reading {
     return :held("invalid_event_time", rules.time_path())
   }
 
+  if rules.has_sequence and sent.seq is :unusable { return :held("invalid_sequence", "/seq") }
+  sequence = if rules.has_sequence { sent.seq.number } else { none }
+
   if rules.links_alias and sent.alias is :unusable { return :held("invalid_link", "/alias") }
   if rules.links_owner and sent.flaw == :negative_owner { return :held("invalid_link", "/owner") }
   is_excepted = rules.lists_placeholder and sent.alias is :placeholder
@@ -62,13 +71,18 @@ fn reading_of(sent: Sent, rules: Rules) -> Reading {
   var values: Map<Field, Part> = Map.of_pairs([(Field.plan, plan), (Field.plan_id, sent.code)])
   values.retain((_, part) => part is not :absent)
   if values.is_empty() and links.is_empty() { return :held("no_fields", "") }
-  :applied(Says { customer, event_time, values, links })
+  :applied(Says { customer, event_time, sequence, values, links })
 }
 
 // A message as it first came.
 data Kept { id: Text, sent: Sent, body: Text }
 
-data Offer { source: Source, id: Text, event_time: Instant, part: Part }
+data Offer { source: Source, id: Text, event_time: Instant, sequence: Int?, part: Part }
+
+// The higher number sorts later, and an empty list sorts before any other.
+fn by_number(sequence: Int?) -> List<Int> {
+  if sequence is some(number) { [number] } else { [] }
+}
 
 type Model {
   history: List<Kept> = [],
@@ -108,13 +122,27 @@ fn Model.offers(self, customer: Str, field: Field) -> List<Offer> {
   @applied().filter_map(((kept, says)) => {
     if not ids.has(says.customer) { return none }
     part = try says.values.get(field)
-    some(Offer { source: kept.sent.source, id: kept.id, event_time: says.event_time, part })
+    some(Offer {
+      source: kept.sent.source,
+      id: kept.id,
+      event_time: says.event_time,
+      sequence: says.sequence,
+      part,
+    })
   })
 }
 
 fn Model.winner(self, customer: Str, field: Field) -> Offer? {
   @offers(customer, field)
-    .sorted_by(it => (@rank(field, it.source), Int(it.event_time), it.source.inbox, it.id[..]))
+    .sorted_by(
+      it => (
+        @rank(field, it.source),
+        Int(it.event_time),
+        it.source.inbox,
+        by_number(it.sequence),
+        it.id[..],
+      )
+    )
     .last()
 }
 
@@ -140,8 +168,15 @@ fn Model.links(self, id: Str) -> List<Text> {
   (ids, applied) = (@ids(id), @applied())
   ids.flat_map(customer => ids.filter_map(linked => {
     giving = applied.filter(((_, says)) => says.customer == customer and says.links.has(linked))
-    (_, inbox, message) = try giving
-      .map(((kept, says)) => (Int(says.event_time), copy kept.sent.source.inbox, copy kept.id))
+    (_, inbox, _, message) = try giving
+      .map(
+        ((kept, says)) => (
+          Int(says.event_time),
+          copy kept.sent.source.inbox,
+          by_number(says.sequence),
+          copy kept.id,
+        )
+      )
       .max()
     pair = json.object().put("customer", customer).put("linked", linked)
     some(pair.put("inbox", inbox).put("message", message).finish())
@@ -165,9 +200,10 @@ fn expect_message(shown: Tree, kept: Kept, version: Int, reading: Reading) {
   if reading is :applied(says) {
     values = says.values.map((field, part) => "\"{field.title}\":{part.as_json}").join(",")
     links: Text = if says.links.is_empty() { "" } else { ",\"links\":{json.encode(says.links)}" }
+    sequence: Text = if says.sequence is some(number) { "\"sequence\":{number}," } else { "" }
     expect shown.at("update").json()
       == "\{\"customer\":\"{says.customer}\",\"event_time\":\"{says.event_time.rfc3339}\","
-        + "\"values\":\{{values}}{links}}"
+        + "{sequence}\"values\":\{{values}}{links}}"
   }
 }
 
@@ -219,7 +255,7 @@ fn Model.expect_records(self) {
 
     for field in Field.all {
       offers = @offers(customer, field)
-        .sorted_by(it => (it.source.inbox, Int(it.event_time), it.id[..]))
+        .sorted_by(it => (it.source.inbox, Int(it.event_time), by_number(it.sequence), it.id[..]))
         .reversed()
       expect listed("/record/sources?customer={customer}&field={field.title}").map(it => it.json())
         == offers.map(offer => @sourced(field, offer))
@@ -326,6 +362,7 @@ fn busy_messages(edit rng: random.Rng) -> List<Sent> {
     tier: one_of(edit rng, Part.all),
     flaw: if rng.below(5) == 0 { one_of(edit rng, Flaw.all) } else { none },
     alias: if rng.below(3) == 0 { one_of(edit rng, Alias.all) } else { :absent },
+    seq: one_of(edit rng, Seq.all),
   })
 }
 
@@ -369,6 +406,17 @@ test "joining and splitting records, among busy messages, matches the model" (
   _ = play(steps + [:rank(:plan, 1, 0), :compare, :remap(:bill, fixed), :crash])
 }
 
+// Here every message has the same event time, and then one inbox stops reading its numbers.
+test "ordering busy messages by their sequence numbers matches the model" (seed: u64) {
+  set_time_limit(5m)
+  var rng = random.new(seed)
+  rules = Rules { has_sequence: true, links_owner: rng.below(2) == 0 }
+  var steps = Source.all.map(source => Step.remap(source, rules))
+  steps.extend(busy_messages(edit rng).map(sent => Step.send(Sent { ..sent, at: :early }, :plain)))
+  unnumbered = Rules { ..rules, has_sequence: false }
+  _ = play(steps + [:rank(:plan, 1, 0), :compare, :remap(:bill, unnumbered), :crash])
+}
+
 // The tests above needn't meet each reason, so this one does.
 test "replays hold and release a message with each flaw" {
   set_time_limit(5m)
@@ -388,11 +436,13 @@ test "replays hold and release a message with each flaw" {
     Flaw.all.map(flaw => Sent { ..good, flaw }) + Part.all.map(plan => Sent { ..good, plan })
   var steps = messages.map(sent => Step.send(sent, :escaped))
   steps.extend(Alias.all.map(alias => Step.send(Sent { ..good, plan: :absent, alias }, :escaped)))
+  steps.extend(Seq.all.map(seq => Step.send(Sent { ..good, seq }, :escaped)))
   for rules in [
     Rules { by_owner: true, lowercase: true, by_seen: true, prefers_tier: true, needs_plan: true },
     Rules { has_limit: true },
     Rules { links_owner: true, links_alias: true },
     Rules { has_namespace: true, links_alias: true, lists_placeholder: true },
+    Rules { has_sequence: true, links_owner: true },
     Rules {},
   ] {
     steps.extend([:compare, :remap(:bill, rules)])

@@ -50,6 +50,17 @@ pub table Alias | as_json: Str | id: Str {
   placeholder   | `"None"`     | "n:none"
 }
 
+// What's at /seq. `number` is what it comes to, if it's usable. As text, 9 would sort last.
+pub table Seq | as_json: Str | number: Int? {
+  absent      | ""           | none
+  null        | `null`       | none
+  unusable    | `-1`         | none
+  zero        | `0`          | 0
+  nine        | `9`          | 9
+  ten         | `10`         | 10
+  quoted      | `"010"`      | 10
+}
+
 // Every id that a message can give, in order.
 pub const ids: List<Text> = ["7", "7A", "7a", "n:7", "n:7A", "n:7a", "n:none", "n:x"]
 
@@ -78,6 +89,7 @@ pub data Sent {
   tier: Part,
   flaw: Flaw?,
   alias: Alias = :absent,
+  seq: Seq = :absent,
 }
 
 // Each part's name and its JSON, in order of name.
@@ -90,6 +102,7 @@ fn Sent.members(self) -> List<(Text, Text)> {
   members["owner"] = if @flaw == :negative_owner { "-7" } else { @owner.as_json }
   members["plan"] = @plan.as_json
   members["seen"] = json.quote(if @flaw == :dateless_seen { "00:00:09Z" } else { @seen.rfc3339 })
+  members["seq"] = @seq.as_json
   members["tier"] = if @flaw == :huge_tier { json.quote("t".repeat(65_535)) } else { @tier.as_json }
   members.retain((name, value) => not value.is_empty() and @flaw?.name != "no_{name}")
   members.map((name, value) => (copy name, copy value))
@@ -136,6 +149,7 @@ pub data Rules {
   links_owner: Bool = false,
   links_alias: Bool = false,
   lists_placeholder: Bool = false,
+  has_sequence: Bool = false,
 }
 
 pub fn Rules.customer_path(self) -> Text {
@@ -167,8 +181,10 @@ pub fn Rules.as_json(self) -> Text {
   if @links_alias { links.push(alias.finish()) }
   if @links_owner { links.push(reads(["/owner"]).finish()) }
 
-  json
-    .object()
+  var mapping = json.object()
+  if @has_sequence { mapping = mapping.object("sequence", reads(["/seq"])) }
+
+  mapping
     .object("customer", customer)
     .object("event_time", event_time)
     .raw("links", "[{links.join(",")}]")
