@@ -6,10 +6,13 @@
 import json { Tree }
 import time { Timestamp }
 import ./event_times
-import ./mappings { CustomerRule, FieldRule, FieldRules, Kind, LinkRule, Mapping, Paths, TimeRule }
+import ./mappings {
+  CustomerRule, FieldRule, FieldRules, Kind, LinkRule, Mapping, Paths, SequenceRule, TimeRule,
+}
 import ./names { Name }
 import ./pointers
 import ./reading { Problem, Update }
+import ./sequences { Sequence }
 
 // Whether the problem is true of a message that's JSON. A message fits if none is.
 pub spec fn has_problem(message: Tree, mapping: Mapping, problem: Problem) -> Bool {
@@ -20,6 +23,7 @@ pub spec fn has_problem(message: Tree, mapping: Mapping, problem: Problem) -> Bo
     :missing_event_time => part_at(message, mapping.event_time.paths) is none
     :invalid_event_time => part_at(message, mapping.event_time.paths) is some(part)
       and not is_time(part, mapping.event_time)
+    :invalid_sequence => is_invalid_sequence(message, mapping.sequence)
     :invalid_link => customer_of(message, mapping.customer) is some(customer)
       and any rule in mapping.links { is_invalid_link(message, rule, customer) }
     :no_fields => (every _, rule in mapping.fields { is_absent(message, rule) })
@@ -38,10 +42,12 @@ pub spec fn has_field_problem(message: Tree, rules: FieldRules, problem: Problem
   }
 }
 
-// Whether the update has the message's customer, its event time, and just its values and links.
+// Whether the update has the message's customer, event time and sequence number, and just its
+// values and links.
 pub spec fn is_said_by(update: Update, message: Tree, mapping: Mapping) -> Bool {
   customer_of(message, mapping.customer) == some(update.customer.bytes)
     and is_time_of(update.event_time, message, mapping.event_time)
+    and is_sequence_of(update.sequence, message, mapping.sequence)
     and are_values_of(update.values, message, mapping.fields)
     and are_links_of(update.links, message, mapping.links, update.customer)
 }
@@ -61,6 +67,30 @@ pub spec fn in_full(id: Str, lowercase: Bool, namespace: Name?) -> [u8] {
 pub spec fn is_time_of(event_time: Timestamp, message: Tree, rule: TimeRule) -> Bool {
   part_at(message, rule.paths) is some(part)
     and event_times.read_time(part, rule.format) == event_time
+}
+
+pub spec fn is_sequence_of(sequence: Sequence?, message: Tree, rule: SequenceRule?) -> Bool {
+  opaque
+  match sequence_part(message, rule) {
+    none | some(:null) => sequence is none
+    some(part) => sequence is some(number) and number_in(part) == some(Int(number))
+  }
+}
+
+pub spec fn is_invalid_sequence(message: Tree, rule: SequenceRule?) -> Bool {
+  opaque
+  sequence_part(message, rule) is some(part) and part is not :null and number_in(part) is none
+}
+
+spec fn sequence_part(message: Tree, rule: SequenceRule?) -> Tree? {
+  if rule is some(given) { part_at(message, given.paths) } else { none }
+}
+
+// What a text or a number of 1 to 18 digits comes to.
+pub spec fn number_in(part: Tree) -> Int? {
+  digits = id_text(part) else return none
+  is_number = 1 <= digits.size <= 18 and every byte in digits.bytes { '0' <= byte <= '9' }
+  if is_number { value_of_digits(digits, 10) } else { none }
 }
 
 pub spec fn are_values_of(values: Map<Text, Text>, message: Tree, rules: FieldRules) -> Bool {

@@ -32,6 +32,15 @@ pub fn winner(candidates: [Candidate], ranks: Ranks) -> Candidate? {
     }
   }
 
+  // An event never undoes a higher-numbered one that has the same inbox and event time.
+  claim if result is some(chosen) {
+    every other in candidates {
+      if other.inbox == chosen.inbox and other.event_time == chosen.event_time {
+        if other.sequence is some(number) { chosen.sequence is some(own) and own >= number }
+      }
+    }
+  }
+
   // The inbox comes before the number, so two inboxes' numbers are never compared.
   candidates.max_by(it => {
     number = sequences.sort_key(it.sequence)
@@ -60,6 +69,21 @@ pub proof fn order_and_repeats_are_ignored(a: [Candidate], b: [Candidate], ranks
   require every candidate in b { a.has(candidate) }
 
   claim winner(a, ranks) == winner(b, ranks)
+}
+
+// However the messages are numbered, the winner has the same inbox, so the same rank, and the same
+// event time. A number only ever chooses among one inbox's messages of one time.
+pub proof fn numbers_overrule_nothing(a: [Candidate], b: [Candidate], ranks: Ranks) {
+  require a.size == b.size
+  require every at in 0..a.size {
+    a[at].inbox == b[at].inbox and a[at].event_time == b[at].event_time
+  }
+
+  claim if winner(a, ranks) is some(first) {
+    winner(b, ranks) is some(second)
+      and first.inbox == second.inbox
+      and first.event_time == second.event_time
+  }
 }
 
 // So a record can be made from each inbox's latest message, without reading the earlier ones.

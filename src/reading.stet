@@ -196,6 +196,10 @@ fn read_event_time(message: Tree, rule: TimeRule) -> Timestamp {
 
 // Returns none if the mapping reads no number, or the message has none.
 fn read_sequence(message: Tree, rule: SequenceRule?) -> Sequence? {
+  claim succeeds == not fitting.is_invalid_sequence(message, rule)
+  claim if fails reason { reason.code is :invalid_sequence }
+  claim if succeeds { fitting.is_sequence_of(result, message, rule) }
+
   part = try first_part(message, (try rule).paths)
   if part.value is :null { return none }
   sequences.read_number(part.value) else fail Reason {
