@@ -6,7 +6,7 @@ import ./helpers { TestSender, admin, analyst, create_inbox, listed, new_sender,
 
 with scenarios
 
-fn rules(sequence: Str = `"sequence": {"paths": ["/seq"]},`) -> Text {
+pub fn rules(sequence: Str = `"sequence": {"paths": ["/seq"]},`) -> Text {
   `
     {"customer": {"paths": ["/id"]},
      "event_time": {"paths": ["/t"], "format": "unix_seconds"},
@@ -67,16 +67,16 @@ test "a mapping's sequence has 1 to 8 paths, and is only shown if it was given" 
   })
 }
 
-fn status_of(id: Str) -> Text {
+pub fn status_of(id: Str) -> Text {
   analyst().get("/record?customer={id}").text_at("fields.status.value")
 }
 
-fn sources_of(id: Str) -> List<Text> {
+pub fn sources_of(id: Str) -> List<Text> {
   listed("/record/sources?customer={id}&field=status", limit: 1).map(it => it.at("value").text())
 }
 
-const activated = `{"id":"c1","t":700,"seq":"10","status":"active"}`
-const created = `{"id":"c1","t":700,"seq":9,"status":"incomplete"}`
+pub const activated = `{"id":"c1","t":700,"seq":"10","status":"active"}`
+pub const created = `{"id":"c1","t":700,"seq":9,"status":"incomplete"}`
 
 test "the higher number wins within a second, and the event time still comes first" {
   bodies = each([activated, created], [created, activated])
@@ -132,7 +132,7 @@ test "numbers order the messages of all of a record's ids" {
 }
 
 // The message that's named for a record's first pair.
-fn first_link(id: Str) -> Text {
+pub fn first_link(id: Str) -> Text {
   analyst().get("/record/links?customer={id}").text_at("items.0.message")
 }
 
