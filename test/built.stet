@@ -5,6 +5,7 @@ import settings
 import web
 
 pub const admin_token: Literal = "the-administrators-test-token"
+pub const largest_sequence = 999_999_999_999_999_999
 
 // Starts the server, and waits until it says that it's ready.
 pub fn start() -> exec.Child {

@@ -1,14 +1,16 @@
-// Runs two large records through the built server: a chain of 5,001 ids, and one whose messages all
-// repeat the most and the longest links that a mapping can give.
+// Runs three large records through the built server: a chain of 5,001 ids, one whose messages all
+// repeat the most and the longest links that a mapping can give, and one whose messages are all
+// from the same second.
 import exec
 import json { Tree }
 import random
 import tasks
 import web
-import ./built { admin_token, client, rule, start }
+import ./built { admin_token, client, largest_sequence, rule, start }
 
 const chain_links = 5_000
 const repeats = 2_000
+const numbered = 2_000
 
 fn mapping(links: List<Text>) -> json.Writer {
   json
@@ -19,8 +21,8 @@ fn mapping(links: List<Text>) -> json.Writer {
     .object("fields", json.object().object("name", rule(["/name"]).put("type", "text")))
 }
 
-fn send_all(admin: web.Client, inbox: Str, links: List<Text>, messages: List<Text>) {
-  new = json.object().put("name", inbox).object("mapping", mapping(links)).finish()
+fn send_all(admin: web.Client, inbox: Str, rules: json.Writer, messages: List<Text>) {
+  new = json.object().put("name", inbox).object("mapping", rules).finish()
   sender = client(admin.post_json<Tree>("/inboxes", new).at("token").text())
   _ = tasks.map_index(
     20,
@@ -58,7 +60,7 @@ fn check_chain(admin: web.Client) {
 
   var rng = random.new(7)
   rng.shuffle(edit messages)
-  send_all(admin, "chain", [rule(["/next"]).finish()], messages)
+  send_all(admin, "chain", mapping([rule(["/next"]).finish()]), messages)
 
   record = read(admin, "/record?customer=5001")
   ids = List.filled_by(chain_links + 1, at => "{at + 1}").sorted()
@@ -88,7 +90,7 @@ fn check_repeats(admin: web.Client) {
   })
 
   messages = List.filled_by(repeats, t => json.object().put("id", id).put("t", t).finish())
-  send_all(admin, "repeats", links, messages)
+  send_all(admin, "repeats", mapping(links), messages)
 
   linked = List.filled_by(8, link => "{namespace(link)}:{id}")
   if read(admin, "/record?customer={linked[7]}").at("ids").json() != json.encode(linked + [id]) {
@@ -100,10 +102,37 @@ fn check_repeats(admin: web.Client) {
   }
 }
 
+// The numbers go up to the largest, and are spread over ten ids that are linked to one.
+fn check_numbered(admin: web.Client) {
+  var messages = List.filled_by(numbered, at => {
+    message = json.object().put("id", "s{at % 10}").put("hub", "hub").put("t", 700)
+    message.put("seq", largest_sequence - at).put("name", "n{at}").finish()
+  })
+
+  var rng = random.new(7)
+  rng.shuffle(edit messages)
+  rules = mapping([rule(["/hub"]).finish()]).object("sequence", rule(["/seq"]))
+  send_all(admin, "numbered", rules, messages)
+
+  name = read(admin, "/record?customer=hub").at("fields").at("name").at("value").text()
+  if name != "n0" { panic("the highest number didn't win") }
+
+  names = List.filled_by(numbered, at => "n{at}")
+  if column(admin, "/record/sources?customer=hub&field=name&", "value") != names {
+    panic("the sources aren't the highest-numbered first")
+  }
+
+  highest = column(admin, "/record/sources?customer=hub&field=name&", "message")[..10].sorted()
+  if column(admin, "/record/links?customer=hub&", "message").sorted() != highest {
+    panic("a link doesn't name its highest-numbered message")
+  }
+}
+
 fn main() {
   server = start()
   admin = client(admin_token)
   check_chain(admin)
   check_repeats(admin)
+  check_numbered(admin)
   if exec.stop(server, :term, 10s) is not :exited(0) { panic("the server didn't stop cleanly") }
 }

@@ -4,7 +4,7 @@ import exec
 import json
 import tasks
 import web
-import ./built { admin_token, client, rule, start }
+import ./built { admin_token, client, largest_sequence, rule, start }
 
 const largest_body = 1 << 20
 const most_fields = 100
@@ -12,28 +12,33 @@ const customers = 500
 
 fn field_name(field: Int) -> Text { "f{field}".pad_end(64, 'x') }
 
-// Each field is found at the last of the eight paths that it may have. The others are as long as a
-// path may be.
+// A part is found at the last of the eight paths that it may have. The others are as long as a path
+// may be.
+fn found_last(path: Text) -> json.Writer {
+  rule(List.filled_by(7, at => "/absent{at}".pad_end(256, 'x')) + [path])
+}
+
 fn mapping(customer_path: Text) -> json.Writer {
   var fields = json.object()
   for field in 0..most_fields {
-    paths =
-      List.filled_by(8, at => if at < 7 { "/absent{at}".pad_end(256, 'x') } else { "/f{field}" })
-    fields = fields.object(field_name(field), rule(paths).put("type", "json"))
+    fields = fields.object(field_name(field), found_last("/f{field}").put("type", "json"))
   }
 
   json
     .object()
     .object("customer", rule([customer_path]))
     .object("event_time", rule(["/at"]).put("format", "unix_seconds"))
+    .object("sequence", found_last("/seq"))
     .object("fields", fields)
 }
 
 fn value_for(number: Int, field: Int) -> Text { "{number} {field}".pad_end(653, 'v') }
 
-// It fills every field, and its values come to nearly 64 KiB.
+// It fills every field, and its values come to nearly 64 KiB. The later its event time, the lower
+// its sequence number, which mustn't count.
 fn full_message(number: Int) -> Text {
   var message = json.object().put("id", "wrong").put("owner", number).put("at", number)
+  message = message.put("seq", largest_sequence - number)
   for field in 0..most_fields { message = message.put("f{field}", value_for(number, field)) }
   message.finish()
 }
