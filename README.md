@@ -78,15 +78,23 @@ is read, so one mapping can cover a sender's old and new formats.
   the namespace, and `lowercase` applies to them.
 - `event_time` has a `format` of `rfc3339`, `unix_seconds` or `unix_milliseconds`. If `not_after` is
   given, as an RFC 3339 time, a message from later than that is held.
+- `sequence` is optional, and is the sender's own number for an event: a whole number of 0 or more
+  with up to 18 digits, or a text of 1 to 18 digits. A message's `update` shows it as a number. If
+  it's missing or null, the message has no number. Anything else holds the message.
 - `fields` has 1 to 100 fields. Each has a `type` of `text`, `number`, `boolean` or `json` (any
   value). With `"required": true`, a message where it's missing or null is held.
 
 A held message's `reason` has a `detail` and one of these codes: `not_json`, `missing_customer`,
-`invalid_customer`, `missing_event_time`, `invalid_event_time`, `invalid_link`, `missing_field`,
-`wrong_type`, `too_large` or `no_fields`.
+`invalid_customer`, `missing_event_time`, `invalid_event_time`, `invalid_sequence`, `invalid_link`,
+`missing_field`, `wrong_type`, `too_large` or `no_fields`.
 
 A rank is 0 to 1,000,000, and an inbox that isn't ranked has 0. The highest rank wins, then the
-latest event time, then the inbox whose name sorts last, then the message whose id sorts last.
+latest event time, then the inbox whose name sorts last, then that inbox's highest sequence number,
+then the message whose id sorts last. A message with no number comes below one that has a number.
+
+If a sender's times are whole seconds, give its mapping `"sequence": {"paths": ["/seq"]}`, so that
+events from the same second count in the order that it numbered them. Then replay the inbox by that
+version, to put its history right. `/record/sources` and `/record/links` follow the numbers too.
 
 ## Linking ids
 
@@ -119,17 +127,18 @@ A record's ids are found each time that it's read, so that takes longer the more
 machine, 5,000 ids with two fields each took 0.2 s, or 9 s with 100 fields each, and 100,000 took
 6 s. A read times out after 30 s, which is at about 250,000.
 
-The first start on data from before links goes through the messages to build the new indexes. Once a
-mapping or a message has been saved after that, the earlier release may refuse the data.
+The first start on data from before links or sequence numbers goes through the messages to build the
+new indexes. Once a mapping or a message has been saved after that, the earlier release may refuse
+the data.
 
 ## What's proved and what's tested
 
 ### Proved
 
 **Reading a message** (src/reading.stet, against the rules in src/fitting.stet)
-- A message that fits its mapping is applied. It gives the customer, the event time, the values and
-  the links that are at the mapping's paths, and no others. The links are sorted, and each is there
-  once.
+- A message that fits its mapping is applied. It gives the customer, the event time, the sequence
+  number, the values and the links that are at the mapping's paths, and no others. The links are
+  sorted, and each is there once.
 - Any other message is held, and its reason's `code` is true of it.
 - The claims share some code with what they check, so that's only tested: parsing, normalizing and
   writing JSON, following one pointer, and reading a time. So is a reason's `detail`, and which
@@ -163,6 +172,9 @@ src/precedence.stet)
 - It has each field that an applied message fills for one of those ids, and no others.
 - Each field names the message that's first, of all those saved for them, by that field's ranks, the
   event time and the tiebreak. It shows that message's value, event time, rank and mapping version.
+- That message never undoes a higher-numbered one that fills the field, and has the same inbox and
+  event time. However the messages are numbered, it has the same inbox and event time, so a number
+  never overrules a rank or a time.
 - Two servers that have read the same messages alike, and have the same ranks, show the same ids,
   values and sources, whenever those messages came and whichever of the ids is asked for.
 - These take it as given that two lookups are right, since a proof can't see into an index on disk:
@@ -179,11 +191,11 @@ src/precedence.stet)
 ### Only tested
 
 - The whole server is compared with a plain model, under shuffled, repeated, respelled and flawed
-  messages, new ranks, crashes, and replays that change the customer, the event time, the links or
-  the fields. That compares receipts, histories, previews, records, their links, each field's
-  sources, and which messages are held and why. Which items a list has, their order and its pages
-  aren't proved, so that `/records` has each record once is only tested, as is all of
-  `/record/links`.
+  messages, new ranks, crashes, and replays that change the customer, the event time, the sequence
+  number, the links or the fields. That compares receipts, histories, previews, records, their
+  links, each field's sources, and which messages are held and why. Which items a list has, their
+  order and its pages aren't proved, so that `/records` has each record once is only tested, as are
+  the order of `/record/sources` and all of `/record/links`.
 - The indexes' answers, against a search of a plain list, and on the built server's files.
 - That a replay finishes, even if the clock is set back, and that it reads every message again even
   by the version in use.
@@ -191,5 +203,6 @@ src/precedence.stet)
   simulation.
 - Signing in, and who may read. That no reply tells a sender what another has sent, or an analyst
   anything about a sender's token.
-- That rows from before links still open, and give the same records.
-- The largest mapping and messages, and a record of 5,001 ids, on the built server.
+- That rows from before links or sequence numbers still open, and give the same records.
+- The largest mapping and messages, a record of 5,001 ids, and 2,000 numbered messages from one
+  second, on the built server.
