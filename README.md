@@ -173,7 +173,7 @@ src/precedence.stet)
 - Each field names the message that's first, of all those saved for them, by that field's ranks, the
   event time and the tiebreak. It shows that message's value, event time, rank and mapping version.
 - That message never undoes a higher-numbered one that fills the field, and has the same inbox and
-  event time. However the messages are numbered, it has the same inbox and event time, so a number
+  event time. Renumbering the messages wouldn't change which inbox and event time win, so a number
   never overrules a rank or a time.
 - Two servers that have read the same messages alike, and have the same ranks, show the same ids,
   values and sources, whenever those messages came and whichever of the ids is asked for.
