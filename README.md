@@ -145,13 +145,13 @@ the data.
   reason is given when several are true.
 
 **What's saved,** by every route and replay (src/state.stet)
-- A message's outcome is what its version of the mapping reads from its saved body. When the outcome
-  is saved, that's the version in use.
-- Its id is the one that `id_in` gives for its inbox and that body. That different messages get
-  different ids, so that none is taken for a repeat, is only tested.
-- Every saved message has an outcome. Its body and its time of arrival are never altered or removed,
-  and nor is a saved mapping.
-- An inbox is never removed, and only ever switches to a saved mapping.
+- Every saved message has an outcome: the update that it gives, or the reason that it's held. That's
+  what its saved body says, by the mapping that was in use when it arrived or was last replayed.
+- Its id is worked out from just its inbox and that body. That repeats get the same id, and that
+  different messages don't, is only tested.
+- A message's body and its time of arrival are never altered or removed, and nor is a saved mapping.
+- An inbox is never removed, and only ever switches to a saved mapping. That the mappings, the ranks
+  and the version in use are the ones that an administrator sent is only tested.
 - These cover what this release saves, whatever an earlier one left. A message that an earlier one
   read keeps its outcome until its inbox is replayed. The proofs assume that the store keeps rows as
   it says.
@@ -161,7 +161,7 @@ the data.
   says which it was, and gives the saved status and reason.
 - A message in another inbox makes no difference to that receipt.
 - These are about the function that the route calls. That the route passes it the request's body and
-  sends its receipt is only tested, and so is which bodies share an id.
+  sends its receipt is only tested.
 
 **A record,** as `/record` finds it (src/records.stet, src/joins.stet, src/candidates.stet and
 src/precedence.stet)
@@ -170,17 +170,18 @@ src/precedence.stet)
   through others. They're sorted, each is there once, and `customer` is the first. No id is in two
   records, and one that no message links is alone.
 - It has each field that an applied message fills for one of those ids, and no others.
-- Each field names the message that's first, of all those saved for them, by that field's ranks, the
-  event time and the tiebreak. It shows that message's value, event time, rank and mapping version.
-- That message never undoes a higher-numbered one that fills the field, and has the same inbox and
-  event time. Renumbering the messages wouldn't change which inbox and event time win, so a number
-  never overrules a rank or a time.
-- Two servers that have read the same messages alike, and have the same ranks, show the same ids,
-  values and sources, whenever those messages came and whichever of the ids is asked for.
-- These take it as given that two lookups are right, since a proof can't see into an index on disk:
-  `last_fill`, of a field's latest message, and `next_linked`, of an id's links. The keys that go
-  into those indexes are proved, and the lookups are only tested. The proofs end at the record,
-  before a route writes it as JSON.
+- Each field names the message that wins, of all that fill it for those ids: by rank, then event
+  time, then the tiebreak. It shows that message's value, event time, rank and mapping version.
+- The winner never undoes a higher-numbered message for that field that has the same inbox and event
+  time. A sequence number never overrules a rank or an event time.
+- Arrival order makes no difference. Two servers that have the same ranks, and have read the same
+  messages by the same mappings, show the same ids, values and winning messages, whichever of the
+  record's ids is asked for.
+- These go by the saved outcomes, so until a replay ends, a record may mix two mappings. They don't
+  cover how long a read takes, and a very large record times out.
+- Two lookups on disk are only tested, and the proofs assume that they're right: finding a field's
+  latest message from each inbox, and finding an id's links. Writing the record as JSON is only
+  tested too.
 
 ### Checked on every change, as the server runs
 
@@ -194,8 +195,9 @@ src/precedence.stet)
   messages, new ranks, crashes, and replays that change the customer, the event time, the sequence
   number, the links or the fields. That compares receipts, histories, previews, records, their
   links, each field's sources, and which messages are held and why. Which items a list has, their
-  order and its pages aren't proved, so that `/records` has each record once is only tested, as are
-  the order of `/record/sources` and all of `/record/links`.
+  order and its pages aren't proved, and nor is anything in `/record/links`.
+- That `/records` has each record once, if nothing changes between its pages. A link that arrives
+  between two pages can make it miss a record (REVIEWS.md).
 - The indexes' answers, against a search of a plain list, and on the built server's files.
 - That a replay finishes, even if the clock is set back, and that it reads every message again even
   by the version in use.
