@@ -77,3 +77,55 @@ Each of these was seen, and could hurt a user. README.md or NOTES.md allows all 
   server started with 2,512 of billing's 5,003 messages, and only logged that it had removed 389
   bytes. After a clean stop, it refused a journal that was cut short. This is the store library's
   recovery, but README.md doesn't say how to make a safe backup.
+
+## 2027-01-07, a second review, of 3267e88
+
+The code is the same as in the review above, so its three bugs are still open. This one tried what
+that didn't, on the built server:
+- Writes that the disk refuses (by a limit on file size, so still not a disk that's really full),
+  SIGTERM while busy, a data folder that's replaced in use or reached by a link, and a table file
+  that's damaged, cut short or missing. No acknowledged message was lost, and damage was refused.
+- 65,500 messages from the build before sequence numbers, with kills in the upgrade, and going back.
+  The answers were the same, and the two builds were about as fast.
+- Reads after replays that remove every link or rename every id, with up to 150,000 messages.
+  400,000 held messages, 100,000 tied ones for one customer, and 1,000 inboxes that all replay.
+- Administrators who race to create, save and replay, 64 analysts beside four senders, senders that
+  hang up, and a token that's replaced in mid-upload.
+- 1 MiB bodies against 800 paths, and bodies of nearly that size with 128 MB of memory. 26,198 odd
+  ids, each read back, and odd pointers, exponents, encodings and times before 1970.
+
+It found one small bug.
+
+### Bug
+
+**4. `except` misses a number that's listed just as the sender spells it, so customers are joined.**
+- Input: the mapping has a text `status`, `event_time` at `/t` in `unix_seconds`, and the link
+  `{"paths":["/account"],"namespace":"account","except":["0.0","-1.0","9999999999999999999999"]}`.
+  Post `{"id":"c1","t":1,"account":0.0,"status":"c1"}`, and the same for c2 with the status "c2".
+  Post c3 with the account `-1.0`, and c4 with `9999999999999999999999`, both without quotes.
+- Right: four separate records, with no links. NOTES.md says that "a number matches the text that
+  spells it", and these are the spellings that an administrator sees in a message's `/body`.
+- Seen: c1 and c2 are one record with `account:0`, so c2 shows c1's status, and nothing warns of it.
+  c3 and c4 are held as `invalid_link`. Listing "0", "-1" and "9.999999999999999999999e+21" does
+  work, but neither README.md nor NOTES.md says to.
+
+### For the owner to decide
+
+Each of these was seen, and could hurt a user. README.md or NOTES.md allows them all.
+- Once a mapping has a link, a sender's change of format can miss the holding area. With `plan` read
+  from `/plan`, `{"id":"m1","t":2,"email":"a@x","subscription":{"plan":"pro"}}` was applied for its
+  link alone, and the record kept the old plan. Without the email it was held. Only `required`
+  prevents that, and it also holds the events that rightly have no plan.
+- The replay that adds `sequence` makes right records wrong while it runs, against the ticket's
+  first rule. Of 141 customers who were rightly "active", 65 were "incomplete" in mid-replay, and
+  nothing in `/record` says that it isn't final. All were right at the end.
+- A null at the first path hides a value at the second. With the paths `/plan` and `/old_plan`,
+  `"plan":null,"old_plan":"pro"` cleared the field. A link is dropped in the same way, with no sign.
+- Ids aren't trimmed. "none@example.com " with a space got past `except`, and joined two customers.
+- A time in seconds, in a `unix_milliseconds` inbox, is applied as January 1970. So the customer's
+  newest message lost to an old one, and wasn't held. There's a `not_after`, but no lower limit.
+- A high-ranked null hides a lower-ranked sender's value, however much newer that is.
+- A gzipped message is acknowledged with a 201 and held as `not_json`. No mapping can apply it, and
+  the sender has no reason to send it again.
+- If a record gets its first link between two pages of `/record/sources`, the list starts again
+  without saying so. Three values were listed as v3, v2, v3, v2 and so on.
