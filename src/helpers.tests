@@ -39,6 +39,21 @@ pub fn with_links(links: Str, rules: Str = mapping()) -> Text {
   rules.replace(`"fields":`, "\"links\":{links},\"fields\":")
 }
 
+// A mapping for messages such as {"id":"c1","t":60,"email":"a@example.com","status":"open"}.
+pub fn status_mapping(
+  namespace: Str,
+  link: Str = `{"paths":["/email"],"namespace":"email"}`,
+) -> Text {
+  `
+    {"customer": {"paths": ["/id"], "namespace": "NAME"},
+     "event_time": {"paths": ["/t"], "format": "unix_seconds"},
+     "links": [LINK],
+     "fields": {"status": {"paths": ["/status"], "type": "text"}}}
+    `
+    .replace("NAME", namespace)
+    .replace("LINK", link)
+}
+
 pub fn create_inbox(name: Str, rules: Str = mapping()) -> Reply {
   admin().post("/inboxes", "\{\"name\":\"{name}\",\"mapping\":{rules}}")
 }

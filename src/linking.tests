@@ -3,7 +3,8 @@ import json
 import tasks
 import server/scenarios { Reply, kill, start }
 import ./helpers {
-  TestSender, add_mapping, analyst, await_replay, listed, new_sender, rank, replay, with_server,
+  TestSender, add_mapping, analyst, await_replay, listed, new_sender, rank, replay, status_mapping,
+  with_server,
 }
 import ./paging
 
@@ -227,5 +228,45 @@ test "a replay undoes a wrong join, and each value goes with its own message's i
     _ = replay("support", 1)
     await_replay("support")
     expect_ann_and_cy_to_be_joined()
+  })
+}
+
+const account_link = `{"paths":["/account"],"namespace":"account",`
+  + `"except":["0.0","-1.0","9999999999999999999999","007"]}`
+
+fn send_account(billing: TestSender, id: Str, account: Str) -> Reply {
+  billing.send("\{\"id\":\"{id}\",\"t\":1,\"account\":{account},\"status\":\"{id}\"}")
+}
+
+test "a number in except joins nobody and holds nothing, however it's spelled" {
+  with_server(() => {
+    billing = new_sender("billing", status_mapping("billing", account_link))
+    for at, account in ["0.0", "0.0", "-1.0", "9999999999999999999999", "0", "-10e-1"] {
+      id = "c{at + 1}"
+      expect send_account(billing, id, account).text_at("status") == "applied"
+      expect record("billing:{id}").json_at("ids") == json.encode(["billing:{id}"])
+      expect record("billing:{id}").text_at("fields.status.value") == id
+    }
+
+    expect customers().size == 6
+  })
+}
+
+test "a text has to be in except as it's written, and a number has to be there as JSON" {
+  with_server(() => {
+    billing = new_sender("billing", status_mapping("billing", account_link))
+    for (id, account, ids) in [
+      ("c1", `"0.0"`, `["billing:c1"]`),
+      ("c2", `"007"`, `["billing:c2"]`),
+      ("c3", `"0"`, `["account:0","billing:c3"]`),
+      ("c4", `7`, `["account:7","billing:c4"]`),
+    ] {
+      _ = send_account(billing, id, account)
+      expect record("billing:{id}").json_at("ids") == ids
+    }
+
+    for account in ["-2.0", "1.5"] {
+      expect send_account(billing, "c5", account).text_at("reason.code") == "invalid_link"
+    }
   })
 }
