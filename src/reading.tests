@@ -1,4 +1,4 @@
-import ./mappings { LinkRules }
+import ./mappings { LinkRules, Placeholders }
 
 fn mapping() -> Mapping {
   json.decode_strict<Mapping>("""
@@ -225,6 +225,67 @@ test "a part that's null, blank, a placeholder or the customer's own id gives no
   expect links_in(`"alias":` + alias).is_empty()
   expect links_in(`"mail":"None@Example.com"`).is_empty()
   expect links_in(`"mail":null,"old_mail":"z"`).is_empty()
+}
+
+// No two have the same value. Some differ by less than a float could show.
+table Amount     | digits: Str              | power: Int {
+  zero           | "0"                      | 0
+  one            | "1"                      | 0
+  minus_one      | "-1"                     | 0
+  ten            | "1"                      | 1
+  tenth          | "1"                      | -1
+  nearly_a_tenth | "10000000000000000001"   | -20
+  nines          | "9999999999999999999999" | 0
+  past_the_nines | "1"                      | 22
+  huge           | "1"                      | 10_000_000_000_000_000
+}
+
+type Zeros = Int where 0 <= it <= 2
+
+data Spelled { amount: Amount, zeros: Zeros, has_point: Bool, is_upper: Bool, is_padded: Bool }
+
+fn Spelled.text(self) -> Text {
+  (digits, zeros) = (@amount.digits, "0".repeat(@zeros))
+  (start, power) = if @has_point or @amount is :zero {
+    ("{digits}.0{zeros}", @amount.power)
+  } else {
+    ("{digits}{zeros}", @amount.power - @zeros)
+  }
+
+  if @is_padded {
+    sign = if power < 0 { "-" } else { "+" }
+    return "{start}{if @is_upper { "E" } else { "e" }}{sign}0{power.abs()}"
+  }
+
+  if power == 0 { start } else { "{start}{if @is_upper { "E" } else { "e" }}{power}" }
+}
+
+fn outcome_with(alias: Str, placeholders: Placeholders, lowercase: Bool = false) -> Outcome {
+  var rules = linking()
+  rules.links[1] = LinkRule { paths: ["/alias"], lowercase, placeholders }
+  outcome_of(Content.of(`{"id":"c1","at":1,"seats":1,"alias":` + alias + "}"), rules)
+}
+
+test "a number counts as no link just if except lists its value, however either is spelled" (
+  sent: Spelled,
+  listed: Spelled,
+  lowercase: Bool,
+) {
+  for amount in Amount.all {
+    other = Spelled { ..listed, amount }
+    like = if amount == sent.amount { "null" } else { sent.text() }
+    expect outcome_with(sent.text(), ["Nobody", other.text()], lowercase) == outcome_with(like, [])
+
+    // In quotes it's a text, which has to be listed as it's written.
+    quoted = json.quote(sent.text())
+    expect outcome_with(quoted, [other.text()])
+      == outcome_with(if other.text() == sent.text() { "null" } else { quoted }, [])
+  }
+}
+
+test "a text in except that isn't a JSON number matches no number" {
+  listed: Placeholders = ["07", "+7", "7.", " 7", "7\n", "\u{FEFF}7", `"7"`, "[7]", "0x7", ""]
+  expect outcome_with("7", listed) == outcome_with("7", [])
 }
 
 test "an id that's only like a placeholder or the customer's own is a link" {
