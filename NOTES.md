@@ -28,6 +28,7 @@
 9. An event never undoes a higher-numbered one that has the same inbox and event time.
 10. A sequence number never overrules a rank or an event time, and numbers from different inboxes
     are never compared.
+11. A number that `except` lists never links or holds a message, however either is spelled.
 
 ## Other rules
 
@@ -40,8 +41,9 @@
   in the namespace `billing`.
 - Ids are joined from the moment that the message is acknowledged. Ranks and event times don't
   affect that, and a link doesn't expire, even if a later message has another one or a null.
-- `except` may list any text, even one that isn't a usable id, and a number matches the text that
-  spells it. So listing "-1" lets a sender's -1 give no link, where it would hold the message.
+- `except` may list any text, even one that isn't a usable id. So listing "-1" lets a sender's -1
+  give no link, where it would hold the message. "007", "+7" and " 7" aren't JSON numbers, so they
+  only match texts. A message that gives nothing but a placeholder is still held as `no_fields`.
 - A record may have any number of ids, and reading it takes no longer as messages repeat its links.
 - A record of over about 250,000 ids needn't be readable. It and its page of `/records` time out,
   until a replay splits it.

@@ -75,7 +75,8 @@ is read, so one mapping can cover a sender's old and new formats.
   `namespace`, which is spelled like an inbox's name, the id `c1` becomes `billing:c1`.
 - `links` is optional, and lists up to 8 other ids of that customer. Each has `paths`, and may have
   `lowercase` and `namespace` too. Its `except` lists up to 100 placeholder ids, as texts without
-  the namespace, and `lowercase` applies to them.
+  the namespace, and `lowercase` applies to them. A number in a message matches any JSON spelling of
+  its value there, so "0.0" covers 0 and -0e1. A text only matches the same text.
 - `event_time` has a `format` of `rfc3339`, `unix_seconds` or `unix_milliseconds`. If `not_after` is
   given, as an RFC 3339 time, a message from later than that is held.
 - `sequence` is optional, and is the sender's own number for an event: a whole number of 0 or more
@@ -141,8 +142,8 @@ the data.
   sorted, and each is there once.
 - Any other message is held, and its reason's `code` is true of it.
 - The claims share some code with what they check, so that's only tested: parsing, normalizing and
-  writing JSON, following one pointer, and reading a time. So is a reason's `detail`, and which
-  reason is given when several are true.
+  writing JSON, following one pointer, reading a time, and telling which number a text in `except`
+  spells. So is a reason's `detail`, and which reason is given when several are true.
 
 **What's saved,** by every route and replay (src/state.stet)
 - Every saved message has an outcome: the update that it gives, or the reason that it's held. That's

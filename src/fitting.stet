@@ -1,8 +1,8 @@
 // What it means for a message to fit a mapping, in the words of README.md and NOTES.md. Only the
 // claims in reading.stet use this, so keep it apart from the code there, however alike they look.
 //
-// It shares three things with that code, which are only tested: finding what one pointer names,
-// reading a time, and the library's JSON.
+// It shares four things with that code, which are only tested: finding what one pointer names,
+// reading a time, respelling a number that's in `except`, and the library's JSON.
 import json { Tree }
 import time { Timestamp }
 import ./event_times
@@ -133,6 +133,7 @@ pub spec fn is_unlinked(message: Tree, rule: LinkRule, customer: [u8]) -> Bool {
     none | some(:null) => true
     some(:text(text)) => is_no_other_id(text, rule, customer)
     some(:number(number)) => is_no_other_id(number.source, rule, customer)
+      or any listed in rule.placeholders { reading.normal_number(listed) == number.source }
     else => false
   }
 }

@@ -270,7 +270,15 @@ fn gives_no_link(value: Tree, rule: LinkRule, customer: Str) -> Bool {
 
   written.is_blank()
     or is_placeholder
+    or (value is :number(_) and rule.placeholders.any(listed => normal_number(listed) == written))
     or whole_id(written, rule.lowercase, rule.namespace) == customer
+}
+
+// Returns the spelling that a JSON number has in a Content, or none if the text isn't such a
+// number.
+pub fn normal_number(text: Str) -> Text? {
+  number = try json.Number.of(text)
+  json.normalize(number.source) catch _ { panic("a JSON number is JSON") }
 }
 
 fn read_values(message: Tree, rules: FieldRules) -> Map<Text, Text> {
