@@ -1,6 +1,7 @@
 // What analysts are shown while a replay runs.
+import codec
 import json
-import server/scenarios { Reply, becomes_true, kill, set_disk_fault, start }
+import server/scenarios { Reply, becomes_true, kill, set_disk_fault, start, wait }
 import ./helpers {
   TestSender, add_mapping, analyst, await_replay, new_sender, replay, status_mapping, with_server,
 }
@@ -50,6 +51,56 @@ test "a record and a page say so from a replay's start to its end, even after a 
       reply = analyst().get(path)
       expect reply.contains("active") and not reply.contains("incomplete")
       expect not reply.contains("replaying")
+    }
+  })
+}
+
+// A replay of the first takes two steps, and one of the last has nothing to read.
+table Inbox | customers: Int {
+  billing   | 30
+  support   | 1
+  signup    | 0
+}
+
+type Tenths = Int where 0 <= it <= 15
+type Event = replay(Inbox, is_numbered: Bool) | pause(Tenths)
+
+fn has_any_left() -> Bool { Inbox.all.any(inbox => left_to_replay(inbox.name) > 0) }
+
+// No replay starts in here, so what's left can only go down.
+fn expect_an_honest_mark(path: Str) {
+  had_any_left = has_any_left()
+  reply = analyst().get(path)
+  if is_marked(reply) {
+    expect had_any_left
+  } else {
+    expect not has_any_left() and not reply.contains("replaying")
+    expect reply.body == analyst().get(path).body
+  }
+}
+
+test "whichever inboxes are replayed, a reply is final just if it has no mark" (
+  first: Inbox,
+  events: List<Event>,
+) {
+  set_time_limit(5m)
+  with_server(() => {
+    for inbox in Inbox.all {
+      activate(new_sender(inbox.name, status_mapping(inbox.name)), inbox.customers)
+      _ = add_mapping(inbox.name, numbered_mapping(inbox.name))
+    }
+
+    set_disk_fault(:slow(1s))
+    start_with: List<Event> = [:replay(first, true)]
+    for event in start_with + events.first_items(12) {
+      match event {
+        :replay(inbox, is_numbered) => _ = replay(inbox.name, if is_numbered { 2 } else { 1 })
+        :pause(tenths) => wait(100ms * tenths)
+      }
+
+      expect_an_honest_mark("/record?customer=billing:c7")
+      expect_an_honest_mark("/records?limit=5")
+      expect_an_honest_mark("/records?from={codec.hex("z")}")  // This page has no items.
     }
   })
 }
