@@ -29,6 +29,7 @@
 10. A sequence number never overrules a rank or an event time, and numbers from different inboxes
     are never compared.
 11. A number that `except` lists never links or holds a message, however either is spelled.
+12. A record that's given without `replaying` never comes from a half-replayed history.
 
 ## Other rules
 
@@ -75,7 +76,7 @@
   alike.
 - During a replay, new messages are read by the new mapping. Replays of several inboxes take turns.
 - A record that's read during a replay may mix values and joins from both mappings, or be missing.
-  Only `left_to_replay` says that it isn't final.
+  A 404, `/record/sources` and `/record/links` don't have `replaying`, and nor do a page's items.
 - Each replay reads all of the inbox's messages, even if it names the version in use. An upgrade
   reads none, so after one that changes how messages are read, replay each inbox.
 - A page may end early. One of `/records` may even have no items, where it passes many ids of

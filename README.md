@@ -66,6 +66,10 @@ An administrator may also do all that an analyst may.
 A list is `{"items": […], "next": …}`. Pass `next` as `?from=` for the next page, until it's null,
 and `?limit=` for up to 200 items. An error is `{"error": code, "message": …}`.
 
+While any inbox has messages left to replay, a record from `/record` has `"replaying":true`, and so
+does a page of `/records`, beside `next`. Its values may then mix two mappings, and be wrong by both.
+The mark and the values are from the same moment, and otherwise that part is absent.
+
 ## Mappings and ranks
 
 Each part of a mapping has 1 to 8 `paths`. They're JSON Pointers, and the first that the message has
@@ -202,6 +206,7 @@ src/precedence.stet)
 - The indexes' answers, against a search of a plain list, and on the built server's files.
 - That a replay finishes, even if the clock is set back, and that it reads every message again even
   by the version in use.
+- That a record or a page has `replaying` just while some inbox has messages left to replay.
 - That acknowledged messages and replays survive crashes, power failures and disk faults, in
   simulation.
 - Signing in, and who may read. That no reply tells a sender what another has sent, or an analyst

@@ -2,6 +2,7 @@
 // the applied messages and the ranks each time that it's read, so it can't disagree with them.
 import codec
 import error
+import format
 import json { Json, RawJson }
 import time { Timestamp }
 import server/http { Request }
@@ -215,8 +216,17 @@ fn is_id_sized(id: Str) -> Bool {
 // The id is in the query because senders choose it, and a path can't carry one such as "..".
 pub data Wanted is http.Query { customer: CustomerId }
 
-fn show(_: Analyst, request: Request, wanted: Wanted) -> Record {
-  error.found(database.read(request, state => find_record(state, wanted.customer)))
+// A reply that says so if it was read from a half-replayed history.
+data Marked<Body> { body: format.Flat<Body>, replaying: Bool = false }
+Marked<Body: Json> is Json { omits_defaults = true }
+
+// The body has to be from this state, so that it and the mark describe the same moment.
+fn marked<Body: Owned>(state: State, take body: Body) -> Marked<Body> {
+  Marked { body: format.Flat(body), replaying: state.is_replaying() }
+}
+
+fn show(_: Analyst, request: Request, wanted: Wanted) -> Marked<Record> {
+  database.read(request, state => marked(state, error.found(find_record(state, wanted.customer))))
 }
 
 data WantedField is http.Query { customer: CustomerId, field: Name }
@@ -273,9 +283,12 @@ const bytes_beside_a_value = 200
 const page_traces = 10_000
 
 // The cursor is the last id that was passed, in hex.
-fn list(_: Analyst, request: Request, paging: Paging) -> Listing<Record> {
+fn list(_: Analyst, request: Request, paging: Paging) -> Marked<Listing<Record>> {
   start = error.check_field("from", codec.from_hex(paging.from)?.into_text(), "isn't a cursor")
-  database.read(request, state => page_after(state, start, paging.limit, page_traces))
+  database.read(
+    request,
+    state => marked(state, page_after(state, start, paging.limit, page_traces)),
+  )
 }
 
 // Goes through the ids in order, and lists each record at its first.

@@ -41,6 +41,7 @@ test "a record and a page say so from a replay's start to its end, even after a 
 
     expect becomes_true(1m, () => left_to_replay("billing") < 200)
     kill()
+    set_disk_fault(:slow(100ms))  // Any slower, and the server would take too long to start.
     start([])
     for path in paths { expect is_marked(analyst().get(path)) }
     expect left_to_replay("billing") > 0

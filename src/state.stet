@@ -159,6 +159,15 @@ pub fn State.left_to_replay(self, inbox: Str) -> Int {
   @messages.count_under(inbox) - done
 }
 
+// A replay's row may outlast its messages by a step, as when the inbox has none.
+pub fn State.is_replaying(self) -> Bool {
+  for running in @replays.all() {
+    if @left_to_replay(running.key()) > 0 { return true }
+  }
+
+  false
+}
+
 fn State.will_be_up_to_date(self, inbox: Str) -> Bool {
   not @inboxes.has(inbox) or @replays.has(inbox) or @left_to_replay(inbox) == 0
 }
