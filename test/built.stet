@@ -1,7 +1,8 @@
 // What the scripts share, to run the built server and call it.
 import exec
-import json
+import json { Tree }
 import settings
+import tasks
 import web
 
 pub const admin_token: Literal = "the-administrators-test-token"
@@ -27,3 +28,61 @@ pub fn client(token: Str) -> web.Client {
 }
 
 pub fn rule(paths: List<Text>) -> json.Writer { json.object().put("paths", paths) }
+
+// Creates an inbox, and posts messages that all have to be applied.
+pub fn send_all(admin: web.Client, inbox: Str, rules: json.Writer, messages: List<Text>) {
+  new = json.object().put("name", inbox).object("mapping", rules).finish()
+  sender = client(admin.post_json<Tree>("/inboxes", new).at("token").text())
+  _ = tasks.map_index(
+    20,
+    lane => for at in lane..messages.size by 20 {
+      receipt = sender.post_json<Tree>("/inboxes/{inbox}/messages", messages[at])
+      if receipt.at("status").text() != "applied" { panic("a message was held") }
+    },
+  )
+}
+
+// Reads /id in the inbox's own namespace, and /t.
+pub fn mapping_of(
+  inbox: Str,
+  links: List<Text>,
+  fields: json.Writer = status_field(),
+) -> json.Writer {
+  json
+    .object()
+    .object("customer", rule(["/id"]).put("namespace", inbox))
+    .object("event_time", rule(["/t"]).put("format", "unix_seconds"))
+    .raw("links", "[{links.join(",")}]")
+    .object("fields", fields)
+}
+
+fn status_field() -> json.Writer {
+  json.object().object("status", rule(["/status"]).put("type", "text"))
+}
+
+// Reads the part that has this name, into the namespace that has it too.
+pub fn link_to(name: Str) -> json.Writer { rule(["/{name}"]).put("namespace", name) }
+
+// Returns a reply's body, and how long it took.
+pub fn timed_get(admin: web.Client, path: Str) -> (json.Doc, Duration) {
+  url = Url.inside("/", path) else panic("it's a path")
+  began = Clock.monotonic()
+  reply = admin.request(url, web.Request { timeout: 3m, max_body: 1 << 30 })
+  took = Clock.monotonic() - began
+  (json.parse(reply.body), took)
+}
+
+// Visits each item of a list, and returns how long its pages took to come.
+pub fn timed_list<E>(admin: web.Client, path: Str, visit: fn(json.Node) fails E) -> Duration {
+  var total = 0s, from = ""
+  loop {
+    (page, took) = timed_get(admin, "{path}&from={from}")
+    total += took
+    for item in page.at("items").items() { visit(item) }
+    from = page.at("next").opt_text() else return total
+  }
+}
+
+pub fn stop(take server: exec.Child) {
+  if exec.stop(server, :term, 10s) is not :exited(0) { panic("the server didn't stop cleanly") }
+}

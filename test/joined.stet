@@ -1,12 +1,10 @@
 // Runs three large records through the built server: a chain of 5,001 ids, one whose messages all
 // repeat the most and the longest links that a mapping can give, and one whose messages are all
 // from the same second.
-import exec
 import json { Tree }
 import random
-import tasks
 import web
-import ./built { admin_token, client, largest_sequence, rule, start }
+import ./built { admin_token, client, largest_sequence, rule, send_all, start }
 
 const chain_links = 5_000
 const repeats = 2_000
@@ -19,18 +17,6 @@ fn mapping(links: List<Text>) -> json.Writer {
     .object("event_time", rule(["/t"]).put("format", "unix_seconds"))
     .raw("links", "[{links.join(",")}]")
     .object("fields", json.object().object("name", rule(["/name"]).put("type", "text")))
-}
-
-fn send_all(admin: web.Client, inbox: Str, rules: json.Writer, messages: List<Text>) {
-  new = json.object().put("name", inbox).object("mapping", rules).finish()
-  sender = client(admin.post_json<Tree>("/inboxes", new).at("token").text())
-  _ = tasks.map_index(
-    20,
-    lane => for at in lane..messages.size by 20 {
-      receipt = sender.post_json<Tree>("/inboxes/{inbox}/messages", messages[at])
-      if receipt.at("status").text() != "applied" { panic("a message was held") }
-    },
-  )
 }
 
 // The ticket for links gives each read 2 seconds.
@@ -134,5 +120,5 @@ fn main() {
   check_chain(admin)
   check_repeats(admin)
   check_numbered(admin)
-  if exec.stop(server, :term, 10s) is not :exited(0) { panic("the server didn't stop cleanly") }
+  built.stop(server)
 }
