@@ -1,4 +1,5 @@
 // Compares the search, and the index that it reads, with a plain list of links.
+import random
 import time { Timestamp }
 import ./reading { Outcome, Reason, Update }
 import ./state { Message }
@@ -80,4 +81,69 @@ test "each id is joined to just the ids of its record" (saves: List<Saved>) {
   for ids in records_after(saves) {
     for id in ids { expect ids_of(state, id) == ids }
   }
+}
+
+// ## The cost of listing a large record
+
+const people = 300
+
+// How their other ids sort, when their own are in order.
+type Order = same | opposite | rotated | shuffled
+
+// What joins them.
+type Shape = placeholder | two_placeholders | ten_placeholders | chain
+
+fn large_record(shape: Shape, order: Order, namespaces: [Text], seed: u64) -> State {
+  [own, other, shared] = namespaces else panic("there are three")
+  var numbers = List.filled_by(people, at => at), rng = random.new(seed)
+  match order {
+    :same => {}
+    :opposite => numbers.reverse()
+    :rotated => numbers = numbers.map(at => (at + people / 2) % people)
+    :shuffled => rng.shuffle(edit numbers)
+  }
+
+  var state = State {}
+  event_time = Timestamp.from_stand_in((0, 0)) else panic("it's in range")
+  for at, number in numbers {
+    joining: List<Text> = match shape {
+      :placeholder => ["{shared}:none"]
+      :two_placeholders => ["{shared}:0", "{shared}:none"]
+      :ten_placeholders => ["{shared}:{at % 10}"] + if at < 9 { ["{shared}:9"] } else { [] }
+      :chain => ["{own}:{(at + 1).zero_pad(3)}"]
+    }
+
+    links = (joining + ["{other}:{number.zero_pad(3)}"]).sorted()
+    update = Update { customer: "{own}:{at.zero_pad(3)}", event_time, values: Map(), links }
+    message = Message { received_at: Moment.epoch(), mapping_version: 1, outcome: :applied(update) }
+    state.messages.put(("billing", "{at}"), message)
+  }
+
+  state
+}
+
+// A list searches from every id, and each page starts afresh. So if the searches that are cut short
+// went through a fixed share of the record, twice the ids would take four times as long.
+test "whatever a record's shape, a search from each id soon comes to one beyond it" (
+  shape: Shape,
+  order: Order,
+  is_upward: Bool,
+  seed: u64,
+) {
+  set_time_limit(120s)
+  var namespaces: List<Text> = ["a", "b", "c"], rng = random.new(seed)
+  rng.shuffle(edit namespaces)
+  state = large_record(shape, order, namespaces, seed)
+  ids = ids_of(state, "{namespaces[0]}:000")
+  expect ids.size > 2 * people
+
+  var followed = 0
+  for id in ids {
+    _ = search(state, id, other => {
+      followed += 1
+      if is_upward { other > id } else { other < id }
+    })
+  }
+
+  expect followed <= 40 * ids.size
 }
