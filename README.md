@@ -214,3 +214,5 @@ src/precedence.stet)
 - That rows from before links or sequence numbers still open, and give the same records.
 - The largest mapping and messages, a record of 5,001 ids, and 2,000 numbered messages from one
   second, on the built server.
+- That a large record doesn't make `/records` much slower. The scripts in slow/ time such things at
+  full size. They take minutes, so run them by hand: `stet build && slow/run`.

@@ -87,48 +87,48 @@ pub spec fn has_a_link(state: State, id: Str) -> Bool {
 pub fn ids_of(state: State, id: Str) -> List<Text> {
   claim if index_was_right(state) { are_ids_of(result, id, state) }
 
-  :all(ids) = search(state, id, _ => false) else panic("nothing cuts this search short")
-  ids
+  search(state, id, _ => false) else panic("nothing cuts this search short")
 }
 
-// `all` is in order. `partly` is those that were found before the search was cut short.
-pub type Found = all(List<Text>) | partly(List<Text>)
+// The links of an id that are still to be followed one way: those beyond `last`, or else all.
+data Lead { id: Text, way: Way, last: Text? }
 
-// Follows the links outward from an id, unless it comes to one that it stops at.
-pub fn search(state: State, id: Str, stops_at: fn(Str) -> Bool) -> Found {
-  claim if index_was_right(state) and result is :all(ids) { are_ids_of(ids, id, state) }
+type Way = up | down
 
-  var ids: List<Text> = [id], seen = Set.of(ids), done: Size = 0
-  while done < ids.size {
+// The same, but returns none as soon as a link leads to an id that it stops at.
+//
+// A list searches from every id, so that has to happen soon even beside a placeholder that has
+// thousands of links. So the leads take turns, and an id's links are followed both ways from the
+// one that it was reached by. Each search then starts at its own place among the placeholder's
+// links, and doesn't pass the same thousands as all of the others.
+pub fn search(state: State, id: Str, stops_at: fn(Str) -> Bool) -> List<Text>? {
+  claim if index_was_right(state) and result is some(ids) { are_ids_of(ids, id, state) }
+
+  var ids: List<Text> = [id], seen = Set.of(ids)
+  var leads = Deque.of([Lead { id, way: :down, last: none }])
+  while leads.pop_front() is some(lead) {
     invariant is_listed(ids, seen, id)
+    invariant every open in leads { seen.has(open.id) }
     invariant if index_was_right(state) { are_joined_to(ids, id, state) }
-    invariant if index_was_right(state) { are_followed(ids[..done], seen, state) }
+    invariant if index_was_right(state) { are_followed(seen, leads, state) }
 
-    var last: Text? = none
-    while next_linked(state, ids[done], last) is some(other) {
-      invariant done < ids.size and is_listed(ids, seen, id)
-      invariant if index_was_right(state) { are_joined_to(ids, id, state) }
-      invariant if index_was_right(state) { are_followed(ids[..done], seen, state) }
-      invariant if index_was_right(state) {
-        every linked: Text {
-          if is_linked(state, ids[done], linked) and not is_after(linked, last) { seen.has(linked) }
-        }
-      }
-
-      prove if index_was_right(state) {
-        is_linked(state, ids[done], other) and is_linked(state, other, ids[done])
-      }
-
-      if stops_at(other) { return :partly(ids) }
-      if seen.add(other) { ids.push(other) }
-      last = other
+    other = next_linked(state, lead) else continue
+    prove if index_was_right(state) {
+      is_linked(state, lead.id, other) and is_linked(state, other, lead.id)
     }
 
-    done += 1
+    if stops_at(other) { return none }
+    if seen.add(other) {
+      ids.push(other)
+      leads.push_back(Lead { id: other, way: :up, last: lead.id })
+      leads.push_back(Lead { id: other, way: :down, last: lead.id })
+    }
+
+    leads.push_back(Lead { ..lead, last: other })
   }
 
   ids.sort()
-  :all(ids)
+  ids
 }
 
 spec fn is_listed(ids: [Text], seen: Set<Text>, id: Str) -> Bool {
@@ -139,36 +139,45 @@ spec fn is_listed(ids: [Text], seen: Set<Text>, id: Str) -> Bool {
     }
 }
 
-spec fn are_followed(ids: [Text], seen: Set<Text>, state: State) -> Bool {
-  every id in ids {
+// Each link from an id that has been seen leads to another, or is still to be followed.
+spec fn are_followed(seen: Set<Text>, leads: Deque<Lead>, state: State) -> Bool {
+  every id: Text {
     every linked: Text {
-      if is_linked(state, id, linked) { seen.has(linked) }
+      if seen.has(id) and is_linked(state, id, linked) {
+        seen.has(linked) or any lead in leads { lead.id == id and lead.has_left(linked) }
+      }
     }
   }
 }
 
-// Returns the first id after `last` that a message links to this one. It skips the other messages
-// that linked `last`, so repeats cost nothing to read.
-fn next_linked(state: State, id: Str, last: Text?) -> Text? {
-  var rows = state.messages.all_by(it => it.joins).under(id).limit(1)
-  if last is some(other) { rows = rows.after((id, other)) }
+// Returns the nearest id that the lead has left. It skips the other messages that linked `last`, so
+// repeats cost nothing to read.
+fn next_linked(state: State, lead: Lead) -> Text? {
+  var rows = state.messages.all_by(it => it.joins).under(lead.id).limit(1)
+  if lead.way is :down { rows = rows.reversed() }
+  if lead.last is some(last) {
+    rows = if lead.way is :up { rows.after((lead.id, last)) } else { rows.before((lead.id, last)) }
+  }
+
   (try rows.next()).walk_key().1
 }
 
 // What the proofs take as given, and joins.tests checks.
 pub spec fn index_was_right(state: State) -> Bool {
-  every next_linked(_, id, last) returned found { is_next_linked(found, state, id, last) }
+  every next_linked(_, lead) returned found { is_next_linked(found, state, lead) }
 }
 
-spec fn is_next_linked(found: Text?, state: State, id: Str, last: Text?) -> Bool {
-  (if found is some(next) { is_linked(state, id, next) and is_after(next, last) })
+spec fn is_next_linked(found: Text?, state: State, lead: Lead) -> Bool {
+  (if found is some(next) { is_linked(state, lead.id, next) and lead.has_left(next) })
     and every other: Text {
-      if is_linked(state, id, other) and is_after(other, last) {
-        found is some(next) and next <= other
+      if is_linked(state, lead.id, other) and lead.has_left(other) {
+        found is some(next) and if lead.way is :up { next <= other } else { next >= other }
       }
     }
 }
 
-spec fn is_after(id: Str, last: Text?) -> Bool {
-  if last is some(earlier) { earlier < id }
+spec fn Lead.has_left(self, other: Str) -> Bool {
+  if @last is some(last) {
+    if @way is :up { other > last } else { other < last }
+  }
 }

@@ -60,7 +60,7 @@ pub fn records_after(saves: [Saved]) -> List<List<Text>> {
   records.map(ids => ids.keys().sorted()).sorted()
 }
 
-test "the index gives the next id that's linked to any id" (saves: List<Saved>) {
+test "the index gives the next id that's linked to any id, either way" (saves: List<Saved>) {
   (state, history) = (state_after(saves), latest(saves))
   for id in Id.all {
     linked = Id.all.filter(other => history.any(saved => {
@@ -69,9 +69,12 @@ test "the index gives the next id that's linked to any id" (saves: List<Saved>) 
     }))
 
     texts = linked.map(other => copy other.text)
-    expect next_linked(state, id.text, none) == texts.first()
-    for last in Id.all {
-      expect next_linked(state, id.text, last.text) == texts.first_where(it => it > last.text)
+    up = Lead { id: id.text, way: :up, last: none }
+    down = Lead { ..up, way: :down }
+    expect next_linked(state, up) == texts.first() and next_linked(state, down) == texts.last()
+    for last in Id.all.map(it => copy it.text) {
+      expect next_linked(state, Lead { ..up, last }) == texts.first_where(it => it > last)
+      expect next_linked(state, Lead { ..down, last }) == texts.last_where(it => it < last)
     }
   }
 }

@@ -278,44 +278,34 @@ fn merged_sources(state: State, ids: [Text], field: Str, paging: Paging) -> List
 const page_bytes = 1 << 20
 const bytes_beside_a_value = 200
 
-// It also ends early once it has had to trace this many ids to records that were listed before. A
-// whole namespace may have only such ids, and one request couldn't get past them all.
-const page_traces = 10_000
+// It also ends early once it has followed this many links. A whole namespace may have only ids
+// whose records are listed elsewhere, and one request couldn't get past them all.
+const page_links = 10_000
 
 // The cursor is the last id that was passed, in hex.
 fn list(_: Analyst, request: Request, paging: Paging) -> Marked<Listing<Record>> {
   start = error.check_field("from", codec.from_hex(paging.from)?.into_text(), "isn't a cursor")
-  database.read(
-    request,
-    state => marked(state, page_after(state, start, paging.limit, page_traces)),
-  )
+  database.read(request, state => marked(state, page_after(state, start, paging.limit, page_links)))
 }
 
 // Goes through the ids in order, and lists each record at its first.
-fn page_after(state: State, start: Str, limit: Int, max_traces: Int) -> Listing<Record> {
-  var items = List<Record>(), last: Text = start, bytes = 0, traces = 0
-
-  // The ids that are known to be joined to an earlier one.
-  var passed = Set<Text>()
+fn page_after(state: State, start: Str, limit: Int, max_links: Int) -> Listing<Record> {
+  var items = List<Record>(), last: Text = start, bytes = 0, links = 0
   while id_after(state, last) is some(id) {
-    if not passed.has(id) {
-      match joins.search(state, id, other => other < id or passed.has(other)) {
-        :partly(ids) => {
-          if traces == max_traces { return Listing { items, next: codec.hex(id) } }
-          traces += 1
-          passed.extend(ids[1..])
-        }
-        :all(ids) => {
-          if items.size == limit or bytes >= page_bytes {
-            return Listing { items, next: codec.hex(last) }
-          }
+    if links >= max_links { return Listing { items, next: codec.hex(last) } }
+    found = joins.search(state, id, other => {
+      links += 1
+      other < id
+    })
 
-          passed.extend(ids[1..])
-          record = record_of(state, ids)
-          bytes += record.size()
-          items.push(record)
-        }
+    if found is some(ids) {
+      if items.size == limit or bytes >= page_bytes {
+        return Listing { items, next: codec.hex(last) }
       }
+
+      record = record_of(state, ids)
+      bytes += record.size()
+      items.push(record)
     }
 
     last = id

@@ -158,12 +158,12 @@ type Few = Int where 1 <= it <= 3
 test "wherever the pages end, each record is on one of them, in order" (
   saves: List<joins.Saved>,
   limit: Few,
-  max_traces: Few,
+  max_links: Few,
 ) {
   state = joins.state_after(saves)
   var shown = List<List<Text>>(), last = ""
   loop {
-    page = page_after(state, last, limit, max_traces)
+    page = page_after(state, last, limit, max_links)
     expect page.items.size <= limit
     for item in page.items { shown.push(item.ids) }
     last = codec.from_hex(page.next else break)?.into_text() else panic("it's a cursor")
