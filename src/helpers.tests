@@ -87,9 +87,9 @@ pub fn await_replay(inbox: Str) {
 }
 
 // Follows a list through all of its pages, which are small so that there are several.
-pub fn listed(path: Str, limit: Int = 2) -> List<Tree> {
+pub fn listed(path: Str, limit: Int = 2, start: Str = "") -> List<Tree> {
   separator = if path.contains("?") { "&" } else { "?" }
-  var items = List<Tree>(), from = ""
+  var items = List<Tree>(), from: Text = start
   loop {
     page = json.parse(analyst().get("{path}{separator}limit={limit}&from={from}").body)
     for item in page.at("items").items() { items.push(item.tree()) }
