@@ -1,5 +1,6 @@
 // An analyst pages through /records while senders go on posting.
 import json { Tree }
+import tasks
 import server/scenarios
 import ./helpers { analyst, listed, new_sender, status_mapping, with_server }
 
@@ -37,5 +38,26 @@ test "an export has a customer who is linked to one that it has already listed" 
     expect count_with(records, "billing:c6") == 1 and count_with(records, "support:s1") == 1
     expect listed("/records").map(record => record.at("ids").json())
       == [`["billing:c6"]`, `["billing:c5","email:z@example.com","support:s1"]`]
+  })
+}
+
+test "an export that races with senders who link has every customer" {
+  set_time_limit(120s)
+  with_server(() => {
+    billing = new_sender("billing", status_mapping("billing"))
+    support = new_sender("support", status_mapping("support"))
+    _ = billing.send(`{"id":"c5","t":1,"email":"a","status":"a"}`)
+    _ = support.send(`{"id":"s1","t":1,"email":"b","status":"a"}`)
+    _ = support.send(`{"id":"s2","t":1,"email":"c","status":"a"}`)
+    (records, _, _) = simulate(
+      only: [],
+      () => tasks.all(
+        () => listed("/records", limit: 1),
+        () => billing.send(`{"id":"c1","t":2,"email":"c"}`),
+        () => support.send(`{"id":"s1","t":2,"email":"a"}`),
+      ),
+    )
+
+    for id in ["billing:c5", "support:s1", "support:s2"] { expect count_with(records, id) > 0 }
   })
 }

@@ -34,22 +34,25 @@ fn Saved.outcome(self) -> Outcome {
   :applied(Update { customer: customer.text, event_time, values, links })
 }
 
+pub fn Saved.save_as(self, edit state: State, number: Int) {
+  message = Message { received_at: Moment.epoch(), mapping_version: 1, outcome: @outcome() }
+  state.messages.put(("billing", "{number}"), message)
+}
+
 pub fn state_after(saves: [Saved]) -> State {
   var state = State {}
-  for saved in saves {
-    message = Message { received_at: Moment.epoch(), mapping_version: 1, outcome: saved.outcome() }
-    state.messages.put(("billing", "{saved.number}"), message)
-  }
-
+  for saved in saves { saved.save_as(edit state, saved.number) }
   state
 }
 
 fn latest(saves: [Saved]) -> List<Saved> { Map.of(saves, saved => (saved.number, saved)).values() }
 
+pub fn records_after(saves: [Saved]) -> List<List<Text>> { records_from(latest(saves)) }
+
 // The ids of each record, in order. Each message's ids swallow the records that have one of them.
-pub fn records_after(saves: [Saved]) -> List<List<Text>> {
+pub fn records_from(history: [Saved]) -> List<List<Text>> {
   var records = List<Set<Text>>()
-  for saved in latest(saves) {
+  for saved in history {
     customer = saved.customer else continue
     var ids = Set.of((saved.linked() + [customer]).map(id => copy id.text))
     for other in records.filter(other => other.has_any(ids)) { ids.add_all(other) }

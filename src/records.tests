@@ -172,6 +172,38 @@ test "wherever the pages end, each record is on one of them, in order" (
   expect shown == joins.records_after(saves)
 }
 
+// Here each message is a new one, as it is outside a replay. Few come at first, so that there are
+// still records to join.
+test "whatever is posted between its pages, a list has every id that had a record at the start" (
+  at_start: (joins.Saved, joins.Saved, joins.Saved?, joins.Saved?),
+  between: List<(joins.Saved, joins.Saved?)>,
+  limit: Few,
+  max_links: Few,
+) {
+  var history = [some(at_start.0), at_start.1, at_start.2, at_start.3].filter_map(it => it)
+  first_records = joins.records_from(history)
+  var state = State {}, shown = Set<List<Text>>(), last = "", posts = Deque.of(between)
+  loop {
+    for number, saved in history { saved.save_as(edit state, number) }
+    page = page_after(state, last, limit, max_links)
+    for item in page.items {
+      expect joins.records_from(history).has(item.ids)
+
+      // So a record only comes again if it has gained ids.
+      expect shown.add(item.ids)
+    }
+
+    last = codec.from_hex(page.next else break)?.into_text() else panic("it's a cursor")
+    if posts.pop_front() is some((one, other)) {
+      history.extend([some(one), other].filter_map(it => it))
+    }
+  }
+
+  for ids in first_records {
+    for id in ids { expect shown.any(record => record.has(id)) }
+  }
+}
+
 test "a page ends early after a record that has many ids" {
   set_time_limit(120s)
   with_server(() => {
