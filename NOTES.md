@@ -30,6 +30,8 @@
     are never compared.
 11. A number that `except` lists never links or holds a message, however either is spelled.
 12. A record that's given without `replaying` never comes from a half-replayed history.
+13. Unless a replay runs, paging through `/records` misses no customer who was there at the start,
+    whatever senders post meanwhile.
 
 ## Other rules
 
@@ -79,8 +81,9 @@
   A 404, `/record/sources` and `/record/links` don't have `replaying`, and nor do a page's items.
 - Each replay reads all of the inbox's messages, even if it names the version in use. An upgrade
   reads none, so after one that changes how messages are read, replay each inbox.
-- A page may end early. One of `/records` may even have no items, where it passes many ids of
-  records that were already listed, so a list has only ended when `next` is null.
+- A page of any list may end early, so a list has only ended when `next` is null.
+- An export that overlaps a replay may miss records, even if the replay ran wholly between two pages
+  and none has `replaying`. One that began on the release before this order may repeat some.
 - A `from` that isn't a cursor gets 400 from `/records`, and the first page of any other list.
   `/record/sources` also starts again if the record has gone from one id to several, or back, or if
   the cursor is from the release before sequence numbers.

@@ -66,6 +66,11 @@ An administrator may also do all that an analyst may.
 A list is `{"items": […], "next": …}`. Pass `next` as `?from=` for the next page, until it's null,
 and `?limit=` for up to 200 items. An error is `{"error": code, "message": …}`.
 
+`/records` goes in order of each record's last id. Unless a replay runs meanwhile, every id that had
+a record when the first page was read is in some listed record, whatever senders post. A record that
+gains ids meanwhile may come again, so keep the later one, and any other comes once. A page may be
+short or even empty, as the first few are when many ids are linked, so go on until `next` is null.
+
 While any inbox has messages left to replay, a record from `/record` has `"replaying":true`, and so
 does a page of `/records`, beside `next`. Its values may then mix two mappings, and be wrong by both.
 The mark and the values are from the same moment, and otherwise that part is absent.
@@ -201,8 +206,8 @@ src/precedence.stet)
   number, the links or the fields. That compares receipts, histories, previews, records, their
   links, each field's sources, and which messages are held and why. Which items a list has, their
   order and its pages aren't proved, and nor is anything in `/record/links`.
-- That `/records` has each record once, if nothing changes between its pages. A link that arrives
-  between two pages can make it miss a record (REVIEWS.md).
+- That `/records` has each record once if nothing changes between its pages, and misses no id if
+  messages arrive between them.
 - The indexes' answers, against a search of a plain list, and on the built server's files.
 - That a replay finishes, even if the clock is set back, and that it reads every message again even
   by the version in use.

@@ -242,7 +242,7 @@ fn Model.expect_inboxes(self) {
 }
 
 fn Model.expect_records(self) {
-  customers = samples.ids.filter(id => @ids(id).first() == id)
+  customers = samples.ids.filter(id => @ids(id).last() == id)
   expect listed("/records").map(it => it.json()) == customers.filter_map(it => @record(it))
   for customer in samples.ids {
     reply = analyst().get("/record?customer={customer}")

@@ -279,7 +279,7 @@ const page_bytes = 1 << 20
 const bytes_beside_a_value = 200
 
 // It also ends early once it has followed this many links. A whole namespace may have only ids
-// whose records are listed elsewhere, and one request couldn't get past them all.
+// whose records are listed later, and one request couldn't get past them all.
 const page_links = 10_000
 
 // The cursor is the last id that was passed, in hex.
@@ -288,21 +288,21 @@ fn list(_: Analyst, request: Request, paging: Paging) -> Marked<Listing<Record>>
   database.read(request, state => marked(state, page_after(state, start, paging.limit, page_links)))
 }
 
-// Goes through the ids in order, and lists each record at its first.
+// Goes through the ids in order, and lists each record at its last. Outside a replay a record only
+// gains ids, so its last can move further on, but never behind the cursor as its first could.
 fn page_after(state: State, start: Str, limit: Int, max_links: Int) -> Listing<Record> {
   var items = List<Record>(), last: Text = start, bytes = 0, links = 0
   while id_after(state, last) is some(id) {
-    if links >= max_links { return Listing { items, next: codec.hex(last) } }
+    if items.size == limit or bytes >= page_bytes or links >= max_links {
+      return Listing { items, next: codec.hex(last) }
+    }
+
     found = joins.search(state, id, other => {
       links += 1
-      other < id
+      other > id
     })
 
     if found is some(ids) {
-      if items.size == limit or bytes >= page_bytes {
-        return Listing { items, next: codec.hex(last) }
-      }
-
       record = record_of(state, ids)
       bytes += record.size()
       items.push(record)

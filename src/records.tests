@@ -155,7 +155,7 @@ test "a page of large records ends early, and the next one has the rest" {
 
 type Few = Int where 1 <= it <= 3
 
-test "wherever the pages end, each record is on one of them, in order" (
+test "wherever the pages end, each record is on one of them, in order of last ids" (
   saves: List<joins.Saved>,
   limit: Few,
   max_links: Few,
@@ -169,7 +169,7 @@ test "wherever the pages end, each record is on one of them, in order" (
     last = codec.from_hex(page.next else break)?.into_text() else panic("it's a cursor")
   }
 
-  expect shown == joins.records_after(saves)
+  expect shown == joins.records_after(saves).sorted_by(ids => copy ids[ids.size - 1])
 }
 
 // Here each message is a new one, as it is outside a replay. Few come at first, so that there are
@@ -215,9 +215,9 @@ test "a page ends early after a record that has many ids" {
     }
 
     expect analyst().get("/records").json_at("next") == "null"
-    _ = billing.send(`{"id":"c2","at":1,"plan":"pro"}`)
+    _ = billing.send(`{"id":"zz","at":1,"plan":"pro"}`)
     first = analyst().get("/records")
     expect first.int_at("items.size") == 1 and first.int_at("items.0.ids.size") == 2_401
-    expect listed("/records").map(it => it.at("customer").text()) == ["c1", "c2"]
+    expect listed("/records").map(it => it.at("customer").text()) == ["c1", "zz"]
   })
 }
