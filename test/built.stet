@@ -29,17 +29,25 @@ pub fn client(token: Str) -> web.Client {
 
 pub fn rule(paths: List<Text>) -> json.Writer { json.object().put("paths", paths) }
 
-// Creates an inbox, and posts messages that all have to be applied.
-pub fn send_all(admin: web.Client, inbox: Str, rules: json.Writer, messages: List<Text>) {
+// Returns the new inbox's sender.
+pub fn create_inbox(admin: web.Client, inbox: Str, rules: json.Writer) -> web.Client {
   new = json.object().put("name", inbox).object("mapping", rules).finish()
-  sender = client(admin.post_json<Tree>("/inboxes", new).at("token").text())
+  client(admin.post_json<Tree>("/inboxes", new).at("token").text())
+}
+
+// Posts the messages that are numbered from 0 up to the count. They all have to be applied.
+pub fn send_to(sender: web.Client, inbox: Str, count: Int, message: concurrent fn(Int) -> Text) {
   _ = tasks.map_index(
     20,
-    lane => for at in lane..messages.size by 20 {
-      receipt = sender.post_json<Tree>("/inboxes/{inbox}/messages", messages[at])
+    lane => for at in lane..count by 20 {
+      receipt = sender.post_json<Tree>("/inboxes/{inbox}/messages", message(at))
       if receipt.at("status").text() != "applied" { panic("a message was held") }
     },
   )
+}
+
+pub fn send_all(admin: web.Client, inbox: Str, rules: json.Writer, messages: List<Text>) {
+  send_to(create_inbox(admin, inbox, rules), inbox, messages.size, at => copy messages[at])
 }
 
 // Reads /id in the inbox's own namespace, and /t.
@@ -58,6 +66,13 @@ pub fn mapping_of(
 
 fn status_field() -> json.Writer {
   json.object().object("status", rule(["/status"]).put("type", "text"))
+}
+
+// As many as a mapping may have, which are read from /f0 to /f99.
+pub fn numbered_fields(prefix: Str, kind: Str) -> json.Writer {
+  var fields = json.object()
+  for at in 0..100 { fields = fields.object("{prefix}{at}", rule(["/f{at}"]).put("type", kind)) }
+  fields
 }
 
 // Reads the part that has this name, into the namespace that has it too.
