@@ -1,10 +1,11 @@
 // Finds the messages that could supply a customer's fields.
 //
-// A proof can't see into an index that's on disk. So `last_fill` is the one function that reads it
-// here, its answers are tested, and the rest is proved for when they're right.
+// A proof can't see into an index that's on disk. So `last_filler` is the one function that reads
+// it here, its answers are tested, and the rest is proved for when they're right.
 import ./precedence { Candidate, is_no_earlier, wins_tie }
+import ./reading { Update }
 import ./sequences { sort_key }
-import ./state { State }
+import ./state { MessageKey, State }
 
 // Whether the candidate is a saved message that's applied, and fills this customer's field.
 pub spec fn is_offered(state: State, customer: Str, field: Str, candidate: Candidate) -> Bool {
@@ -46,8 +47,9 @@ fn add_latest(edit latest: ByField, state: State, customer: Str) {
     }
   }
 
-  var reached: Group? = none
-  while last_fill(state, customer, reached) is some((field, candidate)) {
+  var reached: Group? = none, fillers: Fillers = Map()
+  while last_fill(state, customer, reached, edit fillers) is some((field, candidate)) {
+    invariant are_true(fillers, state)
     invariant if index_was_right(state) {
       every name: Text {
         every other: Candidate {
@@ -156,20 +158,89 @@ type Group = (Text, Text)
 // A field, and a message that fills it.
 type Fill = (Text, Candidate)
 
-// Returns the latest message of the last group that comes before the limit. Without `limit(1)`, the
+// What's needed of an applied message, which may be far larger.
+data Filler { candidate: Candidate, fields: List<Text> }
+
+// Those that have been read. One message often fills many fields, and is only read for the first.
+type Fillers = Map<MessageKey, Filler>
+
+spec fn are_true(fillers: Fillers, state: State) -> Bool {
+  every key, filler in fillers { is_filler_at(filler, state, key) }
+}
+
+spec fn is_filler_at(filler: Filler, state: State, key: MessageKey) -> Bool {
+  state.messages.row(key) is some(message)
+    and message.outcome is :applied(update)
+    and (filler.candidate.inbox, filler.candidate.message) == key
+    and filler.candidate.event_time == update.event_time
+    and filler.candidate.sequence == update.sequence
+    and every field: Text { filler.fields.has(field) == update.values.has(field) }
+}
+
+fn filler_at(state: State, key: MessageKey) -> Filler {
+  claim is_filler_at(result, state, key)
+
+  message = state.messages.get(key) else panic("an indexed message is there")
+  :applied(update) = message.outcome else panic("only an applied message fills a field")
+  Update { event_time, sequence, .. } = update
+  candidate = Candidate { inbox: key.0, event_time, sequence, message: key.1 }
+  Filler { candidate, fields: update.values.keys() }
+}
+
+// Returns the latest message of the last group that comes before the limit.
+fn last_fill(state: State, customer: Str, limit: Group?, edit fillers: Fillers) -> Fill? {
+  claim if are_true(old fillers, state) { are_true(fillers, state) }
+  claim if are_true(old fillers, state) and index_was_right(state) {
+    is_last_fill(result, state, customer, limit)
+  }
+
+  key = try last_filler(state, customer, limit)
+  if not fillers.has(key) { fillers[key] = filler_at(state, key) }
+  filler = fillers[key]
+  (last_field(filler, limit) else panic("it fills a field there"), filler.candidate)
+}
+
+fn last_field(filler: Filler, limit: Group?) -> Text? {
+  claim if result is some(last) {
+    filler.fields.has(last) and is_before(last, filler.candidate, limit)
+  }
+
+  claim every field in filler.fields {
+    if is_before(field, filler.candidate, limit) { result is some(last) and field <= last }
+  }
+
+  var last: Str? = none
+  for field in filler.fields {
+    if limit is some(end) and (field[..], filler.candidate.inbox[..]) >= (end.0[..], end.1[..]) {
+      continue
+    }
+
+    if last is some(later) and later >= field { continue }
+    last = field
+  }
+
+  last
+}
+
+// Returns just that message's key, since a walk would read the whole row. Without `limit(1)`, the
 // store would read ahead, and that takes longer.
-fn last_fill(state: State, customer: Str, limit: Group?) -> Fill? {
+fn last_filler(state: State, customer: Str, limit: Group?) -> MessageKey? {
   var rows = state.messages.all_by(it => it.fills).under(customer).reversed().limit(1)
   if limit is some((field, inbox)) { rows = rows.before((customer, field, inbox)) }
-  row = try rows.next()
-  (_, field, inbox, event_time, number) = row.walk_key()
-  sequence = sequences.from_sort_key(number)
-  (field, Candidate { inbox, event_time, sequence, message: row.key().1 })
+  rows.keys().first()
 }
 
 // What the proofs take as given, and candidates.tests checks.
 pub spec fn index_was_right(state: State) -> Bool {
-  every last_fill(_, customer, limit) returned found { is_last_fill(found, state, customer, limit) }
+  every last_filler(_, customer, limit) returned found {
+    if found is some(key) {
+      any fill: Fill {
+        (fill.1.inbox, fill.1.message) == key and is_last_fill(fill, state, customer, limit)
+      }
+    } else {
+      is_last_fill(none, state, customer, limit)
+    }
+  }
 }
 
 spec fn is_last_fill(found: Fill?, state: State, customer: Str, limit: Group?) -> Bool {

@@ -1,4 +1,4 @@
-// The proofs of a record take `last_fill`'s answers as given, so this compares them with a search
+// The proofs of a record take `last_filler`'s answers as given, so this compares them with a search
 // of a plain list.
 import time { Timestamp }
 import ./reading { Outcome, Reason, Update }
@@ -80,8 +80,12 @@ test "the index gives the last fill before any limit" (saves: List<Saved>) {
   }
 
   for customer in Word.all {
+    var fillers: Fillers = Map()
     for limit in limits {
-      expect last_fill(state, customer.text, limit) == search(history.values(), customer, limit)
+      expected = search(history.values(), customer, limit)
+      expect last_filler(state, customer.text, limit)
+        == expected.map(((_, last)) => (copy last.inbox, copy last.message))
+      expect last_fill(state, customer.text, limit, edit fillers) == expected
     }
   }
 }

@@ -43,5 +43,3 @@ spec fn nines(count: Int) -> Int {
 
 // A message that has no number sorts below all that have one. NOTES.md says why.
 pub fn sort_key(sequence: Sequence?) -> Int { sequence else -1 }
-
-pub fn from_sort_key(key: Int) -> Sequence? { Sequence.of(key) }

@@ -71,7 +71,10 @@ fn status_field() -> json.Writer {
 // As many as a mapping may have, which are read from /f0 to /f99.
 pub fn numbered_fields(prefix: Str, kind: Str) -> json.Writer {
   var fields = json.object()
-  for at in 0..100 { fields = fields.object("{prefix}{at}", rule(["/f{at}"]).put("type", kind)) }
+  for at in 0..100 {
+    fields = fields.object("{prefix}{at}", rule(["/f{at}"]).put("type", kind))
+  }
+
   fields
 }
 
