@@ -23,8 +23,8 @@
    others have sent.
 7. Two ids share a record exactly when applied messages link them, directly or through other ids, in
    whatever order the messages arrived.
-8. Every id that an applied message gives is in exactly one record, and each field there has the
-   winning value among all of that record's messages.
+8. Every id that an applied message gives is in exactly one record, and each field that's shown
+   there has the winning value among all of that record's messages.
 9. An event never undoes a higher-numbered one that has the same inbox and event time.
 10. A sequence number never overrules a rank or an event time, and numbers from different inboxes
     are never compared.
@@ -48,8 +48,8 @@
   give no link, where it would hold the message. "007", "+7" and " 7" aren't JSON numbers, so they
   only match texts. A message that gives nothing but a placeholder is still held as `no_fields`.
 - A record may have any number of ids, and reading it takes no longer as messages repeat its links.
-- A record of over about 250,000 ids needn't be readable. It and its page of `/records` time out,
-  until a replay splits it.
+- A record of over about 250,000 ids needn't be readable. It and its page of `/records` may time out
+  or get 507, until a replay splits it.
 - What makes two messages the same is their inbox and their content, and not an event id that the
   sender gives.
 - Two JSON bodies are the same message if they differ only in spacing, the order of names, or how a
@@ -87,7 +87,6 @@
 - A `from` that isn't a cursor gets 400 from `/records`, and the first page of any other list.
   `/record/sources` also starts again if the record has gone from one id to several, or back, or if
   the cursor is from the release before sequence numbers.
-- A record is sent whole. One with about 200 MB of values gets 507, as does its page of `/records`.
 - An id has a record only while some applied message gives it, so a replay can remove one.
 - Every message is kept for good, and there's no way to erase one or a customer.
 - A sender posts one JSON event with its bearer token, and a provider's own signature doesn't sign

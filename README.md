@@ -134,8 +134,15 @@ their values mixed. Links don't expire, and even the lowest-ranked sender's coun
 `/record/links` only names the inbox that last gave a pair, so look again after the replays.
 
 A record's ids are found each time that it's read, so that takes longer the more it has. On a small
-machine, 5,000 ids with two fields each took 0.2 s, or 9 s with 100 fields each, and 100,000 took
-6 s. A read times out after 30 s, which is at about 250,000.
+machine, 40,000 ids with one field each took 2 s, and 250,000 took 15 s, or 90 s with eight
+placeholders each. A request times out after 3 minutes.
+
+**A record that's too large has no `fields`.** `/record` and `/records` then give its `customer` and
+`ids`, with `"too_large":true`. Its links and sources can still be listed. It's too large if either
+of these is so:
+- Its ids have over 1,250,000 fields between them, counting an id's field once for each inbox that
+  fills it, however many messages do. So 12,500 ids with 100 fields each from one inbox just fit.
+- Its values come to over 100,000,000 bytes, counting each one's JSON and 200 bytes more.
 
 The first start on data from before links or sequence numbers goes through the messages to build the
 new indexes. Once a mapping or a message has been saved after that, the earlier release may refuse
@@ -179,16 +186,17 @@ src/precedence.stet)
 - The record's `ids` are that id and just those that applied messages link to it, directly or
   through others. They're sorted, each is there once, and `customer` is the first. No id is in two
   records, and one that no message links is alone.
-- It has each field that an applied message fills for one of those ids, and no others.
+- It has either `fields` or `too_large`. Which of the two it has is only tested.
+- `fields` has each field that an applied message fills for one of those ids, and no others.
 - Each field names the message that wins, of all that fill it for those ids: by rank, then event
   time, then the tiebreak. It shows that message's value, event time, rank and mapping version.
 - The winner never undoes a higher-numbered message for that field that has the same inbox and event
   time. A sequence number never overrules a rank or an event time.
 - Arrival order makes no difference. Two servers that have the same ranks, and have read the same
-  messages by the same mappings, show the same ids, values and winning messages, whichever of the
-  record's ids is asked for.
+  messages by the same mappings, show the same ids, whichever of the record's ids is asked
+  for. If both give `fields`, they show the same values and winning messages.
 - These go by the saved outcomes, so until a replay ends, a record may mix two mappings. They don't
-  cover how long a read takes, and a very large record times out.
+  cover how long a read takes.
 - Two lookups on disk are only tested, and the proofs assume that they're right: finding a field's
   latest message from each inbox, and finding an id's links. Writing the record as JSON is only
   tested too.
@@ -219,5 +227,5 @@ src/precedence.stet)
 - That rows from before links or sequence numbers still open, and give the same records.
 - The largest mapping and messages, a record of 5,001 ids, and 2,000 numbered messages from one
   second, on the built server.
-- That a large record doesn't make `/records` much slower. The scripts in slow/ time such things at
+- That a large record answers, and doesn't make `/records` much slower. The scripts in slow/ time such things at
   full size. They take minutes, so run them by hand: `stet build && slow/run`.

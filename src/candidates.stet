@@ -27,23 +27,46 @@ pub spec fn is_offered_to(state: State, ids: [Text], field: Str, candidate: Cand
 pub type ByField = Map<Text, Map<Text, Candidate>>
 
 // Returns, for each field, the latest message from each inbox that fills it for one of these ids.
-pub fn latest_by_field(state: State, ids: [Text]) -> ByField {
-  claim if index_was_right(state) { has_each_latest(result, state, ids) }
+// Each id's field takes a lookup for each of those inboxes, and this returns none if too few are
+// left.
+pub fn latest_by_field(state: State, ids: [Text], edit lookups_left: Size) -> ByField? {
+  claim if index_was_right(state) {
+    if result is some(latest) {
+      has_each_latest(latest, state, ids)
+    } else {
+      has_a_field(state, ids)
+    }
+  }
 
   var latest: ByField = Map()
-  for id in ids { add_latest(edit latest, state, id) }
+  for id in ids {
+    if not add_latest(edit latest, state, id, edit lookups_left) { return none }
+  }
+
   latest
 }
 
+pub spec fn has_a_field(state: State, ids: [Text]) -> Bool {
+  any field: Text {
+    any offer: Candidate { is_offered_to(state, ids, field, offer) }
+  }
+}
+
 // This goes backward through the index, and skips the earlier messages, so a long history costs no
-// more to read.
-fn add_latest(edit latest: ByField, state: State, customer: Str) {
+// more to read. It returns false if the lookups run out.
+fn add_latest(edit latest: ByField, state: State, customer: Str, edit lookups_left: Size) -> Bool {
   claim if index_was_right(state) { only_gains(latest, old latest, state, customer) }
-  claim if index_was_right(state) {
+  claim if index_was_right(state) and result {
     every name: Text {
       every other: Candidate {
         if is_offered(state, customer, name, other) { covers(latest, name, other) }
       }
+    }
+  }
+
+  claim if index_was_right(state) and not result {
+    any name: Text {
+      any other: Candidate { is_offered(state, customer, name, other) }
     }
   }
 
@@ -60,9 +83,12 @@ fn add_latest(edit latest: ByField, state: State, customer: Str) {
       }
     }
 
+    lookups_left = Size.of(lookups_left - 1) else return false
     reached = (copy field, copy candidate.inbox)
     keep_if_later(edit latest, field, candidate)
   }
+
+  true
 }
 
 fn keep_if_later(edit latest: ByField, field: Str, take candidate: Candidate) {

@@ -6,19 +6,19 @@ import ./sequences { Sequence }
 import ./state { Message }
 
 // Each begins another, and "-" and "0" sort on either side of a likely separator such as "/".
-table Word | text: Str {
-  a        | "a"
-  a_dash   | "a-"
-  a_zero   | "a0"
+pub table Word | text: Str {
+  a            | "a"
+  a_dash       | "a-"
+  a_zero       | "a0"
 }
 
 // From the first instant that a message can have to the last.
-table When    | seconds: Int    | nanos: Int {
-  first       | -62_167_219_200 | 0
-  before_1970 | -1              | 999_999_999
-  epoch       | 0               | 0
-  just_after  | 0               | 1
-  last        | 253_402_300_799 | 999_999_999
+pub table When | seconds: Int    | nanos: Int {
+  first        | -62_167_219_200 | 0
+  before_1970  | -1              | 999_999_999
+  epoch        | 0               | 0
+  just_after   | 0               | 1
+  last         | 253_402_300_799 | 999_999_999
 }
 
 fn When.timestamp(self) -> Timestamp {
@@ -36,7 +36,14 @@ pub table Number | sequence: Sequence? {
 
 // A message that has no fields is held. One that repeats an inbox and an id replaces the earlier
 // one, as in a replay.
-data Saved { inbox: Word, id: Word, customer: Word, at: When, number: Number, fields: Set<Word> }
+pub data Saved {
+  inbox: Word,
+  id: Word,
+  customer: Word,
+  at: When,
+  number: Number,
+  fields: Set<Word>,
+}
 
 fn Saved.outcome(self) -> Outcome {
   if @fields.is_empty() {
@@ -66,7 +73,8 @@ fn search(history: [Saved], customer: Word, limit: Group?) -> Fill? {
   (field, Candidate { inbox, event_time, sequence: Number.all[number].sequence, message })
 }
 
-test "the index gives the last fill before any limit" (saves: List<Saved>) {
+// Also returns the messages that weren't replaced.
+pub fn state_after(saves: [Saved]) -> (State, List<Saved>) {
   var state = State {}, history = Map<(Word, Word), Saved>()
   for saved in saves {
     message = Message { received_at: Moment.epoch(), mapping_version: 1, outcome: saved.outcome() }
@@ -74,6 +82,11 @@ test "the index gives the last fill before any limit" (saves: List<Saved>) {
     history[(saved.inbox, saved.id)] = saved
   }
 
+  (state, history.values())
+}
+
+test "the index gives the last fill before any limit" (saves: List<Saved>) {
+  (state, history) = state_after(saves)
   var limits: List<Group?> = [none]
   for field in Word.all {
     for inbox in Word.all { limits.push((field.text, inbox.text)) }
@@ -82,7 +95,7 @@ test "the index gives the last fill before any limit" (saves: List<Saved>) {
   for customer in Word.all {
     var fillers: Fillers = Map()
     for limit in limits {
-      expected = search(history.values(), customer, limit)
+      expected = search(history, customer, limit)
       expect last_filler(state, customer.text, limit)
         == expected.map(((_, last)) => (copy last.inbox, copy last.message))
       expect last_fill(state, customer.text, limit, edit fillers) == expected

@@ -8,7 +8,7 @@ import time { Timestamp }
 import server/http { Request }
 import server/verbs { Verbs }
 import ./access { Analyst }
-import ./candidates { ByField, has_each_latest, is_offered_to }
+import ./candidates { ByField, has_a_field, has_each_latest, is_offered_to }
 import ./joins
 import ./names { Name }
 import ./paging { Listing, Paging, cursor_at }
@@ -33,7 +33,19 @@ pub data Sourced {
   mapping_version: Int,
 }
 
-pub data Record is Json { customer: Text, ids: List<Text>, fields: Map<Text, Sourced> }
+// It has `fields` unless it's too large.
+pub data Record {
+  customer: Text,
+  ids: List<Text>,
+  fields: Map<Text, Sourced>? = none,
+  too_large: Bool = false,
+}
+
+pub Record is Json { omits_defaults = true }
+
+// What one record's fields may take, so that reading them takes seconds and fits in memory. A
+// lookup is for one id, one field and one inbox that fills it for that id.
+data Room { lookups: Size = 1_250_000, bytes: Size = 100_000_000 }
 
 // Returns none if no applied message gives this id.
 pub fn find_record(state: State, id: Str) -> Record? {
@@ -45,24 +57,28 @@ pub fn find_record(state: State, id: Str) -> Record? {
     }
   }
 
-  record = record_of(state, joins.ids_of(state, id))
+  var room = Room {}
+  record = record_of(state, joins.ids_of(state, id), edit room)
   prove if joins.are_ids_of(record.ids, id, state) {
     (record.ids.size > 1) == joins.has_a_link(state, id)
   } by {
     joins.only_a_link_joins(state, id, record.ids)
   }
 
-  prove if not record.fields.is_empty() { record.fields.has(record.fields.entry_list()[0].key) }
-  if record.ids.size == 1 and record.fields.is_empty() { none } else { record }
+  fields = record.fields else return record
+  prove if not fields.is_empty() { fields.has(fields.entry_list()[0].key) }
+  if record.ids.size == 1 and fields.is_empty() { none } else { record }
 }
 
-fn record_of(state: State, take ids: List<Text>) -> Record {
+fn record_of(state: State, take ids: List<Text>, edit room: Room) -> Record {
   require not ids.is_empty()
   claim result.ids == ids and result.customer == ids[0]
-  claim if candidates.index_was_right(state) { is_record_of(result.fields, state, ids) }
+  claim result.too_large == (result.fields is none)
+  claim if candidates.index_was_right(state) { are_fields_of(result.fields, state, ids) }
 
-  fields = fields_from(state, ids, candidates.latest_by_field(state, ids))
-  Record { customer: ids[0], ids, fields }
+  latest = candidates.latest_by_field(state, ids, edit room.lookups)
+  fields = if latest is some(found) { fields_from(state, ids, found, room.bytes) } else { none }
+  Record { customer: ids[0], too_large: fields is none, ids, fields }
 }
 
 // Whether an applied message fills a field for this id, or links it to another.
@@ -75,7 +91,13 @@ spec fn is_given(state: State, id: Str) -> Bool {
 spec fn is_record_for(record: Record, state: State, id: Str) -> Bool {
   joins.are_ids_of(record.ids, id, state)
     and record.ids.first() == record.customer
-    and is_record_of(record.fields, state, record.ids)
+    and record.too_large == (record.fields is none)
+    and are_fields_of(record.fields, state, record.ids)
+}
+
+// Only a record that has some field can be too large.
+spec fn are_fields_of(fields: Map<Text, Sourced>?, state: State, ids: [Text]) -> Bool {
+  if fields is some(shown) { is_record_of(shown, state, ids) } else { has_a_field(state, ids) }
 }
 
 // Every field that some saved message fills is there, with the winning value, and no other is.
@@ -126,24 +148,35 @@ pub proof fn arrival_is_ignored(
   require is_record_for(in_a, a, id), is_record_for(in_b, b, other_id), in_a.ids.has(other_id)
 
   claim in_a.customer == in_b.customer and in_a.ids == in_b.ids
-  claim identical(in_a.fields.get(field), in_b.fields.get(field))
+  claim if in_a.fields is some(x) and in_b.fields is some(y) {
+    identical(x.get(field), y.get(field))
+  }
 
   joins.records_never_overlap(a, b, in_a.ids, in_b.ids, id, other_id, other_id)
-  one_value_wins(a, b, in_a.ids, field, in_a, in_b)
+  if in_a.fields is some(x) and in_b.fields is some(y) {
+    one_value_wins(a, b, in_a.ids, field, x, y)
+  }
 }
 
-proof fn one_value_wins(a: State, b: State, ids: [Text], field: Str, in_a: Record, in_b: Record) {
+proof fn one_value_wins(
+  a: State,
+  b: State,
+  ids: [Text],
+  field: Str,
+  in_a: Map<Text, Sourced>,
+  in_b: Map<Text, Sourced>,
+) {
   require every key: MessageKey { is_read_alike(a.messages.row(key), b.messages.row(key)) }
   require identical(a.rankings.row(field), b.rankings.row(field))
-  require is_record_of(in_a.fields, a, ids), is_record_of(in_b.fields, b, ids)
+  require is_record_of(in_a, a, ids), is_record_of(in_b, b, ids)
 
-  claim identical(in_a.fields.get(field), in_b.fields.get(field))
+  claim identical(in_a.get(field), in_b.get(field))
 
   prove every offer: Candidate {
     is_offered_to(a, ids, field, offer) == is_offered_to(b, ids, field, offer)
   }
 
-  if in_b.fields.get(field) is some(y) { prove is_winning_value(y, b, ids, field) }
+  if in_b.get(field) is some(y) { prove is_winning_value(y, b, ids, field) }
 }
 
 // A value doesn't show its sequence number, so that's taken from the message that it names.
@@ -157,10 +190,11 @@ spec fn is_read_alike(a: Message?, b: Message?) -> Bool {
   a?.mapping_version == b?.mapping_version and identical(a?.outcome, b?.outcome)
 }
 
-fn fields_from(state: State, ids: [Text], latest: ByField) -> Map<Text, Sourced> {
-  claim if has_each_latest(latest, state, ids) { is_record_of(result, state, ids) }
+// Returns none if they'd take more bytes than that.
+fn fields_from(state: State, ids: [Text], latest: ByField, max_bytes: Size) -> Map<Text, Sourced>? {
+  claim if has_each_latest(latest, state, ids) { are_fields_of(result, state, ids) }
 
-  var fields = Map<Text, Sourced>()
+  var fields = Map<Text, Sourced>(), bytes = 0
   names = latest.keys().sorted()
   for done, field in names {
     invariant every name in names[..done] { fields.has(name) }
@@ -168,7 +202,10 @@ fn fields_from(state: State, ids: [Text], latest: ByField) -> Map<Text, Sourced>
       every name, shown in fields { is_winning_value(shown, state, ids, name) }
     }
 
-    fields[field] = choose_value(state, field, candidates.latest_for(latest, field))
+    chosen = choose_value(state, field, candidates.latest_for(latest, field))
+    bytes += chosen.size()
+    if bytes > max_bytes { return none }
+    fields[field] = chosen
   }
 
   fields
@@ -282,6 +319,9 @@ const bytes_beside_a_value = 200
 // whose records are listed later, and one request couldn't get past them all.
 const page_links = 10_000
 
+// Or once its records have taken this many lookups, as small ones can if many inboxes fill them.
+const page_lookups = 100_000
+
 // The cursor is the last id that was passed, in hex.
 fn list(_: Analyst, request: Request, paging: Paging) -> Marked<Listing<Record>> {
   start = error.check_field("from", codec.from_hex(paging.from)?.into_text(), "isn't a cursor")
@@ -291,9 +331,9 @@ fn list(_: Analyst, request: Request, paging: Paging) -> Marked<Listing<Record>>
 // Goes through the ids in order, and lists each record at its last. Outside a replay a record only
 // gains ids, so its last can move further on, but never behind the cursor as its first could.
 fn page_after(state: State, start: Str, limit: Int, max_links: Int) -> Listing<Record> {
-  var items = List<Record>(), last: Text = start, bytes = 0, links = 0
+  var items = List<Record>(), last: Text = start, bytes = 0, links = 0, lookups = 0
   while id_after(state, last) is some(id) {
-    if items.size == limit or bytes >= page_bytes or links >= max_links {
+    if items.size == limit or bytes >= page_bytes or links >= max_links or lookups >= page_lookups {
       return Listing { items, next: codec.hex(last) }
     }
 
@@ -303,7 +343,9 @@ fn page_after(state: State, start: Str, limit: Int, max_links: Int) -> Listing<R
     })
 
     if found is some(ids) {
-      record = record_of(state, ids)
+      var room = Room {}
+      record = record_of(state, ids, edit room)
+      lookups += Room {}.lookups - room.lookups
       bytes += record.size()
       items.push(record)
     }
@@ -317,7 +359,10 @@ fn page_after(state: State, start: Str, limit: Int, max_links: Int) -> Listing<R
 // Each linked id counts as a value does, since it takes as long to find.
 fn Record.size(self) -> Int {
   var bytes = @ids[1..].sum(id => id.size + bytes_beside_a_value)
-  for _, field in @fields { bytes += field.size() }
+  if @fields is some(fields) {
+    for _, field in fields { bytes += field.size() }
+  }
+
   bytes
 }
 

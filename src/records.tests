@@ -221,3 +221,31 @@ test "a page ends early after a record that has many ids" {
     expect listed("/records").map(it => it.at("customer").text()) == ["c1", "zz"]
   })
 }
+
+// What the limits count is worked out here from a plain list of the messages.
+test "a record is too large just if its fields need more than there's room for" (
+  saves: List<candidates.Saved>,
+) {
+  (state, history) = candidates.state_after(saves)
+  ids = candidates.Word.all.map(word => copy word.text)
+  fills = history.flat_map(it => it.fields.keys().map(field => (it.customer, field, it.inbox)))
+  names = Set.of(fills.map(fill => fill.1))
+  needed = Room { lookups: Set.of(fills).size, bytes: names.size * ("null".size + 200) }
+
+  whole = record_within(state, ids, needed)
+  expect not whole.too_large and whole.fields?.size == names.size
+  expect whole == record_within(state, ids, Room {})
+  if names.is_empty() { return }
+
+  for room in [
+    Room { ..needed, lookups: needed.lookups - 1 },
+    Room { ..needed, bytes: needed.bytes - 1 },
+  ] {
+    expect json.encode(record_within(state, ids, room))
+      == `{"customer":"a","ids":["a","a-","a0"],"too_large":true}`
+  }
+}
+
+fn record_within(state: State, take ids: List<Text>, take room: Room) -> Record {
+  record_of(state, ids, edit room)
+}
