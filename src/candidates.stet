@@ -2,6 +2,7 @@
 //
 // A proof can't see into an index that's on disk. So `last_filler` is the one function that reads
 // it here, its answers are tested, and the rest is proved for when they're right.
+import time { Timestamp }
 import ./precedence { Candidate, is_no_earlier, wins_tie }
 import ./reading { Update }
 import ./sequences { sort_key }
@@ -70,9 +71,9 @@ fn add_latest(edit latest: ByField, state: State, customer: Str, edit lookups_le
     }
   }
 
-  var reached: Group? = none, fillers: Fillers = Map()
+  var reached: Group? = none, fillers = Fillers {}
   while last_fill(state, customer, reached, edit fillers) is some((field, candidate)) {
-    invariant are_true(fillers, state)
+    invariant if index_was_right(state) { are_true(fillers, state, customer) }
     invariant if index_was_right(state) {
       every name: Text {
         every other: Candidate {
@@ -187,11 +188,23 @@ type Fill = (Text, Candidate)
 // What's needed of an applied message, which may be far larger.
 data Filler { candidate: Candidate, fields: List<Text> }
 
-// Those that have been read. One message often fills many fields, and is only read for the first.
-type Fillers = Map<MessageKey, Filler>
+// An id's messages that have been read. One often fills many fields, and is only read for the
+// first.
+data Fillers { by_key: Map<MessageKey, Filler> = Map(), has_all: Bool = false }
 
-spec fn are_true(fillers: Fillers, state: State) -> Bool {
-  every key, filler in fillers { is_filler_at(filler, state, key) }
+spec fn are_true(fillers: Fillers, state: State, customer: Str) -> Bool {
+  (every key, filler in fillers.by_key { is_filler_at(filler, state, key) })
+    and if fillers.has_all { are_fillers_of(fillers.by_key.keys(), state, customer) }
+}
+
+// Whether these are just the messages that fill a field for the customer.
+spec fn are_fillers_of(keys: [MessageKey], state: State, customer: Str) -> Bool {
+  every key: MessageKey {
+    keys.has(key)
+      == (state.messages.row(key)?.outcome is some(:applied(update))
+        and update.customer == customer
+        and not update.values.is_empty())
+  }
 }
 
 spec fn is_filler_at(filler: Filler, state: State, key: MessageKey) -> Bool {
@@ -213,17 +226,92 @@ fn filler_at(state: State, key: MessageKey) -> Filler {
   Filler { candidate, fields: update.values.keys() }
 }
 
+// An id whose messages are few and wide is read many times faster by taking them all, than by
+// asking the index about each field.
+const few_messages = 4
+const many_fields = 8
+
 // Returns the latest message of the last group that comes before the limit.
 fn last_fill(state: State, customer: Str, limit: Group?, edit fillers: Fillers) -> Fill? {
-  claim if are_true(old fillers, state) { are_true(fillers, state) }
-  claim if are_true(old fillers, state) and index_was_right(state) {
-    is_last_fill(result, state, customer, limit)
+  claim if are_true(old fillers, state, customer) and index_was_right(state) {
+    are_true(fillers, state, customer) and is_last_fill(result, state, customer, limit)
+  }
+
+  if fillers.has_all {
+    prove if are_true(fillers, state, customer) {
+      every name: Text {
+        every other: Candidate {
+          if is_offered(state, customer, name, other) {
+            fillers.by_key.get((other.inbox, other.message)) is some(filler)
+              and filler.candidate == other
+              and filler.fields.has(name)
+          }
+        }
+      }
+    }
+
+    return last_fill_among(fillers.by_key, limit)
   }
 
   key = try last_filler(state, customer, limit)
-  if not fillers.has(key) { fillers[key] = filler_at(state, key) }
-  filler = fillers[key]
-  (last_field(filler, limit) else panic("it fills a field there"), filler.candidate)
+  if not fillers.by_key.has(key) { fillers.by_key[key] = filler_at(state, key) }
+  filler = fillers.by_key[key]
+  fill = (last_field(filler, limit) else panic("it fills a field there"), filler.candidate)
+
+  width = filler.fields.size
+  if limit is none and width >= many_fields and few_fillers(state, customer, width) is some(keys) {
+    fillers = all_fillers(state, keys)
+  }
+
+  fill
+}
+
+fn all_fillers(state: State, keys: [MessageKey]) -> Fillers {
+  claim every customer: Text {
+    if are_fillers_of(keys, state, customer) { are_true(result, state, customer) }
+  }
+
+  var by_key = Map<MessageKey, Filler>()
+  for at, key in keys {
+    invariant every other: MessageKey { by_key.has(other) == keys[..at].has(other) }
+    invariant every other, filler in by_key { is_filler_at(filler, state, other) }
+
+    by_key[key] = filler_at(state, key)
+  }
+
+  Fillers { by_key, has_all: true }
+}
+
+fn last_fill_among(fillers: Map<MessageKey, Filler>, limit: Group?) -> Fill? {
+  claim if result is some((field, last)) {
+    is_before(field, last, limit)
+      and any _, filler in fillers { filler.candidate == last and filler.fields.has(field) }
+  }
+
+  claim every _, filler in fillers {
+    every name in filler.fields {
+      if is_before(name, filler.candidate, limit) {
+        is_no_later_than(name, filler.candidate, result)
+      }
+    }
+  }
+
+  var last: Fill? = none
+  for _, filler in fillers {
+    field = last_field(filler, limit) else continue
+    if last is some(later) and place_of(later.0, later.1) >= place_of(field, filler.candidate) {
+      continue
+    }
+
+    last = (field, filler.candidate)
+  }
+
+  last
+}
+
+// Where it is in its id's part of the index.
+fn place_of(field: Str, it: Candidate) -> (Str, Str, Timestamp, Int, Str) {
+  (field, it.inbox, it.event_time, sort_key(it.sequence), it.message)
 }
 
 fn last_field(filler: Filler, limit: Group?) -> Text? {
@@ -256,17 +344,29 @@ fn last_filler(state: State, customer: Str, limit: Group?) -> MessageKey? {
   rows.keys().first()
 }
 
+// Returns all of the messages that fill a field for the customer, unless they're more than a few,
+// or fill more fields than a few of this width would.
+fn few_fillers(state: State, customer: Str, width: Int) -> List<MessageKey>? {
+  most = few_messages * width
+  entries = state.messages.all_by(it => it.fills).under(customer).limit(most + 1).keys()
+  keys = Set.of(entries).keys()
+  if entries.size > most or keys.size > few_messages { none } else { keys }
+}
+
 // What the proofs take as given, and candidates.tests checks.
 pub spec fn index_was_right(state: State) -> Bool {
-  every last_filler(_, customer, limit) returned found {
-    if found is some(key) {
-      any fill: Fill {
-        (fill.1.inbox, fill.1.message) == key and is_last_fill(fill, state, customer, limit)
+  (every few_fillers(_, customer, _) returned found {
+    if found is some(keys) { are_fillers_of(keys, state, customer) }
+  })
+    and every last_filler(_, customer, limit) returned found {
+      if found is some(key) {
+        any fill: Fill {
+          (fill.1.inbox, fill.1.message) == key and is_last_fill(fill, state, customer, limit)
+        }
+      } else {
+        is_last_fill(none, state, customer, limit)
       }
-    } else {
-      is_last_fill(none, state, customer, limit)
     }
-  }
 }
 
 spec fn is_last_fill(found: Fill?, state: State, customer: Str, limit: Group?) -> Bool {
@@ -276,12 +376,16 @@ spec fn is_last_fill(found: Fill?, state: State, customer: Str, limit: Group?) -
     and every name: Text {
       every other: Candidate {
         if is_offered(state, customer, name, other) and is_before(name, other, limit) {
-          found is some((field, last))
-            and (is_before(name, other, (field, last.inbox))
-              or (name == field and is_no_earlier(last, other)))
+          is_no_later_than(name, other, found)
         }
       }
     }
+}
+
+spec fn is_no_later_than(name: Str, other: Candidate, found: Fill?) -> Bool {
+  found is some((field, last))
+    and (is_before(name, other, (field, last.inbox))
+      or (name == field and is_no_earlier(last, other)))
 }
 
 spec fn is_before(field: Str, candidate: Candidate, limit: Group?) -> Bool {

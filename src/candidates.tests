@@ -1,4 +1,4 @@
-// The proofs of a record take `last_filler`'s answers as given, so this compares them with a search
+// The proofs of a record take the index's answers as given, so this compares them with a search
 // of a plain list.
 import time { Timestamp }
 import ./reading { Outcome, Reason, Update }
@@ -93,12 +93,25 @@ test "the index gives the last fill before any limit" (saves: List<Saved>) {
   }
 
   for customer in Word.all {
-    var fillers: Fillers = Map()
+    var fillers = Fillers {}
     for limit in limits {
       expected = search(history, customer, limit)
       expect last_filler(state, customer.text, limit)
         == expected.map(((_, last)) => (copy last.inbox, copy last.message))
       expect last_fill(state, customer.text, limit, edit fillers) == expected
+    }
+  }
+}
+
+test "the index gives all of an id's messages, if they're few" (saves: List<Saved>) {
+  (state, history) = state_after(saves)
+  for customer in Word.all {
+    own = history.filter(saved => saved.customer == customer and not saved.fields.is_empty())
+    keys = own.map(saved => (copy saved.inbox.text, copy saved.id.text)).sorted()
+    for width in 0..=Word.all.size {
+      is_few = own.size <= few_messages and own.sum(it => it.fields.size) <= few_messages * width
+      expect few_fillers(state, customer.text, width).map(found => found.sorted())
+        == if is_few { some(keys) } else { none }
     }
   }
 }
