@@ -81,7 +81,7 @@ fn main() {
     _ = records.add(record.root().json())
   }
 
-  took = timed_list(admin, "/records?limit=200", record => {
+  took = timed_list(admin, "/records?limit=200", 10m, record => {
     if not records.swap_remove(record.json()) { panic("the routes disagree") }
   })
 

@@ -8,7 +8,7 @@ const customers = 200_000
 
 fn time_to_list(admin: web.Client, expected: Int) -> Duration {
   var seen = Set<Text>()
-  took = timed_list(admin, "/records?limit=200", record => {
+  took = timed_list(admin, "/records?limit=200", 10m, record => {
     if not seen.add(record.at("customer").text()) { panic("a record came twice") }
   })
 

@@ -18,13 +18,13 @@ fn read_both_ways(admin: web.Client, ids: Int) -> Tree {
   if record.at("ids").items().count() != ids { panic("the record has the wrong number of ids") }
 
   var listed = List<Tree>()
-  listing = timed_list(admin, "/records?limit=50", item => listed.push(item.tree()))
+  listing = timed_list(admin, "/records?limit=50", 30s, item => listed.push(item.tree()))
   [wide, zoe] = listed else panic("there aren't two records")
   if wide != record.tree() { panic("the routes disagree") }
   if zoe.at("fields").at("status").at("value").text() != "a" { panic("zoe has no status") }
 
   Console.print("{ids} ids: {took} for the record, and {listing} for the list")
-  if max(took, listing) > 30s { panic("a read took over 30 seconds") }
+  if took > 30s { panic("the record took over 30 seconds") }
   wide
 }
 

@@ -8,6 +8,9 @@ import web
 pub const admin_token: Literal = "the-administrators-test-token"
 pub const largest_sequence = 999_999_999_999_999_999
 
+// Of a record's links and sources.
+pub const largest_limit = 200
+
 // Starts the server, and waits until it says that it's ready.
 pub fn start() -> exec.Child {
   program = settings.program("PROGRAM") else panic("PROGRAM isn't set")
@@ -91,11 +94,12 @@ pub fn timed_get(admin: web.Client, path: Str) -> (json.Doc, Duration) {
 }
 
 // Visits each item of a list, and returns how long its pages took to come.
-pub fn timed_list<E>(admin: web.Client, path: Str, visit: fn(json.Node) fails E) -> Duration {
+pub fn timed_list<E>(admin: web.Client, path: Str, allowed: Duration, visit: fn(json.Node) fails E) -> Duration {
   var total = 0s, from = ""
   loop {
     (page, took) = timed_get(admin, "{path}&from={from}")
     total += took
+    if total > allowed { panic("a list took too long") }
     for item in page.at("items").items() { visit(item) }
     from = page.at("next").opt_text() else return total
   }
