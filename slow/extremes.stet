@@ -1,5 +1,6 @@
 // Makes a record that's as large as can be in each way that costs time or memory, with at most
-// 250,000 ids. Each has to be given by /record, and alike by /records.
+// 250,000 ids. Each has to be given by /record, and alike by /records. Its links and its sources
+// may each take ten times as long.
 import json { Tree }
 import web
 import ../test/built {
@@ -8,12 +9,12 @@ import ../test/built {
 }
 
 // `needs_fields` is for those that no limit may refuse.
-table Extreme | ids: Int | needs_fields: Bool {
-  heavy       | 10_001   | true
-  valuable    | 1        | false
-  long        | 250_000  | false
-  wide        | 250_000  | false
-  dense       | 250_000  | false
+table Extreme | ids: Int | needs_fields: Bool | links: Int | field: Str    | sources: Int {
+  heavy       | 10_001   | true               | 10_000     | "f0"          | 10_000
+  valuable    | 1        | false              | 0          | "valuable0-0" | 1
+  long        | 250_000  | false              | 249_999    | "status"      | 249_999
+  wide        | 250_000  | false              | 249_999    | "f0"          | 249_999
+  dense       | 250_000  | false              | 1_999_936  | "status"      | 249_992
 }
 
 fn message(id: Str) -> json.Writer { json.object().put("id", id).put("t", 700) }
@@ -66,6 +67,13 @@ fn Extreme.post(self, admin: web.Client) {
   }
 }
 
+fn check_list(admin: web.Client, path: Str, allowed: Duration, expected: Int) {
+  var count = 0
+  took = timed_list(admin, "{path}&limit={built.largest_limit}", allowed, _ => count += 1)
+  Console.print("  {path}: {took}")
+  if count != expected { panic("a list has the wrong number of items") }
+}
+
 fn main() {
   server = start()
   admin = client(admin_token)
@@ -79,6 +87,10 @@ fn main() {
     if has_fields == (record.at("too_large").opt_bool() == true) { panic("it's in neither form") }
     if extreme.needs_fields and not has_fields { panic("it has no fields") }
     _ = records.add(record.root().json())
+
+    query = "customer={extreme.name}:0"
+    check_list(admin, "/record/links?{query}", took * 10, extreme.links)
+    check_list(admin, "/record/sources?{query}&field={extreme.field}", took * 10, extreme.sources)
   }
 
   took = timed_list(admin, "/records?limit=200", 10m, record => {
