@@ -64,7 +64,9 @@ An administrator may also do all that an analyst may.
 | Anyone | `GET /healthz` | Whether the server is ready |
 
 A list is `{"items": […], "next": …}`. Pass `next` as `?from=` for the next page, until it's null,
-and `?limit=` for up to 200 items. An error is `{"error": code, "message": …}`.
+and `?limit=` for up to 200 items, or up to 1,000,000 on `/record/links` and `/record/sources`. Use
+that for a large record, since each page of those has to find all of its ids again. Such a page may
+be about 100 MB. An error is `{"error": code, "message": …}`.
 
 `/records` goes in order of each record's last id. Unless a replay runs meanwhile, every id that had
 a record when the first page was read is in some listed record, whatever senders post. A record that
@@ -127,7 +129,7 @@ messages of all of them, and `fields` may be empty.
 employee, or a placeholder such as none@example.com makes one record of everyone who has it, with
 their values mixed. Links don't expire, and even the lowest-ranked sender's count. To undo a join:
 
-1. Find the address in `/record/links`, and the inboxes that gave it.
+1. Find the address in `/record/links`, with `limit=1000000`, and the inboxes that gave it.
 2. Save each one's mapping with the address in that link's `except`, or without the link.
 3. Replay each by its new version. The record splits, and each value goes with its own message's id.
 
@@ -225,7 +227,7 @@ src/precedence.stet)
 - Signing in, and who may read. That no reply tells a sender what another has sent, or an analyst
   anything about a sender's token.
 - That rows from before links or sequence numbers still open, and give the same records.
-- The largest mapping and messages, a record of 5,001 ids, and 2,000 numbered messages from one
-  second, on the built server.
+- The largest mapping and messages, a record of 5,001 ids, the whole lists of one of 40,001, and
+  2,000 numbered messages from one second, on the built server.
 - That a large record answers, and doesn't make `/records` much slower. The scripts in slow/ time such things at
   full size. They take minutes, so run them by hand: `stet build && slow/run`.

@@ -191,9 +191,25 @@ test "the sources of joined ids are merged, and a page of large ones ends early"
 
     path = "/record/sources?customer=billing:1&field=plan"
     expect analyst().get(path).int_at("items.size") == 16
+    expect analyst().get("{path}&limit=200").int_at("items.size") == 16
+    expect analyst().get("{path}&limit=201").int_at("items.size") == 20
     expect analyst().get("{path}&from=zz").body == analyst().get(path).body
     times = listed(path, limit: 50).map(it => it.at("value").text().cut(' ').0.to_int())
     expect times == List.filled_by(20, at => some(19 - at))
+  })
+}
+
+test "only a record's links and sources may have a limit past 200" {
+  with_server(() => {
+    _ = set_up().send(0)
+    for (path, largest) in [
+      ("/record/links?customer=signup:42&", 1_000_000),
+      ("/record/sources?customer=signup:42&field=name&", 1_000_000),
+      ("/records?", 200),
+    ] {
+      expect analyst().get("{path}limit={largest}").int_at("items.size") == 1
+      expect analyst().get("{path}limit={largest + 1}").status() == 400
+    }
   })
 }
 

@@ -5,7 +5,7 @@ import server/http { Request }
 import server/verbs { Verbs }
 import ./access { Analyst }
 import ./joins
-import ./paging { Listing, Paging, cursor_at }
+import ./paging { Listing, LongPaging, bytes_beside_a_value, cursor_at }
 import ./records { Wanted }
 import ./state { State, database }
 
@@ -17,7 +17,7 @@ type Pair = (Text, Text)
 // A pair, and the message that last gave it.
 data Link is Json { customer: Text, linked: Text, inbox: Text, message: Text }
 
-fn list(_: Analyst, request: Request, wanted: Wanted, paging: Paging) -> Listing<Link> {
+fn list(_: Analyst, request: Request, wanted: Wanted, paging: LongPaging) -> Listing<Link> {
   start: Pair = paging.position<Pair>() else ("", "")
   database.read(request, state => {
     ids = joins.ids_of(state, wanted.customer)
@@ -25,10 +25,11 @@ fn list(_: Analyst, request: Request, wanted: Wanted, paging: Paging) -> Listing
       fail error.not_found()
     }
 
-    var items = List<Link>(), last = copy start
+    var items = List<Link>(), last = copy start, bytes = 0
     for customer in ids.filter(id => id >= start.0) {
       while pair_after(state, customer, last) is some(pair) {
-        if items.size == paging.limit { return Listing { items, next: cursor_at(last) } }
+        if paging.is_full(items.size, bytes) { return Listing { items, next: cursor_at(last) } }
+        bytes += pair.0.size + pair.1.size + bytes_beside_a_value
         items.push(last_given(state, pair))
         last = pair
       }

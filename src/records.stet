@@ -11,7 +11,7 @@ import ./access { Analyst }
 import ./candidates { ByField, has_a_field, has_each_latest, is_offered_to }
 import ./joins
 import ./names { Name }
-import ./paging { Listing, Paging, cursor_at }
+import ./paging { Listing, LongPaging, Paging, bytes_beside_a_value, cursor_at, page_bytes }
 import ./precedence { Candidate, Ranks }
 import ./reading { max_customer_bytes }
 import ./sources
@@ -274,7 +274,7 @@ fn list_sources(
   _: Analyst,
   request: Request,
   wanted: WantedField,
-  paging: Paging,
+  paging: LongPaging,
 ) -> Listing<Sourced> {
   WantedField { customer, field } = wanted
   database.read(request, state => {
@@ -293,7 +293,7 @@ fn list_sources(
   })
 }
 
-fn merged_sources(state: State, ids: [Text], field: Str, paging: Paging) -> Listing<Sourced> {
+fn merged_sources(state: State, ids: [Text], field: Str, paging: LongPaging) -> Listing<Sourced> {
   ranks = ranks_for(state, field)
   var merge = sources.Merge(state, ids, field, paging.position<sources.Position>())
   var items = List<Sourced>(), bytes = 0
@@ -303,7 +303,7 @@ fn merged_sources(state: State, ids: [Text], field: Str, paging: Paging) -> List
     item = sourced(key, message, field, ranks)
     bytes += item.size()
     items.push(item)
-    if (items.size == paging.limit or bytes >= page_bytes) and not merge.is_done() {
+    if paging.is_full(items.size, bytes) and not merge.is_done() {
       return Listing { items, next: cursor_at(position) }
     }
   }
@@ -311,12 +311,8 @@ fn merged_sources(state: State, ids: [Text], field: Str, paging: Paging) -> List
   Listing { items, next: none }
 }
 
-// A page ends early once it's about this large, so that large records can't make it huge or slow.
-const page_bytes = 1 << 20
-const bytes_beside_a_value = 200
-
-// It also ends early once it has followed this many links. A whole namespace may have only ids
-// whose records are listed later, and one request couldn't get past them all.
+// A page of records also ends early once it has followed this many links. A whole namespace may
+// have only ids whose records are listed later, and one request couldn't get past them all.
 const page_links = 10_000
 
 // Or once its records have taken this many lookups, as small ones can if many inboxes fill them.

@@ -9,7 +9,7 @@ pub const admin_token: Literal = "the-administrators-test-token"
 pub const largest_sequence = 999_999_999_999_999_999
 
 // Of a record's links and sources.
-pub const largest_limit = 200
+pub const largest_limit = 1_000_000
 
 // Starts the server, and waits until it says that it's ready.
 pub fn start() -> exec.Child {
@@ -94,7 +94,12 @@ pub fn timed_get(admin: web.Client, path: Str) -> (json.Doc, Duration) {
 }
 
 // Visits each item of a list, and returns how long its pages took to come.
-pub fn timed_list<E>(admin: web.Client, path: Str, allowed: Duration, visit: fn(json.Node) fails E) -> Duration {
+pub fn timed_list<E>(
+  admin: web.Client,
+  path: Str,
+  allowed: Duration,
+  visit: fn(json.Node) fails E,
+) -> Duration {
   var total = 0s, from = ""
   loop {
     (page, took) = timed_get(admin, "{path}&from={from}")
