@@ -2,11 +2,11 @@
 
 ## Open questions about the spec
 
-- **Does a message with no sequence number lose to one that has a number?** For the same inbox and
-  event time it does, even to 0. The ticket could be read as leaving that pair to the message ids,
-  but then three messages can go in a circle: 2 beats 1, 1 beats the unnumbered one by its id, and
-  that beats 2 by its id. No value would be the winner, and the sources would have no order. The
-  alternative is that the unnumbered one always wins.
+- **Should a record be excused for its number of links, as well as its ids?** Even one that's too
+  large has to give its ids, and finding them follows every linked pair. 250,000 ids with 2 million
+  pairs answer in about 90 s. With over twice as many pairs, a record can reach the 3-minute limit,
+  however few its ids, and so can its page of `/records`. Only saving the joins would avoid that,
+  and posts would pay for it.
 
 ## Rules that must always hold
 
@@ -41,7 +41,9 @@
   has no ASCII control character or U+FFFD. 42 and "42" are the same id. One that's negative or has
   over 21 digits has to be in quotes.
 - Ids are the same when their whole texts are, so "billing:c1" from an inbox with no namespace is c1
-  in the namespace `billing`.
+  in the namespace `billing`. Any sender with no namespace can so fill or join another's ids.
+- Ids aren't trimmed, so "none@example.com " with a space is another id, which `except` has to list
+  too.
 - Ids are joined from the moment that the message is acknowledged. Ranks and event times don't
   affect that, and a link doesn't expire, even if a later message has another one or a null.
 - `except` may list any text, even one that isn't a usable id. So listing "-1" lets a sender's -1
@@ -58,11 +60,14 @@
 - JSON that repeats a name in an object, or is over 100 levels deep, is held as `not_json`.
 - A message is applied whole or held whole. It's held if it neither fills a field nor gives a link,
   or if its values come to over 64 KiB of JSON.
+- A message that gives a link is applied even if all of its fields have moved, so the record keeps
+  its old values and nothing is held. Only `required` prevents that.
 - If several reasons are true of a message, it's given the first: about the customer, the event
   time, the sequence number, each link, and then each field, in the mapping's order.
 - A null clears a field. It competes like any other value, so a high-ranked null hides a low-ranked
   value. A part that's missing is no news, and so is one inside a null: `"address": null` doesn't
   clear a field that's read from `/address/city`.
+- A null at one path hides whatever is at a later one, for a field, a link or a sequence number.
 - Values aren't converted between types, and numbers aren't rounded, though 1.50 is shown as 1.5.
   Half of a surrogate pair in a text is shown as U+FFFD. Nothing makes two inboxes give a field the
   same type.
@@ -71,6 +76,9 @@
 - An event time isn't judged by the server's clock. One far in the future wins over every later
   message from a sender of the same rank, unless the mapping's `not_after` holds it. That's a fixed
   date, past which real messages are held too. Nobody can hold a message by hand.
+- An event time has no lower limit, so seconds in a `unix_milliseconds` inbox are applied as 1970.
+- A message with no sequence number loses to a numbered one of the same inbox and event time, even
+  to 0.
 - A sequence number that isn't in quotes counts by its value, so 10.0 and 1e1 are 10, and -0 is 0.
   One in quotes has only the digits 0 to 9. "007" is 7, and its zeros count toward the 18.
 - Messages that share a sequence number aren't repeats, and a gap in the numbers holds nothing up.
@@ -89,6 +97,8 @@
   the cursor is from the release before sequence numbers.
 - An id has a record only while some applied message gives it, so a replay can remove one.
 - Every message is kept for good, and there's no way to erase one or a customer.
+- After a crash, a journal that has been cut short opens with the messages that it still has. So
+  copying a running server's data folder isn't a safe backup.
 - A sender posts one JSON event with its bearer token, and a provider's own signature doesn't sign
   it in. A form or a gzipped body is held as `not_json`, and a list of events is one message.
 - A message over 1 MiB is refused with 413, and isn't held. Senders have no quota, so one can fill

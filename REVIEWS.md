@@ -1,5 +1,9 @@
 # Reviews
 
+These describe the commits that they name. Their four bugs have since been fixed, and a record that's
+read during a replay now says so. The owner settled their other questions as the program behaved, and
+NOTES.md or README.md has each as a rule.
+
 ## 2027-01-07, of c79cf37
 
 Tried on the built server, on 4 cores:
