@@ -229,7 +229,7 @@ fn filler_at(state: State, key: MessageKey) -> Filler {
 // An id whose messages are few and wide is read many times faster by taking them all, than by
 // asking the index about each field.
 const few_messages = 4
-const many_fields = 8
+const many_fields = 16
 
 // Returns the latest message of the last group that comes before the limit.
 fn last_fill(state: State, customer: Str, limit: Group?, edit fillers: Fillers) -> Fill? {
@@ -349,8 +349,9 @@ fn last_filler(state: State, customer: Str, limit: Group?) -> MessageKey? {
 fn few_fillers(state: State, customer: Str, width: Int) -> List<MessageKey>? {
   most = few_messages * width
   entries = state.messages.all_by(it => it.fills).under(customer).limit(most + 1).keys()
+  if entries.size > most { return none }
   keys = Set.of(entries).keys()
-  if entries.size > most or keys.size > few_messages { none } else { keys }
+  if keys.size > few_messages { none } else { keys }
 }
 
 // What the proofs take as given, and candidates.tests checks.

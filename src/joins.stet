@@ -105,7 +105,7 @@ pub fn search(state: State, id: Str, stops_at: fn(Str) -> Bool) -> List<Text>? {
   claim if index_was_right(state) and result is some(ids) { are_ids_of(ids, id, state) }
 
   var ids: List<Text> = [id], seen = Set.of(ids)
-  var leads = Deque.of([Lead { id, way: :down, last: none }])
+  var leads = Deque.of([Lead { id, way: :up, last: none }])
   while leads.pop_front() is some(lead) {
     invariant is_listed(ids, seen, id)
     invariant every open in leads { seen.has(open.id) }

@@ -328,7 +328,8 @@ fn list(_: Analyst, request: Request, paging: Paging) -> Marked<Listing<Record>>
 // gains ids, so its last can move further on, but never behind the cursor as its first could.
 fn page_after(state: State, start: Str, limit: Int, max_links: Int) -> Listing<Record> {
   var items = List<Record>(), last: Text = start, bytes = 0, links = 0, lookups = 0
-  while id_after(state, last) is some(id) {
+  var filled = filled_after(state, start), linked = linked_after(state, start)
+  while [filled, linked].filter_map(id => id).min() is some(id) {
     if items.size == limit or bytes >= page_bytes or links >= max_links or lookups >= page_lookups {
       return Listing { items, next: codec.hex(last) }
     }
@@ -346,6 +347,8 @@ fn page_after(state: State, start: Str, limit: Int, max_links: Int) -> Listing<R
       items.push(record)
     }
 
+    if filled == id { filled = filled_after(state, id) }
+    if linked == id { linked = linked_after(state, id) }
     last = id
   }
 
@@ -364,9 +367,14 @@ fn Record.size(self) -> Int {
 
 fn Sourced.size(self) -> Int { @value.text().size + bytes_beside_a_value }
 
-// Returns the next id that an applied message gives, which either has a field or is linked.
-fn id_after(state: State, last: Text) -> Text? {
-  var filled = state.messages.all_by(it => it.fills).after(last).limit(1)
-  var linked = state.messages.all_by(it => it.joins).after(last).limit(1)
-  [filled.next()?.walk_key().0, linked.next()?.walk_key().0].filter_map(id => id).min()
+// Each id that an applied message gives either has a field or is linked. These return the next of
+// each.
+fn filled_after(state: State, last: Str) -> Text? {
+  var rows = state.messages.all_by(it => it.fills).after(last).limit(1)
+  rows.next()?.walk_key().0
+}
+
+fn linked_after(state: State, last: Str) -> Text? {
+  var rows = state.messages.all_by(it => it.joins).after(last).limit(1)
+  rows.next()?.walk_key().0
 }
