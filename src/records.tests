@@ -249,3 +249,18 @@ test "a record is too large just if its fields need more than there's room for" 
 fn record_within(state: State, take ids: List<Text>, take room: Room) -> Record {
   record_of(state, ids, edit room)
 }
+
+test "a page ends early after a record that many inboxes fill" {
+  set_time_limit(120s)
+  var state = State {}
+  event_time = Timestamp.parse("1970-01-01T00:00:00Z")
+  values: Map<Text, Text> = Map.of_pairs(List.filled_by(100, at => ("f{at}", "1")))
+  for inbox in 0..=page_lookups / 100 {
+    update = reading.Update { customer: if inbox == 0 { "c2" } else { "c1" }, event_time, values }
+    message = Message { received_at: Moment.epoch(), mapping_version: 1, outcome: :applied(update) }
+    state.messages.put(("i{inbox}", "m"), message)
+  }
+
+  page = page_after(state, "", 50, page_links)
+  expect page.items.map(item => copy item.customer) == ["c1"] and page.next == codec.hex("c1")
+}
