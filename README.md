@@ -74,7 +74,7 @@ gains ids meanwhile may come again, so keep the later one, and any other comes o
 short or even empty, as the first few are when many ids are linked, so go on until `next` is null.
 
 While any inbox has messages left to replay, a record from `/record` has `"replaying":true`, and so
-does a page of `/records`, beside `next`. Its values may then mix two mappings, and be wrong by both.
+does a page of `/records`, beside `next`. A record may then mix two mappings, and match neither.
 The mark and the values are from the same moment, and otherwise that part is absent.
 
 ## Mappings and ranks
@@ -199,9 +199,9 @@ src/precedence.stet)
   for. If both give `fields`, they show the same values and winning messages.
 - These go by the saved outcomes, so until a replay ends, a record may mix two mappings. They don't
   cover how long a read takes.
-- Two lookups on disk are only tested, and the proofs assume that they're right: finding a field's
-  latest message from each inbox, and finding an id's links. Writing the record as JSON is only
-  tested too.
+- Three lookups on disk are only tested, and the proofs assume that they're right: finding a field's
+  latest message from each inbox, finding all of an id's messages, and finding an id's links.
+  Writing the record as JSON is only tested too.
 
 ### Checked on every change, as the server runs
 
@@ -229,5 +229,6 @@ src/precedence.stet)
 - That rows from before links or sequence numbers still open, and give the same records.
 - The largest mapping and messages, a record of 5,001 ids, the whole lists of one of 40,001, and
   2,000 numbered messages from one second, on the built server.
-- That a large record answers, and doesn't make `/records` much slower. The scripts in slow/ time such things at
-  full size. They take minutes, so run them by hand: `stet build && slow/run`.
+- That a large record answers, that its links and sources take at most ten times as long, and that
+  it doesn't make `/records` much slower. The scripts in slow/ time those at full size. They take
+  about half an hour, so run them by hand: `stet build && slow/run`.

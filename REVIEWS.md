@@ -1,8 +1,8 @@
 # Reviews
 
-These describe the commits that they name. Their four bugs have since been fixed, and a record that's
-read during a replay now says so. The owner settled their other questions as the program behaved, and
-NOTES.md or README.md has each as a rule.
+These describe the commits that they name. Their four bugs have since been fixed, and a record
+that's read during a replay now says so. The owner settled their other questions as the program
+behaved, and NOTES.md or README.md has each as a rule.
 
 ## 2027-01-07, of c79cf37
 
@@ -39,8 +39,8 @@ namespace `email`.
   3. Billing posts `{"id":"c1","t":2,"email":"z@example.com"}`.
   4. Follow `next` until it's null.
 - Right: some page has support:s1, which had a record before, during and after the listing.
-  README.md says that `/records` gives all of them, and NOTES.md only excuses a missing record during
-  a replay.
+  README.md says that `/records` gives all of them, and NOTES.md only excuses a missing record
+  during a replay.
 - Seen: just billing:c5 and billing:c6, with no sign that the list was short. A fresh listing had
   all three. So an export that's made while senders are posting can leave out existing customers.
 
