@@ -50,6 +50,8 @@
   give no link, where it would hold the message. "007", "+7" and " 7" aren't JSON numbers, so they
   only match texts. A message that gives nothing but a placeholder is still held as `no_fields`.
 - A record may have any number of ids, and reading it takes no longer as messages repeat its links.
+- With the largest `limit`, a large record's links or sources take at most ten times as long as the
+  record. A history with dozens of values for each id takes longer, in step with its length.
 - A record of over about 250,000 ids needn't be readable. It and its page of `/records` may time out
   or get 507, until a replay splits it.
 - What makes two messages the same is their inbox and their content, and not an event id that the
