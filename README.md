@@ -231,4 +231,4 @@ src/precedence.stet)
   2,000 numbered messages from one second, on the built server.
 - That a large record answers, that its links and sources take at most ten times as long, and that
   it doesn't make `/records` much slower. The scripts in slow/ time those at full size. They take
-  about half an hour, so run them by hand: `stet build && slow/run`.
+  about 20 minutes, so run them by hand: `stet build && slow/run`.

@@ -1,7 +1,7 @@
 // Finds the messages that could supply a customer's fields.
 //
-// A proof can't see into an index that's on disk. So `last_filler` is the one function that reads
-// it here, its answers are tested, and the rest is proved for when they're right.
+// A proof can't see into an index that's on disk. So only `last_filler` and `few_fillers` read it
+// here, their answers are tested, and the rest is proved for when they're right.
 import time { Timestamp }
 import ./precedence { Candidate, is_no_earlier, wins_tie }
 import ./reading { Update }
