@@ -2,11 +2,7 @@
 
 ## Open questions about the spec
 
-- **Should a record be excused for its number of links, as well as its ids?** Even one that's too
-  large has to give its ids, and finding them follows every linked pair. 250,000 ids with 2 million
-  pairs answer in about 90 s. With over twice as many pairs, a record can reach the 3-minute limit,
-  however few its ids, and so can its page of `/records`. Only saving the joins would avoid that,
-  and posts would pay for it.
+There are none.
 
 ## Rules that must always hold
 
@@ -52,8 +48,8 @@
 - A record may have any number of ids, and reading it takes no longer as messages repeat its links.
 - With the largest `limit`, a large record's links or sources take at most ten times as long as the
   record. A history with dozens of values for each id takes longer, in step with its length.
-- A record of over about 250,000 ids needn't be readable. It and its page of `/records` may time out
-  or get 507, until a replay splits it.
+- A record of over about 250,000 ids, or over about 2 million linked pairs, needn't be readable. It
+  and its page of `/records` may time out or get 507, until a replay splits it.
 - What makes two messages the same is their inbox and their content, and not an event id that the
   sender gives.
 - Two JSON bodies are the same message if they differ only in spacing, the order of names, or how a
