@@ -3,9 +3,8 @@ import server/access_test { Customer }
 import server/request_search
 import server/scenarios { anonymous }
 import server/two_worlds
-import ./helpers {
-  add_mapping, admin, analyst, mapping, new_sender, rank, replay, with_links, with_server,
-}
+import ./helpers { add_mapping, admin, analyst, new_sender, rank, replay, with_server }
+import ./test_mappings { TestMapping, email_at }
 
 with scenarios
 
@@ -36,8 +35,8 @@ test "each route lets in just the callers that it's for" {
     }
 
     writes: List<(Text, Text, Text, Int)> = [
-      ("POST", "/inboxes", `{"name":"support","mapping":` + mapping() + "}", 201),
-      ("POST", "/inboxes/billing/mappings", mapping(), 201),
+      ("POST", "/inboxes", `{"name":"support","mapping":` + TestMapping {}.text() + "}", 201),
+      ("POST", "/inboxes/billing/mappings", TestMapping {}.text(), 201),
       ("POST", "/inboxes/billing/replay", `{"version":2}`, 202),
       ("PUT", "/rankings/plan", `{"ranks":{"billing":9}}`, 200),
       ("POST", "/inboxes/billing/token", "", 200),
@@ -56,7 +55,7 @@ fn set_up_sender(name: Str) -> Customer {
   _ = sender.send(json.object().put("id", name).put("at", 1).put("plan", name).finish())
   _ = sender.send(json.object().put("id", name).put("at", 1).put("mail", name).finish())
   _ = rank("plan", json.object().put(name, 1).finish())
-  _ = replay(name, add_mapping(name, mapping("/mail")))
+  _ = replay(name, add_mapping(name, email_at("/mail")))
   Customer {
     people: [sender.client],
     staff: [admin(), analyst()],
@@ -98,7 +97,7 @@ test "a sender can't tell what another has sent, even by sending the same" {
 test "a sender can't tell that another has linked its customer" {
   set_time_limit(5m)
   two_worlds.run(with_server, worlds => {
-    rules = with_links(`[{"paths":["/alias"]}]`)
+    rules = TestMapping { links: [`{"paths":["/alias"]}`] }
     (billing, support) = (new_sender("billing", rules), new_sender("support", rules))
     message = `{"id":"c1","at":1,"alias":"a"}`
     _ = worlds.secretly(owner: analyst(), outsiders: [support.client], () => billing.send(message))

@@ -2,7 +2,8 @@
 import json { Tree }
 import tasks
 import server/scenarios
-import ./helpers { analyst, listed, new_sender, status_mapping, with_server }
+import ./helpers { analyst, listed, new_sender, with_server }
+import ./test_mappings { status_mapping }
 
 with scenarios
 

@@ -2,9 +2,8 @@
 import json
 import tasks
 import server/scenarios { Reply, main_host, power_loss, start, wait }
-import ./helpers {
-  add_mapping, admin, analyst, await_replay, mapping, new_sender, replay, with_server,
-}
+import ./helpers { add_mapping, admin, analyst, await_replay, new_sender, replay, with_server }
+import ./test_mappings { email_at }
 
 with scenarios
 
@@ -41,7 +40,7 @@ test "whatever fails, a replay either never began or finishes by itself" {
       _ = billing.send(json.object().put("id", "c1").put("at", at).put("mail", "v{at}").finish())
     }
 
-    version = add_mapping("billing", mapping("/mail"))
+    version = add_mapping("billing", email_at("/mail"))
     reply = simulate(() => {
       started = replay("billing", version)
       wait(2s)

@@ -2,6 +2,7 @@
 import json { Tree }
 import server/scenarios { Reply, TestClient, as_user, becomes_true }
 import ./main
+import ./test_mappings { TestMapping }
 
 const admin_token = "the-administrators-test-token"
 const analyst_token = "the-analysts-test-token"
@@ -20,48 +21,15 @@ pub fn admin() -> TestClient { bearer("ada", admin_token) }
 
 pub fn analyst() -> TestClient { bearer("ann", analyst_token) }
 
-// A mapping for messages such as {"id":"c1","at":60,"email":"a@example.com","plan":"pro"}.
-pub fn mapping(email_path: Str = "/email") -> Text {
-  `{"customer":{"paths":["/id"]},"event_time":{"paths":["/at"],"format":"unix_seconds"},`
-    + `"fields":{"plan":{"paths":["/plan"],"type":"text"},`
-    + `"email":{"paths":["`
-    + email_path
-    + `"],"type":"text"}}}`
-}
-
-// The same, with the customer's id in a namespace.
-pub fn mapping_in(namespace: Str) -> Text {
-  mapping().replace(`["/id"]`, "[\"/id\"],\"namespace\":\"{namespace}\"")
-}
-
-// Adds a list of links, as JSON, to a mapping.
-pub fn with_links(links: Str, rules: Str = mapping()) -> Text {
-  rules.replace(`"fields":`, "\"links\":{links},\"fields\":")
-}
-
-// A mapping for messages such as {"id":"c1","t":60,"email":"a@example.com","status":"open"}.
-pub fn status_mapping(
-  namespace: Str,
-  link: Str = `{"paths":["/email"],"namespace":"email"}`,
-) -> Text {
-  `
-    {"customer": {"paths": ["/id"], "namespace": "NAME"},
-     "event_time": {"paths": ["/t"], "format": "unix_seconds"},
-     "links": [LINK],
-     "fields": {"status": {"paths": ["/status"], "type": "text"}}}
-    `
-    .replace("NAME", namespace)
-    .replace("LINK", link)
-}
-
-pub fn create_inbox(name: Str, rules: Str = mapping()) -> Reply {
+// Here and below, `rules` is a TestMapping or a mapping's JSON.
+pub fn create_inbox(name: Str, rules: any Shown = TestMapping {}) -> Reply {
   admin().post("/inboxes", "\{\"name\":\"{name}\",\"mapping\":{rules}}")
 }
 
 pub data TestSender { inbox: Text, client: TestClient }
 
 // Creates an inbox, and returns its sender.
-pub fn new_sender(inbox: Str, rules: Str = mapping()) -> TestSender {
+pub fn new_sender(inbox: Str, rules: any Shown = TestMapping {}) -> TestSender {
   TestSender { inbox, client: bearer(inbox, create_inbox(inbox, rules).text_at("token")) }
 }
 
@@ -74,8 +42,8 @@ pub fn rank(field: Str, ranks: Str) -> Reply {
 }
 
 // Returns the new mapping's version.
-pub fn add_mapping(inbox: Str, rules: Str) -> Int {
-  admin().post("/inboxes/{inbox}/mappings", rules).int_at("version")
+pub fn add_mapping(inbox: Str, rules: any Shown) -> Int {
+  admin().post("/inboxes/{inbox}/mappings", "{rules}").int_at("version")
 }
 
 pub fn replay(inbox: Str, version: Int) -> Reply {

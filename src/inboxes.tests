@@ -1,9 +1,8 @@
 import json
 import tasks
 import server/scenarios { anonymous, count_writes_containing, kill, start, wait }
-import ./helpers {
-  admin, analyst, bearer, create_inbox, mapping, mapping_in, new_sender, with_links, with_server,
-}
+import ./helpers { admin, analyst, bearer, create_inbox, new_sender, with_server }
+import ./test_mappings { TestField, TestMapping, email_at }
 
 with scenarios
 
@@ -18,7 +17,7 @@ test "an inbox survives a crash, and its name can't be used again" {
 
 test "creating an inbox takes an administrator's token and a valid name" {
   with_server(() => {
-    body = `{"name":"billing","mapping":` + mapping() + "}"
+    body = `{"name":"billing","mapping":` + TestMapping {}.text() + "}"
     expect anonymous().post("/inboxes", body).status() == 401
     expect bearer("eve", "a-guess").post("/inboxes", body).status() == 401
     expect analyst().post("/inboxes", body).status() == 403
@@ -28,13 +27,14 @@ test "creating an inbox takes an administrator's token and a valid name" {
 
 test "a mistake in a mapping is refused, with where it is" {
   with_server(() => {
-    expect create_inbox("a", mapping("email")).text_at("field") == "mapping.fields.email.paths[0]"
-    expect create_inbox("a", mapping().replace(`["/id"]`, "[]")).status() == 400
-    expect create_inbox("a", mapping().replace("unix_seconds", "days")).status() == 400
-    expect create_inbox("a", mapping().replace(`"plan":`, `"Plan":`)).status() == 400
-    expect create_inbox("a", mapping().replace(`"text"`, `"text","requierd":true`)).status() == 400
+    valid = TestMapping {}.text()
+    expect create_inbox("a", email_at("email")).text_at("field") == "mapping.fields.email.paths[0]"
+    expect create_inbox("a", valid.replace(`["/id"]`, "[]")).status() == 400
+    expect create_inbox("a", valid.replace("unix_seconds", "days")).status() == 400
+    expect create_inbox("a", valid.replace(`"plan":`, `"Plan":`)).status() == 400
+    expect create_inbox("a", valid.replace(`"text"`, `"text","requierd":true`)).status() == 400
     for namespace in ["", "Billing:", "n".repeat(65)] {
-      expect create_inbox("a", mapping_in(namespace)).text_at("field")
+      expect create_inbox("a", TestMapping { namespace }).text_at("field")
         == "mapping.customer.namespace"
     }
 
@@ -46,7 +46,7 @@ test "a mapping may have 8 links, each with 100 placeholders, and no more" {
   with_server(() => {
     for (links, placeholders, status) in [(9, 0, 400), (1, 101, 400), (8, 100, 201)] {
       link = json.object().put("paths", ["/alias"]).put("except", List.filled(placeholders, "n/a"))
-      rules = with_links("[{List.filled(links, link.finish()).join(",")}]")
+      rules = TestMapping { links: List.filled(links, link.finish()) }
       expect create_inbox("billing", rules).status() == status
     }
 
@@ -58,7 +58,8 @@ test "a mapping may have 8 links, each with 100 placeholders, and no more" {
       `{"paths":["/alias"],"except":[0]}`,
       `{"paths":["/alias"],"placeholders":[]}`,
     ] {
-      expect admin().post("/inboxes/billing/mappings", with_links("[{link}]")).status() == 400
+      rules = TestMapping { links: [link] }
+      expect admin().post("/inboxes/billing/mappings", rules.text()).status() == 400
     }
   })
 }
@@ -76,20 +77,20 @@ test "a mapping without links or a namespace is shown without them" {
 
 test "a mapping with 100 fields, each with 8 long paths, can be saved" {
   under = "/data/object/customer_details/billing_information/primary_contact/postal_address"
-  paths = json.encode(List.filled_by(8, at => "{under}/line_{at}"))
-  fields = List.filled_by(98, at => "\"field_{at}\":\{\"paths\":{paths},\"type\":\"text\"},")
-  large = mapping().replace(`"fields":{`, `"fields":{` + fields.join(""))
+  paths = List.filled_by(8, at => "{under}/line_{at}")
+  large = TestMapping { fields: List.filled_by(100, at => TestField { name: "field_{at}", paths }) }
   with_server(() => {
     expect create_inbox("billing", large).status() == 201
-    expect admin().post("/inboxes/billing/mappings", large).status() == 201
+    expect admin().post("/inboxes/billing/mappings", large.text()).status() == 201
   })
 }
 
 test "a new mapping gets the next version, and isn't in use yet" {
   with_server(() => {
     _ = create_inbox("billing")
-    expect admin().post("/inboxes/billing/mappings", mapping("/mail")).int_at("version") == 2
-    expect admin().post("/inboxes/other/mappings", mapping()).status() == 404
+    expect admin().post("/inboxes/billing/mappings", email_at("/mail").text()).int_at("version")
+      == 2
+    expect admin().post("/inboxes/other/mappings", TestMapping {}.text()).status() == 404
 
     inbox = analyst().get("/inboxes/billing")
     expect inbox.int_at("mapping_version") == 1 and inbox.int_at("latest_mapping_version") == 2
@@ -105,7 +106,7 @@ test "mappings that are saved at the same time get different versions" {
     versions = simulate(only: [], () => {
       tasks.map_index(
         3,
-        _ => admin().post("/inboxes/billing/mappings", mapping()).int_at("version"),
+        _ => admin().post("/inboxes/billing/mappings", TestMapping {}.text()).int_at("version"),
       )
     })
 

@@ -3,21 +3,17 @@ import json
 import tasks
 import server/scenarios { Reply, kill, start }
 import ./helpers {
-  TestSender, add_mapping, analyst, await_replay, listed, new_sender, rank, replay, status_mapping,
-  with_server,
+  TestSender, add_mapping, analyst, await_replay, listed, new_sender, rank, replay, with_server,
 }
 import ./paging
+import ./test_mappings { TestMapping, field, status_mapping }
 
 with scenarios
 
-fn rules_for(inbox: Str) -> Text {
-  `
-    {"customer": {"paths": ["/id"], "namespace": "NAME"},
-     "event_time": {"paths": ["/t"], "format": "unix_seconds"},
-     "links": [{"paths": ["/email"], "namespace": "email", "lowercase": true}],
-     "fields": {"name": {"paths": ["/name"], "type": "text"},
-                "plan": {"paths": ["/plan"], "type": "text"}}}
-    `.replace("NAME", inbox)
+fn rules_for(inbox: Str, placeholders: List<Text> = []) -> TestMapping {
+  link = json.object().put("paths", ["/email"]).put("namespace", "email").put("lowercase", true)
+  links: List<Text> = [link.put("except", placeholders).finish()]
+  TestMapping { ..status_mapping(inbox), links, fields: [field("name"), field("plan")] }
 }
 
 data Senders { signup: TestSender, billing: TestSender, support: TestSender }
@@ -230,7 +226,7 @@ test "a replay undoes a wrong join, and each value goes with its own message's i
     support = set_up().support
     _ = support.send(`{"id":8,"t":1,"email":"none@example.com","name":"Ann"}`)
     _ = support.send(`{"id":9,"t":2,"email":"None@example.com","name":"Cy"}`)
-    fixed = rules_for("support").replace("true", `true, "except": ["NONE@example.com"]`)
+    fixed = rules_for("support", placeholders: ["NONE@example.com"])
     expect add_mapping("support", fixed) == 2
     expect_ann_and_cy_to_be_joined()
 
@@ -247,8 +243,13 @@ test "a replay undoes a wrong join, and each value goes with its own message's i
   })
 }
 
-const account_link = `{"paths":["/account"],"namespace":"account",`
-  + `"except":["0.0","-1.0","9999999999999999999999","007"]}`
+const by_account = TestMapping {
+  ..status_mapping("billing"),
+  links: [
+    `{"paths":["/account"],"namespace":"account",`
+      + `"except":["0.0","-1.0","9999999999999999999999","007"]}`,
+  ],
+}
 
 fn send_account(billing: TestSender, id: Str, account: Str) -> Reply {
   billing.send("\{\"id\":\"{id}\",\"t\":1,\"account\":{account},\"status\":\"{id}\"}")
@@ -256,7 +257,7 @@ fn send_account(billing: TestSender, id: Str, account: Str) -> Reply {
 
 test "a number in except joins nobody and holds nothing, however it's spelled" {
   with_server(() => {
-    billing = new_sender("billing", status_mapping("billing", account_link))
+    billing = new_sender("billing", by_account)
     for at, account in ["0.0", "0.0", "-1.0", "9999999999999999999999", "0", "-10e-1"] {
       id = "c{at + 1}"
       expect send_account(billing, id, account).text_at("status") == "applied"
@@ -270,7 +271,7 @@ test "a number in except joins nobody and holds nothing, however it's spelled" {
 
 test "a text has to be in except as it's written, and a number has to be there as JSON" {
   with_server(() => {
-    billing = new_sender("billing", status_mapping("billing", account_link))
+    billing = new_sender("billing", by_account)
     for (id, account, ids) in [
       ("c1", `"0.0"`, `["billing:c1"]`),
       ("c2", `"007"`, `["billing:c2"]`),

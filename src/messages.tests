@@ -2,7 +2,8 @@ import codec
 import sha256
 import tasks
 import server/scenarios { Reply, anonymous, power_loss, start, wait }
-import ./helpers { add_mapping, admin, analyst, bearer, new_sender, with_links, with_server }
+import ./helpers { add_mapping, admin, analyst, bearer, new_sender, with_server }
+import ./test_mappings { TestMapping }
 
 with scenarios
 
@@ -27,14 +28,15 @@ test "a message is applied, and survives a power failure" {
 
 test "a message's update lists its links, in a preview too, and its receipt doesn't" {
   with_server(() => {
-    billing = new_sender("billing", with_links(`[{"paths":["/alias"]}]`))
+    billing = new_sender("billing", TestMapping { links: [`{"paths":["/alias"]}`] })
     receipt = billing.send(`{"id":"c1","at":60,"alias":"a"}`)
     expect receipt.status() == 201 and not receipt.contains("links")
     expect shown(receipt).json_at("update")
       == `{"customer":"c1","event_time":"1970-01-01T00:01:00Z","values":{},"links":["a"]}`
     expect not shown(billing.send(fits)).contains("links")
 
-    version = add_mapping("billing", with_links(`[{"paths":["/alias"]},{"paths":["/at"]}]`))
+    two_links = TestMapping { links: [`{"paths":["/alias"]}`, `{"paths":["/at"]}`] }
+    version = add_mapping("billing", two_links)
     expect shown(receipt, "/preview/{version}").json_at("update.links") == `["60","a"]`
   })
 }

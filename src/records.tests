@@ -1,5 +1,6 @@
 import server/scenarios { Reply }
-import ./helpers { analyst, listed, mapping_in, new_sender, rank, with_links, with_server }
+import ./helpers { analyst, listed, new_sender, rank, with_server }
+import ./test_mappings { TestMapping }
 
 with scenarios
 
@@ -85,14 +86,16 @@ test "a record can be asked for, whatever is in the customer's id" {
 
 test "ids are the same when their whole texts are" {
   with_server(() => {
-    _ = new_sender("signup", mapping_in("signup")).send(`{"id":42,"at":1,"plan":"pro"}`)
-    _ = new_sender("support", mapping_in("support")).send(`{"id":42,"at":2,"plan":"free"}`)
+    signup = new_sender("signup", TestMapping { namespace: "signup" })
+    support = new_sender("support", TestMapping { namespace: "support" })
+    _ = signup.send(`{"id":42,"at":1,"plan":"pro"}`)
+    _ = support.send(`{"id":42,"at":2,"plan":"free"}`)
     _ = new_sender("import").send(`{"id":"signup:42","at":3,"email":"a@example.com"}`)
 
     expect analyst().get("/records").int_at("items.size") == 2
-    signup = analyst().get("/record?customer=signup:42")
-    expect signup.text_at("fields.plan.value") == "pro"
-    expect signup.text_at("fields.email.inbox") == "import"
+    shown = analyst().get("/record?customer=signup:42")
+    expect shown.text_at("fields.plan.value") == "pro"
+    expect shown.text_at("fields.email.inbox") == "import"
     expect analyst().get("/record?customer=42").status() == 404
   })
 }
@@ -101,7 +104,7 @@ test "the longest id can be asked for, in the longest namespace" {
   with_server(() => {
     (namespace, id) = ("n".repeat(64), ":".repeat(256))
     message = json.object().put("id", id).put("at", 1).put("plan", "pro").finish()
-    _ = new_sender("billing", mapping_in(namespace)).send(message)
+    _ = new_sender("billing", TestMapping { namespace }).send(message)
     expect analyst().get("/record?customer={namespace}:{id}").status() == 200
     expect analyst().get("/record?customer={namespace}:{id}a").status() == 400
   })
@@ -208,7 +211,7 @@ test "a page ends early after a record that has many ids" {
   set_time_limit(120s)
   with_server(() => {
     links = List.filled_by(8, at => json.object().put("paths", ["/of/{at}"]).finish())
-    billing = new_sender("billing", with_links("[{links.join(",")}]"))
+    billing = new_sender("billing", TestMapping { links })
     for number in 0..300 {
       of = List.filled_by(8, at => "z{number} {at}".pad_end(256, 'z'))
       _ = billing.send(json.object().put("id", "c1").put("at", 1).put("of", of).finish())

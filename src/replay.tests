@@ -3,12 +3,11 @@ import server/rules
 import server/saved_state_disk
 import server/scenarios { becomes_true, kill, move_clock, set_disk_fault, start }
 import ./helpers {
-  TestSender, add_mapping, admin, analyst, await_replay, mapping, new_sender, rank, replay,
-  with_server,
+  TestSender, add_mapping, admin, analyst, await_replay, new_sender, rank, replay, with_server,
 }
 import ./main
-import ./mappings { Mapping }
 import ./state { Body, Message }
+import ./test_mappings { TestMapping, email_at }
 
 with scenarios
 
@@ -18,7 +17,7 @@ fn email() -> Text {
 
 fn held() -> Int { analyst().get("/inboxes/billing").int_at("held") }
 
-// Sends messages that only `mapping("/mail")` fits, each for a customer of its own.
+// Sends messages that only `email_at("/mail")` fits, each for a customer of its own.
 fn send_many(sender: TestSender, count: Int, padding: Int = 0) {
   for id in 0..count {
     message = json.object().put("id", id).put("at", 1).put("mail", "a@example.com")
@@ -30,7 +29,7 @@ test "a replay applies the messages that a wrong mapping held" {
   with_server(() => {
     billing = new_sender("billing")
     _ = billing.send(`{"id":"c1","at":10,"mail":"a@example.com"}`)
-    version = add_mapping("billing", mapping("/mail"))
+    version = add_mapping("billing", email_at("/mail"))
     expect billing.send(`{"id":"c1","at":5,"mail":"b@example.com"}`).text_at("status") == "held"
 
     started = replay("billing", version)
@@ -45,7 +44,7 @@ test "a replay withdraws what a wrong mapping filled, and can be undone" {
   with_server(() => {
     _ = new_sender("support").send(`{"id":"c1","at":10,"email":"support's"}`)
     _ = new_sender("billing").send(`{"id":"c1","at":20,"email":"billing's"}`)
-    _ = replay("billing", add_mapping("billing", mapping("/mail")))
+    _ = replay("billing", add_mapping("billing", email_at("/mail")))
     await_replay("billing")
     expect email() == "support's" and held() == 1
 
@@ -59,7 +58,7 @@ test "a replay moves a message to the right customer, and leaves no record behin
   with_server(() => {
     billing = new_sender("billing")
     _ = billing.send(`{"id":"invoice-7","owner":"c1","at":10,"email":"a@example.com"}`)
-    _ = replay("billing", add_mapping("billing", mapping().replace("/id", "/owner")))
+    _ = replay("billing", add_mapping("billing", TestMapping { id_path: "/owner" }))
     await_replay("billing")
     expect email() == "a@example.com" and analyst().get("/records").int_at("items.size") == 1
   })
@@ -73,7 +72,7 @@ test "a time far in the future beats every sender of its rank, until a replay ho
     _ = new_sender("support").send(`{"id":"c1","at":1800000001,"email":"support's"}`)
     expect email() == "from 2508"
 
-    limited = mapping().replace(`"format"`, `"not_after":"2100-01-01T00:00:00Z","format"`)
+    limited = TestMapping { not_after: "2100-01-01T00:00:00Z" }
     _ = replay("billing", add_mapping("billing", limited))
     await_replay("billing")
     expect email() == "support's" and held() == 1
@@ -83,7 +82,7 @@ test "a time far in the future beats every sender of its rank, until a replay ho
 test "a preview shows what a replay would do, and changes nothing" {
   with_server(() => {
     id = new_sender("billing").send(`{"id":"c1","at":10,"mail":"a@example.com"}`).text_at("id")
-    version = add_mapping("billing", mapping("/mail"))
+    version = add_mapping("billing", email_at("/mail"))
     preview = analyst().get("/inboxes/billing/messages/{id}/preview/{version}")
     expect preview.text_at("update.values.email") == "a@example.com" and held() == 1
     expect analyst().get("/inboxes/billing/messages/{id}/preview/3").status() == 404
@@ -140,7 +139,7 @@ test "a replay of the version in use applies what an earlier release wrongly hel
 test "a long replay goes on after a crash" {
   with_server(() => {
     send_many(new_sender("billing"), 3 * step_messages)
-    version = add_mapping("billing", mapping("/mail"))
+    version = add_mapping("billing", email_at("/mail"))
     set_disk_fault(:slow(1s))
     _ = replay("billing", version)
     expect becomes_true(1m, () => held() < 3 * step_messages) and held() > 0
@@ -156,7 +155,7 @@ test "a long replay goes on after a crash" {
 test "a replay goes on when the machine's clock is set back" {
   with_server(() => {
     send_many(new_sender("billing"), 3 * step_messages)
-    version = add_mapping("billing", mapping("/mail"))
+    version = add_mapping("billing", email_at("/mail"))
     set_disk_fault(:slow(1s))
     _ = replay("billing", version)
     expect becomes_true(1m, () => held() < 3 * step_messages) and held() > 0
@@ -176,7 +175,7 @@ test "a short replay doesn't wait for a long one" {
     count = 12 * step_messages
     send_many(new_sender("billing"), count)
     send_many(new_sender("support"), 1)
-    version = add_mapping("billing", mapping("/mail"))
+    version = add_mapping("billing", email_at("/mail"))
     set_disk_fault(:slow(1s))
     _ = replay("billing", version)
     expect becomes_true(1m, () => held() < count - step_messages)
@@ -193,7 +192,7 @@ test "replays and messages at the same time end on one mapping" {
   with_server(() => {
     billing = new_sender("billing")
     send_many(billing, 2, padding: step_bytes)
-    for path in ["/mail", "/padding"] { _ = add_mapping("billing", mapping(path)) }
+    for path in ["/mail", "/padding"] { _ = add_mapping("billing", email_at(path)) }
     simulate(only: [], () => {
       _ = tasks.all(
         () => replay("billing", 2),
@@ -217,7 +216,7 @@ test "replays and messages at the same time end on one mapping" {
 test "a message that races with a replay ends up read by the new mapping" {
   with_server(() => {
     billing = new_sender("billing")
-    version = add_mapping("billing", mapping("/mail"))
+    version = add_mapping("billing", email_at("/mail"))
     message = `{"id":"c1","at":10,"mail":"a@example.com"}`
     _ = simulate(
       only: [],
@@ -240,12 +239,12 @@ fn inbox_with(count: Count) -> State {
   var state = State {}
   state.inboxes.insert("billing", Inbox { mapping_version: 1, token_hash: "hash" })
   for at, path in ["/email", "/mail", "/absent"] {
-    state.mappings.insert(("billing", at + 1), json.decode<Mapping>(mapping(path)))
+    state.mappings.insert(("billing", at + 1), email_at(path).parsed())
   }
 
   for id in 0..count {
     body = json.object().put("id", id).put("at", 1).put("email", "a").put("mail", "b").finish()
-    outcome = reading.outcome_of(Content.of(body), json.decode<Mapping>(mapping()))
+    outcome = reading.outcome_of(Content.of(body), TestMapping {}.parsed())
     message = Message { received_at: Moment.epoch(), mapping_version: 1, outcome }
     state.bodies.insert(("billing", "{id}"), Body { bytes: body.into_bytes() })
     state.messages.insert(("billing", "{id}"), message)
@@ -261,7 +260,7 @@ fn undergo(edit state: State, event: Event, now: Moment = Moment.epoch()) {
     :step => if state.replays.has("billing") { step(edit state, edit tx, "billing") }
     :misread(applied) => {
       body = if applied { `{"id":"wrong","at":1,"plan":"wrong"}` } else { "wrong" }
-      wrong = reading.outcome_of(Content.of(body), json.decode<Mapping>(mapping()))
+      wrong = reading.outcome_of(Content.of(body), TestMapping {}.parsed())
       for key in state.messages.all().keys() {
         _ = state.messages.update(key, message => { message.outcome = wrong })
       }

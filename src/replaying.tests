@@ -2,15 +2,10 @@
 import codec
 import json
 import server/scenarios { Reply, becomes_true, kill, set_disk_fault, start, wait }
-import ./helpers {
-  TestSender, add_mapping, analyst, await_replay, new_sender, replay, status_mapping, with_server,
-}
+import ./helpers { TestSender, add_mapping, analyst, await_replay, new_sender, replay, with_server }
+import ./test_mappings { status_mapping }
 
 with scenarios
-
-fn numbered_mapping(inbox: Str) -> Text {
-  status_mapping(inbox).replace(`"links"`, `"sequence": {"paths": ["/seq"]}, "links"`)
-}
 
 // Until the numbers are read, either status may win.
 fn activate(sender: TestSender, customers: Int) {
@@ -31,7 +26,7 @@ test "a record and a page say so from a replay's start to its end, even after a 
   with_server(() => {
     activate(new_sender("billing", status_mapping("billing")), 100)
     paths = ["/record?customer=billing:c7", "/records?limit=200"]
-    version = add_mapping("billing", numbered_mapping("billing"))
+    version = add_mapping("billing", status_mapping("billing").numbered())
     for path in paths { expect not analyst().get(path).contains("replaying") }
 
     set_disk_fault(:slow(1s))
@@ -88,7 +83,7 @@ test "whichever inboxes are replayed, a reply is final just if it has no mark" (
   with_server(() => {
     for inbox in Inbox.all {
       activate(new_sender(inbox.name, status_mapping(inbox.name)), inbox.customers)
-      _ = add_mapping(inbox.name, numbered_mapping(inbox.name))
+      _ = add_mapping(inbox.name, status_mapping(inbox.name).numbered())
     }
 
     set_disk_fault(:slow(1s))

@@ -3,20 +3,16 @@ import json
 import tasks
 import server/scenarios { Reply }
 import ./helpers { TestSender, admin, analyst, create_inbox, listed, new_sender, rank, with_server }
+import ./test_mappings { TestMapping, status_mapping }
 
 with scenarios
 
-pub fn rules(sequence: Str = `"sequence": {"paths": ["/seq"]},`) -> Text {
-  `
-    {"customer": {"paths": ["/id"]},
-     "event_time": {"paths": ["/t"], "format": "unix_seconds"},
-     SEQUENCE
-     "links": [{"paths": ["/email"]}],
-     "fields": {"status": {"paths": ["/status"], "type": "text"}}}
-    `.replace("SEQUENCE", sequence)
-}
+// Neither its customers nor its links have a namespace.
+pub const unnumbered = TestMapping { ..status_mapping(none), links: [`{"paths":["/email"]}`] }
 
-fn with_billing(scene: fn(TestSender)) { with_server(() => scene(new_sender("billing", rules()))) }
+fn with_billing(scene: fn(TestSender)) {
+  with_server(() => scene(new_sender("billing", unnumbered.numbered())))
+}
 
 fn shown(receipt: Reply) -> Reply {
   analyst().get("/inboxes/billing/messages/{receipt.text_at("id")}")
@@ -55,13 +51,13 @@ test "a message with an unusable sequence is held, and makes no record" {
 test "a mapping's sequence has 1 to 8 paths, and is only shown if it was given" {
   with_billing(_ => {
     for (count, status) in [(0, 400), (8, 201), (9, 400)] {
-      mapping = rules().replace(`"/seq"`, List.filled(count, `"/seq"`).join(","))
-      expect admin().post("/inboxes/billing/mappings", mapping).status() == status
+      mapping = TestMapping { ..unnumbered, sequence_paths: List.filled(count, "/seq") }
+      expect admin().post("/inboxes/billing/mappings", mapping.text()).status() == status
       expect create_inbox("with-{count}", mapping).status() == status
     }
 
     expect analyst().get("/inboxes/billing/mappings/1").json_at("sequence") == `{"paths":["/seq"]}`
-    _ = create_inbox("support", rules(sequence: ""))
+    _ = create_inbox("support", unnumbered)
     plain = analyst().get("/inboxes/support/mappings/1")
     expect plain.status() == 200 and not plain.contains("sequence")
   })
@@ -109,7 +105,8 @@ test "an event that races a higher-numbered one doesn't undo it" {
 test "two inboxes' numbers aren't compared, and rank still comes first" {
   with_billing(billing => {
     _ = billing.send(`{"id":"c2","t":700,"seq":7,"status":"active"}`)
-    _ = new_sender("support", rules()).send(`{"id":"c2","t":700,"seq":1,"status":"leaving"}`)
+    support = new_sender("support", unnumbered.numbered())
+    _ = support.send(`{"id":"c2","t":700,"seq":1,"status":"leaving"}`)
     expect status_of("c2") == "leaving"
     _ = rank("status", `{"billing":10}`)
     expect status_of("c2") == "active"
@@ -148,7 +145,7 @@ test "a link names its latest message, by event time, then inbox and then number
     _ = send_link(billing, 699, 500)
     expect first_link("c1") == highest
 
-    from_support = send_link(new_sender("support", rules()), 700, 1)
+    from_support = send_link(new_sender("support", unnumbered.numbered()), 700, 1)
     expect first_link("c1") == from_support
     later = send_link(billing, 701, 0)
     expect first_link("c1") == later

@@ -12,7 +12,7 @@ import ./helpers { add_mapping, analyst, await_replay, replay }
 import ./main
 import ./mappings { CustomerRule, FieldRules, LinkRules, TimeRule }
 import ./reading { Content }
-import ./sequencing { activated, created, first_link, sources_of, status_of }
+import ./sequencing { activated, created, first_link, sources_of, status_of, unnumbered }
 import ./state { Body, Inbox, MessageKey }
 
 with scenarios
@@ -87,7 +87,7 @@ fn old_outcome(body: Str) -> OldOutcome {
 }
 
 fn save_old_rows() {
-  mapping = json.decode<OldMapping>(sequencing.rules(sequence: ""))
+  mapping = json.decode<OldMapping>(unnumbered.text())
   with saved_state.Store = saved_state_disk.open(old_database) {
     for body in [activated, created, linking] {
       key: MessageKey = ("billing", id_of(body))
@@ -123,7 +123,7 @@ test "messages from before sequence numbers keep their order, until a replay rea
     expect status_of("c1") == "incomplete" and sources_of("c1") == ["incomplete", "active"]
     expect status_of("z") == "trial" and first_link("z") == id_of(linking)
 
-    expect add_mapping("billing", sequencing.rules()) == 2
+    expect add_mapping("billing", unnumbered.numbered()) == 2
     expect status_of("c1") == "incomplete"
     first = "/inboxes/billing/messages/{id_of(activated)}"
     expect not analyst().get(first).contains("sequence")

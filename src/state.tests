@@ -1,7 +1,6 @@
 // These break each rule in `State.rules` on purpose. The routes never do, so nothing else would
 // notice if a rule were weakened.
-import json
-import ./helpers
+import ./test_mappings { TestMapping, email_at }
 
 const saved: MessageKey = ("billing", "m1")
 const unsaved: MessageKey = ("billing", "m2")
@@ -19,7 +18,7 @@ fn add_message(edit state: State, key: MessageKey) {
 fn one_message() -> State {
   var state = State {}
   state.inboxes.insert("billing", Inbox { mapping_version: 1, token_hash: "hash" })
-  state.mappings.insert(("billing", 1), json.decode<Mapping>(helpers.mapping()))
+  state.mappings.insert(("billing", 1), TestMapping {}.parsed())
   add_message(edit state, saved)
   state
 }
@@ -38,7 +37,7 @@ fn refusal_from(before: State, user_id: Str, make_edit: fn(edit State)) -> Text?
 }
 
 fn switch_mapping(edit state: State) {
-  state.mappings.put(("billing", 2), json.decode<Mapping>(helpers.mapping("/mail")))
+  state.mappings.put(("billing", 2), email_at("/mail").parsed())
   use_version_2(edit state)
 }
 
@@ -61,7 +60,7 @@ test "only an inbox's sender adds to its history" {
 }
 
 test "a saved mapping never changes" {
-  other = json.decode<Mapping>(helpers.mapping("/mail"))
+  other = email_at("/mail").parsed()
   expect refusal("ada", state => state.mappings.put(("billing", 2), other)) is none
   expect refusal("ada", state => state.mappings.put(("billing", 1), other))
     == "a saved mapping never changes"

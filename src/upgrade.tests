@@ -6,11 +6,12 @@ import server/saved_state
 import server/saved_state_disk
 import server/scenarios
 import server/store
-import ./helpers { analyst, await_replay, listed, new_sender, replay, with_links }
+import ./helpers { analyst, await_replay, listed, new_sender, replay }
 import ./main
 import ./mappings { FieldRules, Paths, TimeRule }
 import ./state { Body, Inbox, MessageKey }
 import ./reading
+import ./test_mappings { TestMapping }
 
 with scenarios
 
@@ -42,7 +43,7 @@ OldState is saved_state.Stored {
 const old_database = saved_state.Database<OldState>.new()
 
 fn save_old_rows() {
-  mapping = json.decode<OldMapping>(helpers.mapping())
+  mapping = json.decode<OldMapping>(TestMapping {}.text())
   body = `{"id":"c1","at":0,"plan":"pro"}`
   update = OldUpdate {
     customer: "c1",
@@ -75,7 +76,8 @@ test "a record from before links is as it was, with just its own id, until it's 
     await_replay("billing")
     expect analyst().get("/record?customer=c1").body == record
 
-    _ = new_sender("support", with_links(`[{"paths":["/of"]}]`)).send(`{"id":7,"at":1,"of":"c1"}`)
+    support = new_sender("support", TestMapping { links: [`{"paths":["/of"]}`] })
+    _ = support.send(`{"id":7,"at":1,"of":"c1"}`)
     expect analyst().get("/record?customer=7").text_at("fields.plan.value") == "pro"
   })
 }
