@@ -1,9 +1,9 @@
 // The proofs of a record take the index's answers as given, so this compares them with a search
 // of a plain list.
 import time { Timestamp }
-import ./reading { Outcome, Reason, Update }
+import ./reading { Outcome }
 import ./sequences { Sequence }
-import ./state { Message }
+import ./test_messages { applied, held, put_message, time_at }
 
 // Each begins another, and "-" and "0" sort on either side of a likely separator such as "/".
 pub table Word | text: Str {
@@ -21,9 +21,7 @@ pub table When | seconds: Int    | nanos: Int {
   last         | 253_402_300_799 | 999_999_999
 }
 
-fn When.timestamp(self) -> Timestamp {
-  Timestamp.from_stand_in((@seconds, @nanos)) else panic("it's in range")
-}
+fn When.timestamp(self) -> Timestamp { time_at(@seconds, @nanos) }
 
 // In order. The two in the middle would change places if an index put the low byte first.
 pub table Number | sequence: Sequence? {
@@ -46,17 +44,9 @@ pub data Saved {
 }
 
 fn Saved.outcome(self) -> Outcome {
-  if @fields.is_empty() {
-    return :held(Reason { code: :no_fields, detail: "it has none" })
-  }
-
-  values: Map<Text, Text> = Map.of(@fields.keys(), field => (copy field.text, "null"))
-  :applied(Update {
-    customer: @customer.text,
-    event_time: @at.timestamp(),
-    values,
-    sequence: @number.sequence,
-  })
+  if @fields.is_empty() { return held() }
+  fields = @fields.map(field => copy field.text)
+  applied(@customer.text, fields, event_time: @at.timestamp(), sequence: @number.sequence)
 }
 
 fn search(history: [Saved], customer: Word, limit: Group?) -> Fill? {
@@ -77,8 +67,7 @@ fn search(history: [Saved], customer: Word, limit: Group?) -> Fill? {
 pub fn state_after(saves: [Saved]) -> (State, List<Saved>) {
   var state = State {}, history = Map<(Word, Word), Saved>()
   for saved in saves {
-    message = Message { received_at: Moment.epoch(), mapping_version: 1, outcome: saved.outcome() }
-    state.messages.put((saved.inbox.text, saved.id.text), message)
+    put_message(edit state, (saved.inbox.text, saved.id.text), saved.outcome())
     history[(saved.inbox, saved.id)] = saved
   }
 

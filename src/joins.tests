@@ -1,8 +1,7 @@
 // Compares the search, and the index that it reads, with a plain list of links.
 import random
-import time { Timestamp }
-import ./reading { Outcome, Reason, Update }
-import ./state { Message }
+import ./reading { Outcome }
+import ./test_messages { applied, held, put_message }
 
 // They're in order. One begins most of the others, since those sit side by side in an index.
 pub table Id | text: Str {
@@ -26,17 +25,17 @@ fn Saved.linked(self) -> List<Id> {
 }
 
 fn Saved.outcome(self) -> Outcome {
-  customer = @customer else return :held(Reason { code: :missing_customer, detail: "it has none" })
-  links = Set.of(@linked().map(id => copy id.text)).keys().sorted()
-  var values = Map<Text, Text>()
-  if links.is_empty() { values["plan"] = "null" }
-  event_time = Timestamp.from_stand_in((0, 0)) else panic("it's in range")
-  :applied(Update { customer: customer.text, event_time, values, links })
+  customer = @customer else return held()
+  links = @linked().map(id => copy id.text)
+  if links.is_empty() {
+    applied(customer.text, ["plan"])
+  } else {
+    applied(customer.text, links: links)
+  }
 }
 
 pub fn Saved.save_as(self, edit state: State, number: Int) {
-  message = Message { received_at: Moment.epoch(), mapping_version: 1, outcome: @outcome() }
-  state.messages.put(("billing", "{number}"), message)
+  put_message(edit state, ("billing", "{number}"), @outcome())
 }
 
 pub fn state_after(saves: [Saved]) -> State {
@@ -110,7 +109,6 @@ fn large_record(shape: Shape, order: Order, namespaces: [Text], seed: u64) -> St
   }
 
   var state = State {}
-  event_time = Timestamp.from_stand_in((0, 0)) else panic("it's in range")
   for at, number in numbers {
     joining: List<Text> = match shape {
       :placeholder => ["{shared}:none"]
@@ -119,10 +117,8 @@ fn large_record(shape: Shape, order: Order, namespaces: [Text], seed: u64) -> St
       :chain => ["{own}:{(at + 1).zero_pad(3)}"]
     }
 
-    links = (joining + ["{other}:{number.zero_pad(3)}"]).sorted()
-    update = Update { customer: "{own}:{at.zero_pad(3)}", event_time, values: Map(), links }
-    message = Message { received_at: Moment.epoch(), mapping_version: 1, outcome: :applied(update) }
-    state.messages.put(("billing", "{at}"), message)
+    links = joining + ["{other}:{number.zero_pad(3)}"]
+    put_message(edit state, ("billing", "{at}"), applied("{own}:{at.zero_pad(3)}", links: links))
   }
 
   state

@@ -1,6 +1,7 @@
 import server/scenarios { Reply }
 import ./helpers { analyst, listed, new_sender, rank, with_server }
 import ./test_mappings { TestMapping }
+import ./test_messages { applied, put_message }
 
 with scenarios
 
@@ -256,12 +257,10 @@ fn record_within(state: State, take ids: List<Text>, take room: Room) -> Record 
 test "a page ends early after a record that many inboxes fill" {
   set_time_limit(120s)
   var state = State {}
-  event_time = Timestamp.parse("1970-01-01T00:00:00Z")
-  values: Map<Text, Text> = Map.of_pairs(List.filled_by(100, at => ("f{at}", "1")))
+  fields = List.filled_by(100, at => "f{at}")
   for inbox in 0..=page_lookups / 100 {
-    update = reading.Update { customer: if inbox == 0 { "c2" } else { "c1" }, event_time, values }
-    message = Message { received_at: Moment.epoch(), mapping_version: 1, outcome: :applied(update) }
-    state.messages.put(("i{inbox}", "m"), message)
+    customer = if inbox == 0 { "c2" } else { "c1" }
+    put_message(edit state, ("i{inbox}", "m"), applied(customer, fields))
   }
 
   page = page_after(state, "", 50, page_links)

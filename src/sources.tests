@@ -1,9 +1,8 @@
 // Compares the merge with a sort of a plain list.
 import ./candidates { Number }
 import ./joins { Id }
-import ./reading { Update }
 import ./sequences
-import ./state { Message }
+import ./test_messages { applied, put_message, time_at }
 
 // There are few of each, so that ties are common.
 type Few = Int where 0 <= it <= 2
@@ -18,7 +17,7 @@ data Saved {
 }
 
 fn Saved.position(self) -> Position {
-  event_time = Timestamp.from_stand_in((@seconds - 1, 0)) else panic("it's in range")
+  event_time = time_at(@seconds - 1)
   ("a" + "-".repeat(@inbox), event_time, sequences.sort_key(@number.sequence), "m{@message}")
 }
 
@@ -30,12 +29,9 @@ test "the merge gives the rest of the list, after any position" (
   var state = State {}, history = Map<MessageKey, Saved>()
   for saved in saves {
     (inbox, event_time, _, id) = saved.position()
-    var values = Map<Text, Text>()
-    values[if saved.is_other_field { "plan-id" } else { "plan" }] = "null"
-    (customer, sequence) = (saved.customer.text, saved.number.sequence)
-    outcome = reading.Outcome.applied(Update { customer, event_time, values, sequence })
-    message = Message { received_at: Moment.epoch(), mapping_version: 1, outcome }
-    state.messages.put((inbox, id), message)
+    field: Text = if saved.is_other_field { "plan-id" } else { "plan" }
+    outcome = applied(saved.customer.text, [field], [], event_time, saved.number.sequence)
+    put_message(edit state, (inbox, id), outcome)
     history[(inbox, id)] = saved
   }
 
