@@ -13,6 +13,15 @@ pub fn tokens() -> List<Text> {
 
 pub fn with_server(scene: fn()) { scenarios.run(main.main, settings: tokens(), scene) }
 
+// The same, but before each start `prepare` may leave the data as an earlier release would have. It
+// has to open the store itself, since a function only sees the `with` around where it's written.
+pub fn with_server_after<E>(prepare: concurrent fn() fails E, scene: fn()) {
+  scenarios.run(() => {
+    prepare() catch _ { panic("the data couldn't be prepared") }
+    main.main()
+  }, settings: tokens(), scene)
+}
+
 pub fn bearer(name: Str, token: Str) -> TestClient {
   as_user(name).with_header("authorization", "Bearer {token}")
 }

@@ -4,8 +4,8 @@ import server/saved_state_disk
 import server/scenarios { becomes_true, kill, move_clock, set_disk_fault, start }
 import ./helpers {
   TestSender, add_mapping, admin, analyst, await_replay, new_sender, rank, replay, with_server,
+  with_server_after,
 }
-import ./main
 import ./state { Body, Message }
 import ./test_mappings { TestMapping, email_at }
 
@@ -106,6 +106,7 @@ test "a replay needs an inbox and a mapping that exist" {
   })
 }
 
+// As if an earlier release had wrongly held them.
 fn hold_every_message() {
   with saved_state.Store = saved_state_disk.open(database) {
     database.change(rules.no_caller(), (state, _) => {
@@ -117,14 +118,8 @@ fn hold_every_message() {
   }
 }
 
-// Starts the server on data in which an earlier release has wrongly held every message.
-fn main_after_an_upgrade() -> u8 {
-  hold_every_message() catch _ { panic("the data couldn't be changed") }
-  main.main()
-}
-
 test "a replay of the version in use applies what an earlier release wrongly held" {
-  scenarios.run(main_after_an_upgrade, settings: helpers.tokens(), () => {
+  with_server_after(hold_every_message, () => {
     _ = new_sender("billing").send(`{"id":"c1","at":0.0000001,"email":"a@example.com"}`)
     kill()
     start([])

@@ -8,8 +8,7 @@ import server/saved_state
 import server/saved_state_disk
 import server/scenarios { kill, start }
 import server/store
-import ./helpers { add_mapping, analyst, await_replay, replay }
-import ./main
+import ./helpers { add_mapping, analyst, await_replay, replay, with_server_after }
 import ./mappings { CustomerRule, FieldRules, LinkRules, TimeRule }
 import ./reading { Content }
 import ./sequencing { activated, created, first_link, sources_of, status_of, unnumbered }
@@ -87,6 +86,9 @@ fn old_outcome(body: Str) -> OldOutcome {
 }
 
 fn save_old_rows() {
+  // A restart finds the data that the first start left.
+  if not io.list_names("data").is_empty() { return }
+
   mapping = json.decode<OldMapping>(unnumbered.text())
   with saved_state.Store = saved_state_disk.open(old_database) {
     for body in [activated, created, linking] {
@@ -102,24 +104,13 @@ fn save_old_rows() {
   }
 }
 
-// A restart finds the data that the first start left.
-fn main_on_old_rows() -> u8 {
-  {
-    if io.list_names("data").is_empty() { save_old_rows() }
-  } catch _ {
-    panic("the rows couldn't be saved")
-  }
-
-  main.main()
-}
-
 fn replay_billing(version: Int) {
   _ = replay("billing", version)
   await_replay("billing")
 }
 
 test "messages from before sequence numbers keep their order, until a replay reads the numbers" {
-  scenarios.run(main_on_old_rows, settings: helpers.tokens(), () => {
+  with_server_after(save_old_rows, () => {
     expect status_of("c1") == "incomplete" and sources_of("c1") == ["incomplete", "active"]
     expect status_of("z") == "trial" and first_link("z") == id_of(linking)
 

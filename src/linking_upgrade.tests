@@ -6,8 +6,7 @@ import server/saved_state
 import server/saved_state_disk
 import server/scenarios
 import server/store
-import ./helpers { analyst, await_replay, listed, new_sender, replay }
-import ./main
+import ./helpers { analyst, await_replay, listed, new_sender, replay, with_server_after }
 import ./mappings { FieldRules, Paths, TimeRule }
 import ./state { Body, Inbox, MessageKey }
 import ./reading
@@ -62,13 +61,8 @@ fn save_old_rows() {
   }
 }
 
-fn main_on_old_rows() -> u8 {
-  save_old_rows() catch _ { panic("the rows couldn't be saved") }
-  main.main()
-}
-
 test "a record from before links is as it was, with just its own id, until it's linked" {
-  scenarios.run(main_on_old_rows, settings: helpers.tokens(), () => {
+  with_server_after(save_old_rows, () => {
     record = `{"customer":"c1","ids":["c1"],"fields":{"plan":{"value":"pro","inbox":"billing",`
       + `"message":"m1","event_time":"1970-01-01T00:00:00Z","rank":0,"mapping_version":1}}}`
     expect listed("/records").map(it => it.json()) == [record]

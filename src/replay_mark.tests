@@ -1,4 +1,4 @@
-// What analysts are shown while a replay runs.
+// The mark that analysts are shown while a replay runs. replay.tests has what a replay does.
 import codec
 import json
 import server/scenarios { Reply, becomes_true, kill, set_disk_fault, start, wait }
