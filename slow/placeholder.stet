@@ -1,6 +1,5 @@
 // Lists 200,000 customers, a tenth of whom share a placeholder, and then again once they're split.
-import json { Tree }
-import tasks
+import json
 import web
 import ../test/built { admin_token, client, link_to, mapping_of, send_all, start, timed_list }
 
@@ -30,12 +29,8 @@ fn main() {
   joined = time_to_list(admin, 180_001)
 
   email = link_to("email").put("except", ["none@example.com"]).finish()
-  fixed = mapping_of("support", [email, billing]).finish()
-  _ = admin.post_json<Tree>("/inboxes/support/mappings", fixed)
-  _ = admin.post_json<Tree>("/inboxes/support/replay", `{"version":2}`)
-  while admin.get_json<Tree>("/inboxes/support").at("left_to_replay").int() > 0 {
-    _ = tasks.sleep(1s)
-  }
+  built.start_replay(admin, "support", mapping_of("support", [email, billing]))
+  built.await_replay(admin, "support", allowed: forever)
 
   split = time_to_list(admin, customers)
   Console.print("joined: {joined}, split: {split}")

@@ -38,32 +38,49 @@ pub fn create_inbox(admin: web.Client, inbox: Str, rules: json.Writer) -> web.Cl
   client(admin.post_json<Tree>("/inboxes", new).at("token").text())
 }
 
-// Posts the messages that are numbered from 0 up to the count. They all have to be applied.
+// The message has to be applied.
+pub fn send(sender: web.Client, inbox: Str, message: Text) {
+  receipt = sender.post_json<Tree>("/inboxes/{inbox}/messages", message)
+  if receipt.at("status").text() != "applied" { panic("a message was held") }
+}
+
+// Posts the messages that are numbered from 0 up to the count, several at a time.
 pub fn send_to(sender: web.Client, inbox: Str, count: Int, message: concurrent fn(Int) -> Text) {
-  _ = tasks.map_index(
-    20,
-    lane => for at in lane..count by 20 {
-      receipt = sender.post_json<Tree>("/inboxes/{inbox}/messages", message(at))
-      if receipt.at("status").text() != "applied" { panic("a message was held") }
-    },
-  )
+  _ = tasks.map_index(20, lane => for at in lane..count by 20 { send(sender, inbox, message(at)) })
 }
 
 pub fn send_all(admin: web.Client, inbox: Str, rules: json.Writer, messages: List<Text>) {
   send_to(create_inbox(admin, inbox, rules), inbox, messages.size, at => copy messages[at])
 }
 
-// Reads /id in the inbox's own namespace, and /t.
+// Saves the mapping as the inbox's next version, and starts a replay by it.
+pub fn start_replay(admin: web.Client, inbox: Str, rules: json.Writer) {
+  saved = admin.post_json<Tree>("/inboxes/{inbox}/mappings", rules.finish())
+  wanted = json.object().put("version", saved.at("version").int()).finish()
+  _ = admin.post_json<Tree>("/inboxes/{inbox}/replay", wanted)
+}
+
+pub fn await_replay(admin: web.Client, inbox: Str, allowed: Duration) {
+  began = Clock.monotonic()
+  while admin.get_json<Tree>("/inboxes/{inbox}").at("left_to_replay").int() > 0 {
+    if Clock.monotonic() - began > allowed { panic("the replay didn't finish") }
+    _ = tasks.sleep(100ms)
+  }
+}
+
+// Reads the customer from /id, and the event time from /t.
 pub fn mapping_of(
-  inbox: Str,
+  namespace: Str?,
   links: List<Text>,
   fields: json.Writer = status_field(),
 ) -> json.Writer {
+  var customer = rule(["/id"])
+  if namespace is some(name) { customer = customer.put("namespace", name) }
   json
     .object()
-    .object("customer", rule(["/id"]).put("namespace", inbox))
+    .object("customer", customer)
     .object("event_time", rule(["/t"]).put("format", "unix_seconds"))
-    .raw("links", "[{links.join(",")}]")
+    .raw_list("links", links)
     .object("fields", fields)
 }
 
@@ -84,30 +101,46 @@ pub fn numbered_fields(prefix: Str, kind: Str) -> json.Writer {
 // Reads the part that has this name, into the namespace that has it too.
 pub fn link_to(name: Str) -> json.Writer { rule(["/{name}"]).put("namespace", name) }
 
+// The server's own limit on a request.
+const longest_read = 3m
+
 // Returns a reply's body, and how long it took.
-pub fn timed_get(admin: web.Client, path: Str) -> (json.Doc, Duration) {
+pub fn timed_get(
+  admin: web.Client,
+  path: Str,
+  allowed: Duration = longest_read,
+) -> (json.Doc, Duration) {
   url = Url.inside("/", path) else panic("it's a path")
   began = Clock.monotonic()
-  reply = admin.request(url, web.Request { timeout: 3m, max_body: 1 << 30 })
+  reply = admin.request(url, web.Request { timeout: allowed, max_body: 1 << 30 })
   took = Clock.monotonic() - began
   (json.parse(reply.body), took)
 }
 
-// Visits each item of a list, and returns how long its pages took to come.
+// Visits each item of a list, and returns how long its pages took to come. The path has to have a
+// query already.
 pub fn timed_list<E>(
   admin: web.Client,
   path: Str,
   allowed: Duration,
+  per_page: Duration = longest_read,
   visit: fn(json.Node) fails E,
 ) -> Duration {
   var total = 0s, from = ""
   loop {
-    (page, took) = timed_get(admin, "{path}&from={from}")
+    (page, took) = timed_get(admin, "{path}&from={from}", per_page)
     total += took
     if total > allowed { panic("a list took too long") }
     for item in page.at("items").items() { visit(item) }
     from = page.at("next").opt_text() else return total
   }
+}
+
+// Returns one text from each item of a list.
+pub fn column(admin: web.Client, path: Str, name: Str, per_page: Duration) -> List<Text> {
+  var texts = List<Text>()
+  _ = timed_list(admin, path, forever, per_page, item => texts.push(item.at(name).text()))
+  texts
 }
 
 pub fn stop(take server: exec.Child) {

@@ -2,13 +2,16 @@
 // files, and then kills it during a replay.
 import exec
 import json
-import tasks
 import web
-import ./built { admin_token, client, largest_sequence, rule, start }
+import ./built {
+  admin_token, await_replay, client, create_inbox, largest_sequence, rule, send, send_to, start,
+  start_replay, timed_get, timed_list,
+}
 
 const largest_body = 1 << 20
 const most_fields = 100
 const customers = 500
+const each_read = 10s
 
 fn field_name(field: Int) -> Text { "f{field}".pad_end(64, 'x') }
 
@@ -52,48 +55,29 @@ fn longest_message(filler: Str) -> Text {
 
 fn deepest_value() -> Text { "[".repeat(99) + "]".repeat(99) }
 
-fn send(sender: web.Client, message: Text) {
-  receipt = sender.post_json<json.Tree>("/inboxes/big/messages", message)
-  if receipt.at("status").text() != "applied" { panic("a message was held") }
-}
-
 fn main() {
   var server = start()
   admin = client(admin_token)
-  new = json.object().put("name", "big").object("mapping", mapping("/id")).finish()
-  sender = client(admin.post_json<json.Tree>("/inboxes", new).at("token").text())
-
-  for filler in [",0", `,{}`, ",1e20"] { send(sender, longest_message(filler)) }
-  _ = tasks.map_index(
-    10,
-    lane => for number in lane..customers by 10 { send(sender, full_message(number)) },
-  )
+  sender = create_inbox(admin, "big", mapping("/id"))
+  for filler in [",0", `,{}`, ",1e20"] { send(sender, "big", longest_message(filler)) }
+  send_to(sender, "big", customers, full_message)
 
   // The wrong mapping gives every message to one customer, so the latest has to win among them all.
-  check_record(
-    json.parse(admin.get("/record?customer=wrong").body).root(),
-    customers - 1,
-    version: 1,
-  )
+  (wrong, _) = timed_get(admin, "/record?customer=wrong", each_read)
+  check_record(wrong.root(), customers - 1, version: 1)
 
-  _ = admin.post_json<json.Tree>("/inboxes/big/mappings", mapping("/owner").finish())
-  _ = admin.post_json<json.Tree>("/inboxes/big/replay", `{"version":2}`)
+  start_replay(admin, "big", mapping("/owner"))
   _ = exec.stop(server, :kill, 0s)
   server = start()
-
-  deadline = Clock.monotonic() + 45s
-  while admin.get_json<json.Tree>("/inboxes/big").at("left_to_replay").int() > 0 {
-    if Clock.monotonic() > deadline { panic("the replay didn't finish") }
-    _ = tasks.sleep(100ms)
-  }
+  await_replay(admin, "big", allowed: 45s)
 
   if count_records(admin) != customers + 1 { panic("a record is missing, or one was left behind") }
-  long = json.parse(admin.get("/record?customer=long").body)
+  (long, _) = timed_get(admin, "/record?customer=long", each_read)
   if long.at("fields").at(field_name(0)).at("value").json() != deepest_value() {
     panic("a value changed")
   }
 
-  if exec.stop(server, :term, 10s) is not :exited(0) { panic("the server didn't stop cleanly") }
+  built.stop(server)
 }
 
 // Every field has to be from the full message with this number.
@@ -107,16 +91,13 @@ fn check_record(record: json.Node, number: Int, version: Int) {
 
 // Checks each full message's record on the way.
 fn count_records(admin: web.Client) -> Int {
-  var count = 0, from = ""
-  loop {
-    page = json.parse(admin.get("/records?limit=200&from={from}").body)
-    for record in page.at("items").items() {
-      count += 1
-      if record.at("customer").text().to_int() is some(number) {
-        check_record(record, number, version: 2)
-      }
+  var count = 0
+  _ = timed_list(admin, "/records?limit=200", forever, each_read, record => {
+    count += 1
+    if record.at("customer").text().to_int() is some(number) {
+      check_record(record, number, version: 2)
     }
+  })
 
-    from = page.at("next").opt_text() else return count
-  }
+  count
 }
