@@ -4,8 +4,8 @@
 import json { Tree }
 import web
 import ../test/built {
-  admin_token, client, create_inbox, link_to, mapping_of, numbered_fields, rule, send_to, start,
-  timed_get, timed_list,
+  admin_token, check_list, client, create_inbox, link_to, mapping_of, numbered_fields, rule,
+  send_to, start, timed_get, timed_list,
 }
 
 // `needs_fields` is for those that no limit may refuse.
@@ -65,13 +65,6 @@ fn Extreme.post(self, admin: web.Client) {
       send_to(sender, name, @ids - 8, n => message("{n}").put("hub", 0).put("status", "a").finish())
     }
   }
-}
-
-fn check_list(admin: web.Client, path: Str, allowed: Duration, expected: Int) {
-  var count = 0
-  took = timed_list(admin, "{path}&limit={built.largest_limit}", allowed, _ => count += 1)
-  Console.print("  {path}: {took}")
-  if count != expected { panic("a list has the wrong number of items") }
 }
 
 fn main() {

@@ -287,3 +287,35 @@ test "a text has to be in except as it's written, and a number has to be there a
     }
   })
 }
+
+test "ids aren't trimmed, so a placeholder with a space after it still joins" {
+  with_server(() => {
+    link = `{"paths":["/email"],"namespace":"email","except":["none@example.com"]}`
+    billing = new_sender("billing", TestMapping { ..status_mapping("billing"), links: [link] })
+    _ = billing.send(`{"id":"c1","t":1,"email":"none@example.com ","status":"a"}`)
+    _ = billing.send(`{"id":"c2","t":1,"email":"none@example.com ","status":"a"}`)
+    only_a_placeholder = billing.send(`{"id":"c3","t":1,"email":"none@example.com"}`)
+    expect only_a_placeholder.text_at("reason.code") == "no_fields"
+    expect listed("/records").map(it => it.at("ids").json())
+      == [`["billing:c1","billing:c2","email:none@example.com "]`]
+  })
+}
+
+test "a message whose fields have moved is applied for its link, unless a field is required" {
+  with_server(() => {
+    var rules = status_mapping("billing")
+    billing = new_sender("billing", rules)
+    fits = billing.send(`{"id":"c1","t":1,"email":"z@example.com","status":"active"}`)
+    moved = billing.send(`{"id":"c1","t":2,"email":"z@example.com","state":"canceled"}`)
+    expect fits.text_at("status") == "applied" and moved.text_at("status") == "applied"
+    expect listed("/held").is_empty()
+    expect record("billing:c1").text_at("fields.status.value") == "active"
+
+    rules.fields[0].required = true
+    _ = replay("billing", add_mapping("billing", rules))
+    await_replay("billing")
+    expect listed("/held").map(it => (it.at("id").text(), it.at("reason").at("code").text()))
+      == [(moved.text_at("id"), "missing_field")]
+    expect record("billing:c1").text_at("fields.status.value") == "active"
+  })
+}

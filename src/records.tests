@@ -1,6 +1,6 @@
 import server/scenarios { Reply }
 import ./helpers { analyst, listed, new_sender, rank, with_server }
-import ./test_mappings { TestMapping }
+import ./test_mappings { TestMapping, field, status_mapping }
 import ./test_messages { applied, put_message }
 
 with scenarios
@@ -31,6 +31,30 @@ test "a late message only fills what no newer one has" {
     _ = billing.send(`{"id":"c1","at":10.000000001,"plan":"free","email":"a@example.com"}`)
     expect record().text_at("fields.plan.value") == "pro"
     expect record().text_at("fields.email.value") == "a@example.com"
+  })
+}
+
+fn filling(fields: [Int], t: Int, value: Int) -> Text {
+  var message = json.object().put("id", "c1").put("t", t)
+  for at in fields { message = message.put("f{at}", value) }
+  message.finish()
+}
+
+// Up to four such messages are read in one way, and more in another.
+test "each of many fields has its latest value, as an id's messages go from few to more" {
+  with_server(() => {
+    all = List.filled_by(20, at => at)
+    fields = all.map(at => field("f{at}", "number"))
+    billing = new_sender("billing", TestMapping { ..status_mapping("billing"), fields })
+    _ = billing.send(filling(all, t: 1, value: 1))
+    _ = billing.send(filling(all[..16], t: 2, value: 2))
+    var expected = all.map(at => if at == 3 { 3 } else if at < 16 { 2 } else { 1 })
+    for (at, t, f19) in [(3, 3, 1), (19, 4, 4), (19, 0, 4)] {
+      _ = billing.send(filling([at], t, value: t))
+      expected[19] = f19
+      shown = analyst().get("/record?customer=billing:c1")
+      expect all.map(number => shown.int_at("fields.f{number}.value")) == expected
+    }
   })
 }
 

@@ -143,6 +143,14 @@ pub fn column(admin: web.Client, path: Str, name: Str, per_page: Duration) -> Li
   texts
 }
 
+// Counts a record's links or sources, in the largest pages.
+pub fn check_list(admin: web.Client, path: Str, allowed: Duration, expected: Int) {
+  var count = 0
+  took = timed_list(admin, "{path}&limit={largest_limit}", allowed, _ => count += 1)
+  Console.print("  {path}: {took}")
+  if count != expected { panic("a list has the wrong number of items") }
+}
+
 pub fn stop(take server: exec.Child) {
   if exec.stop(server, :term, 10s) is not :exited(0) { panic("the server didn't stop cleanly") }
 }
