@@ -14,6 +14,7 @@ import ./messages
 import ./rankings
 import ./records
 import ./replay
+import ./sources
 import ./state { database }
 
 // The largest mapping takes 1.8 MB as JSON. This also has room to rank over 25,000 inboxes.
@@ -32,6 +33,7 @@ fn add_routes(edit router: http.Router<Text>) {
   router.with(reading_records, group => {
     records.add_routes(edit group)
     links.add_routes(edit group)
+    sources.add_routes(edit group)
   })
 
   messages.add_routes(edit router)

@@ -3,34 +3,22 @@
 import codec
 import error
 import format
-import json { Json, RawJson }
-import time { Timestamp }
+import json { Json }
 import server/http { Request }
 import server/verbs { Verbs }
 import ./access { Analyst }
 import ./candidates { ByField, has_a_field, has_each_latest, is_offered_to }
 import ./joins
 import ./names { Name }
-import ./paging { Listing, LongPaging, Paging, bytes_beside_a_value, cursor_at, page_bytes }
+import ./paging { Listing, Paging, bytes_beside_a_value, page_bytes }
 import ./precedence { Candidate, Ranks }
+import ./provenance { Sourced, is_value_of, ranks_for, sourced }
 import ./reading { max_customer_bytes }
-import ./sources
 import ./state { Message, MessageKey, State, database }
 
 pub fn add_routes(edit router: http.Router<Text>) {
   router.read("GET /record", show)
-  router.read("GET /record/sources", list_sources)
   router.read("GET /records", list)
-}
-
-// A value, and where it came from.
-pub data Sourced {
-  value: RawJson,
-  inbox: Text,
-  message: Text,
-  event_time: Timestamp,
-  rank: Int,
-  mapping_version: Int,
 }
 
 // It has `fields` unless it's too large.
@@ -123,15 +111,6 @@ spec fn is_winning_value(shown: Sourced, state: State, ids: [Text], field: Str) 
     }
 }
 
-spec fn is_value_of(shown: Sourced, message: Message, field: Str, ranks: Ranks) -> Bool {
-  message.outcome is :applied(update)
-    and update.values.get(field) is some(value)
-    and identical(RawJson.read_json(value), some(shown.value))
-    and shown.event_time == update.event_time
-    and shown.rank == (ranks.get(shown.inbox) else 0)
-    and shown.mapping_version == message.mapping_version
-}
-
 // Two servers that have read the same messages, and have the same ranks, show the same record for
 // any of its ids, whenever and in whatever order those messages came.
 pub proof fn arrival_is_ignored(
@@ -179,13 +158,6 @@ proof fn one_value_wins(
   if in_b.get(field) is some(y) { prove is_winning_value(y, b, ids, field) }
 }
 
-// A value doesn't show its sequence number, so that's taken from the message that it names.
-spec fn Sourced.candidate(self, state: State) -> Candidate {
-  outcome = state.messages.row((@inbox, @message))?.outcome
-  sequence = if outcome is some(:applied(update)) { update.sequence } else { none }
-  Candidate { inbox: @inbox, event_time: @event_time, sequence, message: @message }
-}
-
 spec fn is_read_alike(a: Message?, b: Message?) -> Bool {
   a?.mapping_version == b?.mapping_version and identical(a?.outcome, b?.outcome)
 }
@@ -225,23 +197,6 @@ fn choose_value(state: State, field: Str, latest: [Candidate]) -> Sourced {
   sourced(key, message, field, ranks)
 }
 
-fn ranks_for(state: State, field: Str) -> Ranks { state.rankings.get(field)?.ranks else Map() }
-
-fn sourced(key: MessageKey, message: Message, field: Str, ranks: Ranks) -> Sourced {
-  claim (result.inbox, result.message) == key and is_value_of(result, message, field, ranks)
-
-  (inbox, id) = key
-  :applied(update) = message.outcome else panic("only an applied message fills a field")
-  Sourced {
-    value: update.value_of(field),
-    inbox,
-    message: id,
-    event_time: update.event_time,
-    rank: precedence.rank_of(ranks, inbox),
-    mapping_version: message.mapping_version,
-  }
-}
-
 pub type CustomerId = Text where is_id_sized(it), "must be 1 to 256 bytes, apart from its namespace"
 
 fn is_id_sized(id: Str) -> Bool {
@@ -264,51 +219,6 @@ fn marked<Body: Owned>(state: State, take body: Body) -> Marked<Body> {
 
 fn show(_: Analyst, request: Request, wanted: Wanted) -> Marked<Record> {
   database.read(request, state => marked(state, error.found(find_record(state, wanted.customer))))
-}
-
-data WantedField is http.Query { customer: CustomerId, field: Name }
-
-// Lists every value that the field has been offered, whether it won or not. They're grouped by
-// inbox, with each inbox's latest first.
-fn list_sources(
-  _: Analyst,
-  request: Request,
-  wanted: WantedField,
-  paging: LongPaging,
-) -> Listing<Sourced> {
-  WantedField { customer, field } = wanted
-  database.read(request, state => {
-    ids = joins.ids_of(state, customer)
-    if ids.size > 1 { return merged_sources(state, ids, field, paging) }
-
-    // One id's are already in order, and walking them is several times faster than merging.
-    ranks = ranks_for(state, field)
-    rows = state.messages.all_by(it => it.fills).under((customer, field)).reversed()
-    page = rows.page(
-      paging.from,
-      paging.limit,
-      (key, message) => some(sourced(key, message, field, ranks)),
-    )
-    Listing { items: page.items, next: page.next }
-  })
-}
-
-fn merged_sources(state: State, ids: [Text], field: Str, paging: LongPaging) -> Listing<Sourced> {
-  ranks = ranks_for(state, field)
-  var merge = sources.Merge(state, ids, field, paging.position<sources.Position>())
-  var items = List<Sourced>(), bytes = 0
-  while merge.next(state) is some(position) {
-    key = (copy position.0, copy position.3)
-    message = state.messages.get(key) else panic("an indexed message is there")
-    item = sourced(key, message, field, ranks)
-    bytes += item.size()
-    items.push(item)
-    if paging.is_full(items.size, bytes) and not merge.is_done() {
-      return Listing { items, next: cursor_at(position) }
-    }
-  }
-
-  Listing { items, next: none }
 }
 
 // A page of records also ends early once it has followed this many links. A whole namespace may
@@ -364,8 +274,6 @@ fn Record.size(self) -> Int {
 
   bytes
 }
-
-fn Sourced.size(self) -> Int { @value.text().size + bytes_beside_a_value }
 
 // Each id that an applied message gives either has a field or is linked. These return the next of
 // each.

@@ -1,24 +1,74 @@
-// Merges the messages that fill one field for several ids, into the order that they'd have in the
-// index if they were all for one.
+// The route by which analysts see every value that a field was offered, whether it won or not.
+// They're grouped by inbox, with each inbox's latest first.
 import time { Timestamp }
-import ./state { MessageKey, State }
+import server/http { Request }
+import server/verbs { Verbs }
+import ./access { Analyst }
+import ./joins
+import ./names { Name }
+import ./paging { Listing, LongPaging, cursor_at }
+import ./provenance { Sourced, ranks_for, sourced }
+import ./records { CustomerId }
+import ./state { State, database }
+
+pub fn add_routes(edit router: http.Router<Text>) { router.read("GET /record/sources", list) }
+
+data Wanted is http.Query { customer: CustomerId, field: Name }
+
+fn list(_: Analyst, request: Request, wanted: Wanted, paging: LongPaging) -> Listing<Sourced> {
+  database.read(request, state => match joins.ids_of(state, wanted.customer) {
+    [id] => page_for_one(state, id, wanted.field, paging)
+    ids => merged_page(state, ids, wanted.field, paging)
+  })
+}
+
+// One id's sources are already in order, and walking them is several times faster than merging.
+fn page_for_one(state: State, id: Str, field: Str, paging: LongPaging) -> Listing<Sourced> {
+  ranks = ranks_for(state, field)
+  rows = state.messages.all_by(it => it.fills).under((id, field)).reversed()
+  page = rows.page(
+    paging.from,
+    paging.limit,
+    (key, message) => some(sourced(key, message, field, ranks)),
+  )
+  Listing { items: page.items, next: page.next }
+}
+
+fn merged_page(state: State, ids: [Text], field: Str, paging: LongPaging) -> Listing<Sourced> {
+  ranks = ranks_for(state, field)
+  var merge = Merge(state, ids, field, paging.position<Position>())
+  var items = List<Sourced>(), bytes = 0
+  while merge.next(state) is some(position) {
+    key = (copy position.0, copy position.3)
+    message = state.messages.get(key) else panic("an indexed message is there")
+    item = sourced(key, message, field, ranks)
+    bytes += item.size()
+    items.push(item)
+    if paging.is_full(items.size, bytes) and not merge.is_done() {
+      return Listing { items, next: cursor_at(position) }
+    }
+  }
+
+  Listing { items, next: none }
+}
 
 // A message's inbox, event time, sequence number's sort key and id. The list goes from the greatest
 // of these to the least.
-pub type Position = (Text, Timestamp, Int, Text)
+type Position = (Text, Timestamp, Int, Text)
 
-// The next message for each id that has one left, with that id.
-pub type Merge { field: Text, heads: Heap<(Position, Text)> }
+// Puts several ids' messages in the order that they'd have in the index if they were all for one.
+// `heads` has the next message for each id that has one left, with that id.
+type Merge { field: Text, heads: Heap<(Position, Text)> }
 
 // Starts after a position, or else at the top of the list.
-pub fn Merge.new(state: State, ids: [Text], field: Str, last: Position?) -> Merge {
+fn Merge.new(state: State, ids: [Text], field: Str, last: Position?) -> Merge {
   heads = ids.filter_map(id => some((try next_for(state, id, field, last), copy id)))
   Merge { field, heads: Heap.of(heads, (a, b) => a > b) }
 }
 
-pub fn Merge.is_done(self) -> Bool { @heads.is_empty() }
+fn Merge.is_done(self) -> Bool { @heads.is_empty() }
 
-pub fn Merge.next(edit self, state: State) -> Position? {
+fn Merge.next(edit self, state: State) -> Position? {
   (position, id) = try @heads.pop((a, b) => a > b)
   if next_for(state, id, @field, position) is some(next) {
     @heads.push((next, id), (a, b) => a > b)

@@ -4,6 +4,7 @@ import ./candidates { Number }
 import ./helpers { analyst, new_sender, with_server }
 import ./joins { Id }
 import ./sequences
+import ./state { MessageKey }
 import ./test_mappings { status_mapping }
 import ./test_messages { applied, put_message, time_at }
 
