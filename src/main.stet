@@ -8,6 +8,7 @@ import server/http
 import server/saved_state
 import server/saved_state_disk
 import ./access
+import ./exporting
 import ./inboxes
 import ./links
 import ./messages
@@ -34,6 +35,7 @@ fn add_routes(edit router: http.Router<Text>) {
     records.add_routes(edit group)
     links.add_routes(edit group)
     sources.add_routes(edit group)
+    exporting.add_routes(edit group)
   })
 
   messages.add_routes(edit router)

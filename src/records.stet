@@ -1,8 +1,7 @@
-// The routes by which analysts read customers' records. A record isn't stored. It's worked out from
-// the applied messages and the ranks each time that it's read, so it can't disagree with them.
-import codec
+// A customer's record, and the route by which analysts read one. A record isn't stored. It's worked
+// out from the applied messages and the ranks each time that it's read, so it can't disagree with
+// them.
 import error
-import format
 import json { Json }
 import server/http { Request }
 import server/verbs { Verbs }
@@ -10,16 +9,13 @@ import ./access { Analyst }
 import ./candidates { ByField, has_a_field, has_each_latest, is_offered_to }
 import ./joins
 import ./names { Name }
-import ./paging { Listing, Paging, bytes_beside_a_value, page_bytes }
 import ./precedence { Candidate, Ranks }
 import ./provenance { Sourced, is_value_of, ranks_for, sourced }
 import ./reading { max_customer_bytes }
+import ./replay_mark { Marked, marked }
 import ./state { Message, MessageKey, State, database }
 
-pub fn add_routes(edit router: http.Router<Text>) {
-  router.read("GET /record", show)
-  router.read("GET /records", list)
-}
+pub fn add_routes(edit router: http.Router<Text>) { router.read("GET /record", show) }
 
 // It has `fields` unless it's too large.
 pub data Record {
@@ -33,7 +29,7 @@ pub Record is Json { omits_defaults = true }
 
 // What one record's fields may take, so that reading them takes seconds and fits in memory. A
 // lookup is for one id, one field and one inbox that fills it for that id.
-data Room { lookups: Size = 1_250_000, bytes: Size = 100_000_000 }
+pub data Room { lookups: Size = 1_250_000, bytes: Size = 100_000_000 }
 
 // Returns none if no applied message gives this id.
 pub fn find_record(state: State, id: Str) -> Record? {
@@ -58,7 +54,7 @@ pub fn find_record(state: State, id: Str) -> Record? {
   if record.ids.size == 1 and fields.is_empty() { none } else { record }
 }
 
-fn record_of(state: State, take ids: List<Text>, edit room: Room) -> Record {
+pub fn record_of(state: State, take ids: List<Text>, edit room: Room) -> Record {
   require not ids.is_empty()
   claim result.ids == ids and result.customer == ids[0]
   claim result.too_large == (result.fields is none)
@@ -208,81 +204,6 @@ fn is_id_sized(id: Str) -> Bool {
 // The id is in the query because senders choose it, and a path can't carry one such as "..".
 pub data Wanted is http.Query { customer: CustomerId }
 
-// A reply that says so if it was read from a half-replayed history.
-data Marked<Body> { body: format.Flat<Body>, replaying: Bool = false }
-Marked<Body: Json> is Json { omits_defaults = true }
-
-// The body has to be from this state, so that it and the mark describe the same moment.
-fn marked<Body: Owned>(state: State, take body: Body) -> Marked<Body> {
-  Marked { body: format.Flat(body), replaying: state.is_replaying() }
-}
-
 fn show(_: Analyst, request: Request, wanted: Wanted) -> Marked<Record> {
   database.read(request, state => marked(state, error.found(find_record(state, wanted.customer))))
-}
-
-// A page of records also ends early once it has followed this many links. A whole namespace may
-// have only ids whose records are listed later, and one request couldn't get past them all.
-const page_links = 10_000
-
-// Or once its records have taken this many lookups, as small ones can if many inboxes fill them.
-const page_lookups = 100_000
-
-// The cursor is the last id that was passed, in hex.
-fn list(_: Analyst, request: Request, paging: Paging) -> Marked<Listing<Record>> {
-  start = error.check_field("from", codec.from_hex(paging.from)?.into_text(), "isn't a cursor")
-  database.read(request, state => marked(state, page_after(state, start, paging.limit, page_links)))
-}
-
-// Goes through the ids in order, and lists each record at its last. Outside a replay a record only
-// gains ids, so its last can move further on, but never behind the cursor as its first could.
-fn page_after(state: State, start: Str, limit: Int, max_links: Int) -> Listing<Record> {
-  var items = List<Record>(), last: Text = start, bytes = 0, links = 0, lookups = 0
-  var filled = filled_after(state, start), linked = linked_after(state, start)
-  while [filled, linked].filter_map(id => id).min() is some(id) {
-    if items.size == limit or bytes >= page_bytes or links >= max_links or lookups >= page_lookups {
-      return Listing { items, next: codec.hex(last) }
-    }
-
-    found = joins.search(state, id, other => {
-      links += 1
-      other > id
-    })
-
-    if found is some(ids) {
-      var room = Room {}
-      record = record_of(state, ids, edit room)
-      lookups += Room {}.lookups - room.lookups
-      bytes += record.size()
-      items.push(record)
-    }
-
-    if filled == id { filled = filled_after(state, id) }
-    if linked == id { linked = linked_after(state, id) }
-    last = id
-  }
-
-  Listing { items, next: none }
-}
-
-// Each linked id counts as a value does, since it takes as long to find.
-fn Record.size(self) -> Int {
-  var bytes = @ids[1..].sum(id => id.size + bytes_beside_a_value)
-  if @fields is some(fields) {
-    for _, field in fields { bytes += field.size() }
-  }
-
-  bytes
-}
-
-// Each id that an applied message gives either has a field or is linked. These return the next of
-// each.
-fn filled_after(state: State, last: Str) -> Text? {
-  var rows = state.messages.all_by(it => it.fills).after(last).limit(1)
-  rows.next()?.walk_key().0
-}
-
-fn linked_after(state: State, last: Str) -> Text? {
-  var rows = state.messages.all_by(it => it.joins).after(last).limit(1)
-  rows.next()?.walk_key().0
 }

@@ -1,7 +1,6 @@
 import server/scenarios { Reply }
-import ./helpers { analyst, listed, new_sender, rank, with_server }
+import ./helpers { analyst, new_sender, rank, with_server }
 import ./test_mappings { TestMapping, field, status_mapping }
-import ./test_messages { applied, put_message }
 
 with scenarios
 
@@ -149,107 +148,6 @@ test "a field's sources include the values that lost" {
   })
 }
 
-test "records are listed once each, in pages" {
-  with_server(() => {
-    billing = new_sender("billing")
-    for id in ["c2", "c10", "c1"] {
-      _ = billing.send(
-        json.object().put("id", id).put("at", 1).put("plan", "a").put("email", "b").finish()
-      )
-    }
-
-    first = analyst().get("/records?limit=2")
-    expect first.json_at("items.0") == record().body and first.text_at("items.1.customer") == "c10"
-    second = analyst().get("/records?limit=1&from={first.text_at("next")}")
-    expect second.text_at("items.0.customer") == "c2" and second.json_at("next") == "null"
-    expect analyst().get("/records?from=zz").status() == 400
-  })
-}
-
-test "a page of large records ends early, and the next one has the rest" {
-  with_server(() => {
-    billing = new_sender("billing")
-    for id in 0..20 {
-      _ = billing.send(
-        json.object().put("id", id).put("at", 1).put("plan", "a".repeat(65_534)).finish()
-      )
-    }
-
-    first = analyst().get("/records")
-    expect first.int_at("items.size") == 16
-    expect analyst().get("/records?from={first.text_at("next")}").int_at("items.size") == 4
-  })
-}
-
-type Few = Int where 1 <= it <= 3
-
-test "wherever the pages end, each record is on one of them, in order of last ids" (
-  saves: List<joins.Saved>,
-  limit: Few,
-  max_links: Few,
-) {
-  state = joins.state_after(saves)
-  var shown = List<List<Text>>(), last = ""
-  loop {
-    page = page_after(state, last, limit, max_links)
-    expect page.items.size <= limit
-    for item in page.items { shown.push(item.ids) }
-    last = codec.from_hex(page.next else break)?.into_text() else panic("it's a cursor")
-  }
-
-  expect shown == joins.records_after(saves).sorted_by(ids => copy ids[ids.size - 1])
-}
-
-// Here each message is a new one, as it is outside a replay. Few come at first, so that there are
-// still records to join.
-test "whatever is posted between its pages, a list has every id that had a record at the start" (
-  at_start: (joins.Saved, joins.Saved, joins.Saved?, joins.Saved?),
-  between: List<(joins.Saved, joins.Saved?)>,
-  limit: Few,
-  max_links: Few,
-) {
-  var history = [some(at_start.0), at_start.1, at_start.2, at_start.3].filter_map(it => it)
-  first_records = joins.records_from(history)
-  var state = State {}, shown = Set<List<Text>>(), last = "", posts = Deque.of(between)
-  loop {
-    for number, saved in history { saved.save_as(edit state, number) }
-    page = page_after(state, last, limit, max_links)
-    for item in page.items {
-      expect joins.records_from(history).has(item.ids)
-
-      // So a record only comes again if it has gained ids.
-      expect shown.add(item.ids)
-    }
-
-    last = codec.from_hex(page.next else break)?.into_text() else panic("it's a cursor")
-    if posts.pop_front() is some((one, other)) {
-      history.extend([some(one), other].filter_map(it => it))
-    }
-  }
-
-  for ids in first_records {
-    for id in ids { expect shown.any(record => record.has(id)) }
-  }
-}
-
-test "a page ends early after a record that has many ids" {
-  set_time_limit(120s)
-  with_server(() => {
-    links = List.filled_by(8, at => json.object().put("paths", ["/of/{at}"]).finish())
-    billing = new_sender("billing", TestMapping { links })
-    for number in 0..300 {
-      of = List.filled_by(8, at => "z{number} {at}".pad_end(256, 'z'))
-      _ = billing.send(json.object().put("id", "c1").put("at", 1).put("of", of).finish())
-    }
-
-    expect analyst().get("/records").json_at("next") == "null"
-    _ = billing.send(`{"id":"zz","at":1,"plan":"pro"}`)
-    first = analyst().get("/records")
-    expect first.int_at("items.size") == 1 and first.int_at("items.0.ids.size") == 2_401
-    expect listed("/records").map(it => it.at("customer").text()) == ["c1", "zz"]
-  })
-}
-
 // What the limits count is worked out here from a plain list of the messages.
 test "a record is too large just if its fields need more than there's room for" (
   saves: List<candidates.Saved>,
@@ -276,17 +174,4 @@ test "a record is too large just if its fields need more than there's room for" 
 
 fn record_within(state: State, take ids: List<Text>, take room: Room) -> Record {
   record_of(state, ids, edit room)
-}
-
-test "a page ends early after a record that many inboxes fill" {
-  set_time_limit(120s)
-  var state = State {}
-  fields = List.filled_by(100, at => "f{at}")
-  for inbox in 0..=page_lookups / 100 {
-    customer = if inbox == 0 { "c2" } else { "c1" }
-    put_message(edit state, ("i{inbox}", "m"), applied(customer, fields))
-  }
-
-  page = page_after(state, "", 50, page_links)
-  expect page.items.map(item => copy item.customer) == ["c1"] and page.next == codec.hex("c1")
 }

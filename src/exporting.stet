@@ -1,0 +1,79 @@
+// The route by which analysts page through all of the records.
+import codec
+import error
+import server/http { Request }
+import server/verbs { Verbs }
+import ./access { Analyst }
+import ./joins
+import ./paging { Listing, Paging, bytes_beside_a_value, page_bytes }
+import ./records { Record, Room, record_of }
+import ./replay_mark { Marked, marked }
+import ./state { State, database }
+
+pub fn add_routes(edit router: http.Router<Text>) { router.read("GET /records", list) }
+
+// A page of records also ends early once it has followed this many links. A whole namespace may
+// have only ids whose records are listed later, and one request couldn't get past them all.
+const page_links = 10_000
+
+// Or once its records have taken this many lookups, as small ones can if many inboxes fill them.
+const page_lookups = 100_000
+
+// The cursor is the last id that was passed, in hex.
+fn list(_: Analyst, request: Request, paging: Paging) -> Marked<Listing<Record>> {
+  start = error.check_field("from", codec.from_hex(paging.from)?.into_text(), "isn't a cursor")
+  database.read(request, state => marked(state, page_after(state, start, paging.limit, page_links)))
+}
+
+// Goes through the ids in order, and lists each record at its last. Outside a replay a record only
+// gains ids, so its last can move further on, but never behind the cursor as its first could.
+fn page_after(state: State, start: Str, limit: Int, max_links: Int) -> Listing<Record> {
+  var items = List<Record>(), last: Text = start, bytes = 0, links = 0, lookups = 0
+  var filled = filled_after(state, start), linked = linked_after(state, start)
+  while [filled, linked].filter_map(id => id).min() is some(id) {
+    if items.size == limit or bytes >= page_bytes or links >= max_links or lookups >= page_lookups {
+      return Listing { items, next: codec.hex(last) }
+    }
+
+    found = joins.search(state, id, other => {
+      links += 1
+      other > id
+    })
+
+    if found is some(ids) {
+      var room = Room {}
+      record = record_of(state, ids, edit room)
+      lookups += Room {}.lookups - room.lookups
+      bytes += size_of(record)
+      items.push(record)
+    }
+
+    if filled == id { filled = filled_after(state, id) }
+    if linked == id { linked = linked_after(state, id) }
+    last = id
+  }
+
+  Listing { items, next: none }
+}
+
+// Each linked id counts as a value does, since it takes as long to find.
+fn size_of(record: Record) -> Int {
+  var bytes = record.ids[1..].sum(id => id.size + bytes_beside_a_value)
+  if record.fields is some(fields) {
+    for _, field in fields { bytes += field.size() }
+  }
+
+  bytes
+}
+
+// Each id that an applied message gives either has a field or is linked. These return the next of
+// each.
+fn filled_after(state: State, last: Str) -> Text? {
+  var rows = state.messages.all_by(it => it.fills).after(last).limit(1)
+  rows.next()?.walk_key().0
+}
+
+fn linked_after(state: State, last: Str) -> Text? {
+  var rows = state.messages.all_by(it => it.joins).after(last).limit(1)
+  rows.next()?.walk_key().0
+}
