@@ -27,24 +27,26 @@ pub spec fn is_offered_to(state: State, ids: [Text], field: Str, candidate: Cand
 // By field, and then by inbox.
 pub type ByField = Map<Text, Map<Text, Candidate>>
 
-// Returns, for each field, the latest message from each inbox that fills it for one of these ids.
-// Each id's field takes a lookup for each of those inboxes, and this returns none if too few are
-// left.
-pub fn latest_by_field(state: State, ids: [Text], edit lookups_left: Size) -> ByField? {
+// For each field, the latest message from each inbox that fills it. Each id's field takes a lookup
+// for each inbox that fills it for that id.
+pub data Latest { by_field: ByField, lookups: Size }
+
+// Returns none if it would take more lookups than that.
+pub fn latest_by_field(state: State, ids: [Text], max_lookups: Size) -> Latest? {
   claim if index_was_right(state) {
     if result is some(latest) {
-      has_each_latest(latest, state, ids)
+      has_each_latest(latest.by_field, state, ids)
     } else {
       has_a_field(state, ids)
     }
   }
 
-  var latest: ByField = Map()
+  var by_field: ByField = Map(), lookups: Size = 0
   for id in ids {
-    if not add_latest(edit latest, state, id, edit lookups_left) { return none }
+    lookups += try add_latest(edit by_field, state, id, max_lookups - lookups)
   }
 
-  latest
+  Latest { by_field, lookups }
 }
 
 pub spec fn has_a_field(state: State, ids: [Text]) -> Bool {
@@ -54,10 +56,10 @@ pub spec fn has_a_field(state: State, ids: [Text]) -> Bool {
 }
 
 // This goes backward through the index, and skips the earlier messages, so a long history costs no
-// more to read. It returns false if the lookups run out.
-fn add_latest(edit latest: ByField, state: State, customer: Str, edit lookups_left: Size) -> Bool {
+// more to read. It returns how many lookups it took, or none if that would be too many.
+fn add_latest(edit latest: ByField, state: State, customer: Str, max_lookups: Size) -> Size? {
   claim if index_was_right(state) { only_gains(latest, old latest, state, customer) }
-  claim if index_was_right(state) and result {
+  claim if index_was_right(state) and result is not none {
     every name: Text {
       every other: Candidate {
         if is_offered(state, customer, name, other) { covers(latest, name, other) }
@@ -65,13 +67,13 @@ fn add_latest(edit latest: ByField, state: State, customer: Str, edit lookups_le
     }
   }
 
-  claim if index_was_right(state) and not result {
+  claim if index_was_right(state) and result is none {
     any name: Text {
       any other: Candidate { is_offered(state, customer, name, other) }
     }
   }
 
-  var reached: Group? = none, fillers = Fillers {}
+  var reached: Group? = none, fillers = Fillers {}, lookups: Size = 0
   while last_fill(state, customer, reached, edit fillers) is some((field, candidate)) {
     invariant if index_was_right(state) { are_true(fillers, state, customer) }
     invariant if index_was_right(state) {
@@ -84,12 +86,13 @@ fn add_latest(edit latest: ByField, state: State, customer: Str, edit lookups_le
       }
     }
 
-    lookups_left = Size.of(lookups_left - 1) else return false
+    if lookups >= max_lookups { return none }
+    lookups += 1
     reached = (copy field, copy candidate.inbox)
     keep_if_later(edit latest, field, candidate)
   }
 
-  true
+  lookups
 }
 
 fn keep_if_later(edit latest: ByField, field: Str, take candidate: Candidate) {

@@ -6,7 +6,7 @@ import server/verbs { Verbs }
 import ./access { Analyst }
 import ./joins
 import ./paging { Listing, Paging, bytes_beside_a_value, page_bytes }
-import ./records { Record, Room, record_of }
+import ./records { Record, RecordView, record_of, view_of }
 import ./replay_mark { Marked, marked }
 import ./state { State, database }
 
@@ -20,15 +20,15 @@ const page_links = 10_000
 const page_lookups = 100_000
 
 // The cursor is the last id that was passed, in hex.
-fn list(_: Analyst, request: Request, paging: Paging) -> Marked<Listing<Record>> {
+fn list(_: Analyst, request: Request, paging: Paging) -> Marked<Listing<RecordView>> {
   start = error.check_field("from", codec.from_hex(paging.from)?.into_text(), "isn't a cursor")
   database.read(request, state => marked(state, page_after(state, start, paging.limit, page_links)))
 }
 
 // Goes through the ids in order, and lists each record at its last. Outside a replay a record only
 // gains ids, so its last can move further on, but never behind the cursor as its first could.
-fn page_after(state: State, start: Str, limit: Int, max_links: Int) -> Listing<Record> {
-  var items = List<Record>(), last: Text = start, bytes = 0, links = 0, lookups = 0
+fn page_after(state: State, start: Str, limit: Int, max_links: Int) -> Listing<RecordView> {
+  var items = List<RecordView>(), last: Text = start, bytes = 0, links = 0, lookups = 0
   var filled = filled_after(state, start), linked = linked_after(state, start)
   while [filled, linked].filter_map(id => id).min() is some(id) {
     if items.size == limit or bytes >= page_bytes or links >= max_links or lookups >= page_lookups {
@@ -41,11 +41,10 @@ fn page_after(state: State, start: Str, limit: Int, max_links: Int) -> Listing<R
     })
 
     if found is some(ids) {
-      var room = Room {}
-      record = record_of(state, ids, edit room)
-      lookups += Room {}.lookups - room.lookups
+      (record, its_lookups) = record_of(state, ids)
+      lookups += its_lookups
       bytes += size_of(record)
-      items.push(record)
+      items.push(view_of(record))
     }
 
     if filled == id { filled = filled_after(state, id) }
@@ -59,7 +58,7 @@ fn page_after(state: State, start: Str, limit: Int, max_links: Int) -> Listing<R
 // Each linked id counts as a value does, since it takes as long to find.
 fn size_of(record: Record) -> Int {
   var bytes = record.ids[1..].sum(id => id.size + bytes_beside_a_value)
-  if record.fields is some(fields) {
+  if record.fields is :chosen(fields) {
     for _, field in fields { bytes += field.size() }
   }
 

@@ -17,19 +17,13 @@ import ./state { Message, MessageKey, State, database }
 
 pub fn add_routes(edit router: http.Router<Text>) { router.read("GET /record", show) }
 
-// It has `fields` unless it's too large.
-pub data Record {
-  customer: Text,
-  ids: List<Text>,
-  fields: Map<Text, Sourced>? = none,
-  too_large: Bool = false,
-}
+pub data Record { customer: Text, ids: List<Text>, fields: Fields }
 
-pub Record is Json { omits_defaults = true }
+pub type Fields = chosen(Map<Text, Sourced>) | too_large
 
-// What one record's fields may take, so that reading them takes seconds and fits in memory. A
-// lookup is for one id, one field and one inbox that fills it for that id.
-pub data Room { lookups: Size = 1_250_000, bytes: Size = 100_000_000 }
+// Past either of these a record is too large, so that reading one takes seconds and fits in memory.
+// A lookup is for one id, one field and one inbox that fills it for that id.
+pub data Limits { lookups: Size = 1_250_000, bytes: Size = 100_000_000 }
 
 // Returns none if no applied message gives this id.
 pub fn find_record(state: State, id: Str) -> Record? {
@@ -41,28 +35,30 @@ pub fn find_record(state: State, id: Str) -> Record? {
     }
   }
 
-  var room = Room {}
-  record = record_of(state, joins.ids_of(state, id), edit room)
+  (record, _) = record_of(state, joins.ids_of(state, id))
   prove if joins.are_ids_of(record.ids, id, state) {
     (record.ids.size > 1) == joins.has_a_link(state, id)
   } by {
     joins.only_a_link_joins(state, id, record.ids)
   }
 
-  fields = record.fields else return record
+  :chosen(fields) = record.fields else return record
   prove if not fields.is_empty() { fields.has(fields.entry_list()[0].key) }
   if record.ids.size == 1 and fields.is_empty() { none } else { record }
 }
 
-pub fn record_of(state: State, take ids: List<Text>, edit room: Room) -> Record {
+// Also returns how many lookups it took.
+pub fn record_of(state: State, take ids: List<Text>, limits: Limits = Limits {}) -> (Record, Size) {
   require not ids.is_empty()
-  claim result.ids == ids and result.customer == ids[0]
-  claim result.too_large == (result.fields is none)
-  claim if candidates.index_was_right(state) { are_fields_of(result.fields, state, ids) }
+  claim result.0.ids == ids and result.0.customer == ids[0]
+  claim if candidates.index_was_right(state) { fields_match_messages(result.0.fields, state, ids) }
 
-  latest = candidates.latest_by_field(state, ids, edit room.lookups)
-  fields = if latest is some(found) { fields_from(state, ids, found, room.bytes) } else { none }
-  Record { customer: ids[0], too_large: fields is none, ids, fields }
+  (fields, lookups) = match candidates.latest_by_field(state, ids, limits.lookups) {
+    some(latest) => (choose_fields(state, ids, latest.by_field, limits.bytes), latest.lookups)
+    none => (Fields.too_large, limits.lookups)
+  }
+
+  (Record { customer: ids[0], ids, fields }, lookups)
 }
 
 // Whether an applied message fills a field for this id, or links it to another.
@@ -75,17 +71,19 @@ spec fn is_given(state: State, id: Str) -> Bool {
 spec fn is_record_for(record: Record, state: State, id: Str) -> Bool {
   joins.are_ids_of(record.ids, id, state)
     and record.ids.first() == record.customer
-    and record.too_large == (record.fields is none)
-    and are_fields_of(record.fields, state, record.ids)
+    and fields_match_messages(record.fields, state, record.ids)
 }
 
 // Only a record that has some field can be too large.
-spec fn are_fields_of(fields: Map<Text, Sourced>?, state: State, ids: [Text]) -> Bool {
-  if fields is some(shown) { is_record_of(shown, state, ids) } else { has_a_field(state, ids) }
+spec fn fields_match_messages(fields: Fields, state: State, ids: [Text]) -> Bool {
+  match fields {
+    :chosen(values) => has_each_winner(values, state, ids)
+    :too_large => has_a_field(state, ids)
+  }
 }
 
 // Every field that some saved message fills is there, with the winning value, and no other is.
-spec fn is_record_of(fields: Map<Text, Sourced>, state: State, ids: [Text]) -> Bool {
+spec fn has_each_winner(fields: Map<Text, Sourced>, state: State, ids: [Text]) -> Bool {
   (every field, shown in fields { is_winning_value(shown, state, ids, field) })
     and every field: Text {
       every offer: Candidate {
@@ -123,12 +121,12 @@ pub proof fn arrival_is_ignored(
   require is_record_for(in_a, a, id), is_record_for(in_b, b, other_id), in_a.ids.has(other_id)
 
   claim in_a.customer == in_b.customer and in_a.ids == in_b.ids
-  claim if in_a.fields is some(x) and in_b.fields is some(y) {
+  claim if in_a.fields is :chosen(x) and in_b.fields is :chosen(y) {
     identical(x.get(field), y.get(field))
   }
 
   joins.records_never_overlap(a, b, in_a.ids, in_b.ids, id, other_id, other_id)
-  if in_a.fields is some(x) and in_b.fields is some(y) {
+  if in_a.fields is :chosen(x) and in_b.fields is :chosen(y) {
     one_value_wins(a, b, in_a.ids, field, x, y)
   }
 }
@@ -143,7 +141,7 @@ proof fn one_value_wins(
 ) {
   require every key: MessageKey { is_read_alike(a.messages.row(key), b.messages.row(key)) }
   require identical(a.rankings.row(field), b.rankings.row(field))
-  require is_record_of(in_a, a, ids), is_record_of(in_b, b, ids)
+  require has_each_winner(in_a, a, ids), has_each_winner(in_b, b, ids)
 
   claim identical(in_a.get(field), in_b.get(field))
 
@@ -158,9 +156,8 @@ spec fn is_read_alike(a: Message?, b: Message?) -> Bool {
   a?.mapping_version == b?.mapping_version and identical(a?.outcome, b?.outcome)
 }
 
-// Returns none if they'd take more bytes than that.
-fn fields_from(state: State, ids: [Text], latest: ByField, max_bytes: Size) -> Map<Text, Sourced>? {
-  claim if has_each_latest(latest, state, ids) { are_fields_of(result, state, ids) }
+fn choose_fields(state: State, ids: [Text], latest: ByField, max_bytes: Size) -> Fields {
+  claim if has_each_latest(latest, state, ids) { fields_match_messages(result, state, ids) }
 
   var fields = Map<Text, Sourced>(), bytes = 0
   names = latest.keys().sorted()
@@ -172,11 +169,11 @@ fn fields_from(state: State, ids: [Text], latest: ByField, max_bytes: Size) -> M
 
     chosen = choose_value(state, field, candidates.latest_for(latest, field))
     bytes += chosen.size()
-    if bytes > max_bytes { return none }
+    if bytes > max_bytes { return :too_large }
     fields[field] = chosen
   }
 
-  fields
+  :chosen(fields)
 }
 
 fn choose_value(state: State, field: Str, latest: [Candidate]) -> Sourced {
@@ -204,6 +201,26 @@ fn is_id_sized(id: Str) -> Bool {
 // The id is in the query because senders choose it, and a path can't carry one such as "..".
 pub data Wanted is http.Query { customer: CustomerId }
 
-fn show(_: Analyst, request: Request, wanted: Wanted) -> Marked<Record> {
-  database.read(request, state => marked(state, error.found(find_record(state, wanted.customer))))
+// A record as it's written in a reply.
+pub data RecordView {
+  customer: Text,
+  ids: List<Text>,
+  fields: Map<Text, Sourced>? = none,
+  too_large: Bool = false,
+}
+
+pub RecordView is Json { omits_defaults = true }
+
+pub fn view_of(take record: Record) -> RecordView {
+  Record { customer, ids, fields } = take record
+  match take fields {
+    :chosen(values) => RecordView { customer, ids, fields: values }
+    :too_large => RecordView { customer, ids, too_large: true }
+  }
+}
+
+fn show(_: Analyst, request: Request, wanted: Wanted) -> Marked<RecordView> {
+  database.read(request, state => {
+    marked(state, view_of(error.found(find_record(state, wanted.customer))))
+  })
 }

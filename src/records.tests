@@ -156,22 +156,18 @@ test "a record is too large just if its fields need more than there's room for" 
   ids = candidates.Word.all.map(word => copy word.text)
   fills = history.flat_map(it => it.fields.keys().map(field => (it.customer, field, it.inbox)))
   names = Set.of(fills.map(fill => fill.1))
-  needed = Room { lookups: Set.of(fills).size, bytes: names.size * ("null".size + 200) }
+  needed = Limits { lookups: Set.of(fills).size, bytes: names.size * ("null".size + 200) }
 
-  whole = record_within(state, ids, needed)
-  expect not whole.too_large and whole.fields?.size == names.size
-  expect whole == record_within(state, ids, Room {})
+  (whole, lookups) = record_of(state, ids, needed)
+  expect whole.fields is :chosen(fields) and fields.size == names.size
+  expect lookups == needed.lookups and record_of(state, ids) == (whole, lookups)
   if names.is_empty() { return }
 
-  for room in [
-    Room { ..needed, lookups: needed.lookups - 1 },
-    Room { ..needed, bytes: needed.bytes - 1 },
+  for limits in [
+    Limits { ..needed, lookups: needed.lookups - 1 },
+    Limits { ..needed, bytes: needed.bytes - 1 },
   ] {
-    expect json.encode(record_within(state, ids, room))
+    expect json.encode(view_of(record_of(state, ids, limits).0))
       == `{"customer":"a","ids":["a","a-","a0"],"too_large":true}`
   }
-}
-
-fn record_within(state: State, take ids: List<Text>, take room: Room) -> Record {
-  record_of(state, ids, edit room)
 }
