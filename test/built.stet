@@ -54,7 +54,7 @@ pub fn send_all(admin: web.Client, inbox: Str, rules: json.Writer, messages: Lis
 }
 
 // Saves the mapping as the inbox's next version, and starts a replay by it.
-pub fn start_replay(admin: web.Client, inbox: Str, rules: json.Writer) {
+pub fn start_replay(admin: web.Client, inbox: Str, take rules: json.Writer) {
   saved = admin.post_json<Tree>("/inboxes/{inbox}/mappings", rules.finish())
   wanted = json.object().put("version", saved.at("version").int()).finish()
   _ = admin.post_json<Tree>("/inboxes/{inbox}/replay", wanted)
