@@ -82,12 +82,12 @@ test "the index gives the last fill before any limit" (saves: List<Saved>) {
   }
 
   for customer in Word.all {
-    var fillers = Fillers {}
     for limit in limits {
       expected = search(history, customer, limit)
-      expect last_filler(state, customer.text, limit)
-        == expected.map(((_, last)) => (copy last.inbox, copy last.message))
-      expect last_fill(state, customer.text, limit, edit fillers) == expected
+      key = message_before(state, customer.text, limit)
+      expect key == expected.map(((_, last)) => (copy last.inbox, copy last.message))
+      summary = summary_at(state, key else continue)
+      expect summary.field_before(limit).map(field => (copy field, summary.candidate)) == expected
     }
   }
 }
@@ -99,8 +99,37 @@ test "the index gives all of an id's messages, if they're few" (saves: List<Save
     keys = own.map(saved => (copy saved.inbox.text, copy saved.id.text)).sorted()
     for width in 0..=Word.all.size {
       is_few = own.size <= few_messages and own.sum(it => it.fields.size) <= few_messages * width
-      expect few_fillers(state, customer.text, width).map(found => found.sorted())
+      expect messages_if_few(state, customer.text, width).map(found => found.sorted())
         == if is_few { some(keys) } else { none }
     }
   }
+}
+
+// These messages are too narrow for `add_latest` to choose the first way, so this calls both.
+test "both ways of reading an id find the same messages, and count the same lookups" (
+  saves: List<Saved>,
+) {
+  (state, history) = state_after(saves)
+  var by_message: ByField = Map(), by_lookup: ByField = Map()
+  for customer in Word.all {
+    own = history.filter(saved => saved.customer == customer and not saved.fields.is_empty())
+    keys = own.map(saved => (copy saved.inbox.text, copy saved.id.text))
+    groups = Set.of(own.flat_map(saved => saved.fields.map(field => (field, saved.inbox)))).size
+    expect add_by_message(edit by_message, state, keys) == groups
+
+    last = summary_at(state, message_before(state, customer.text, none) else continue)
+    expect add_by_lookup(edit by_lookup, state, customer.text, last, groups) == groups
+    expect by_message == by_lookup
+  }
+}
+
+test "an id whose messages are few and wide may take just as many lookups as are allowed" {
+  var state = State {}
+  fields = List.filled_by(many_fields, at => "f{at}")
+  for (inbox, id) in [("a", "1"), ("a", "2"), ("b", "1")] {
+    put_message(edit state, (inbox, id), applied("c1", fields))
+  }
+
+  expect latest_by_field(state, ["c1"], 2 * many_fields)?.lookups == 2 * many_fields
+  expect latest_by_field(state, ["c1"], 2 * many_fields - 1) is none
 }

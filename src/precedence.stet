@@ -42,10 +42,12 @@ pub fn winner(candidates: [Candidate], ranks: Ranks) -> Candidate? {
   }
 
   // The inbox comes before the number, so two inboxes' numbers are never compared.
-  candidates.max_by(it => {
-    number = sequences.sort_key(it.sequence)
-    (rank_of(ranks, it.inbox), it.event_time, it.inbox[..], number, it.message[..])
-  })
+  candidates.max_by(it => (rank_of(ranks, it.inbox), it.event_time, it.inbox[..], it.order()))
+}
+
+// Of one inbox's messages, the latest has the greatest of these.
+pub fn Candidate.order(self) -> (Timestamp, Int, Str) {
+  (@event_time, sequences.sort_key(@sequence), @message)
 }
 
 // The spec's rule. The tiebreak is the inbox's name, then the sender's number and then the
