@@ -1,11 +1,10 @@
 // The route by which analysts page through all of the records.
-import codec
 import error
 import server/http { Request }
 import server/verbs { Verbs }
 import ./access { Analyst }
 import ./joins
-import ./paging { Listing, Paging, bytes_beside_a_value, page_bytes }
+import ./paging { Listing, Paging, bytes_beside_a_value, cursor_of, empty_page, text_in }
 import ./records { Record, RecordView, record_of, view_of }
 import ./replay_mark { Marked, marked }
 import ./state { State, database }
@@ -19,20 +18,21 @@ const page_links = 10_000
 // Or once its records have taken this many lookups, as small ones can if many inboxes fill them.
 const page_lookups = 100_000
 
-// The cursor is the last id that was passed, in hex.
+// The cursor has the last id that was passed. Unlike the other lists, this refuses one that it
+// can't read.
 fn list(_: Analyst, request: Request, paging: Paging) -> Marked<Listing<RecordView>> {
-  start = error.check_field("from", codec.from_hex(paging.from)?.into_text(), "isn't a cursor")
+  start = error.check_field("from", text_in(paging.from), "isn't a cursor")
   database.read(request, state => marked(state, page_after(state, start, paging.limit, page_links)))
 }
 
 // Goes through the ids in order, and lists each record at its last. Outside a replay a record only
 // gains ids, so its last can move further on, but never behind the cursor as its first could.
 fn page_after(state: State, start: Str, limit: Int, max_links: Int) -> Listing<RecordView> {
-  var items = List<RecordView>(), last: Text = start, bytes = 0, links = 0, lookups = 0
+  var page = empty_page<RecordView>(limit), last: Text = start, links = 0, lookups = 0
   var filled = filled_after(state, start), linked = linked_after(state, start)
   while [filled, linked].filter_map(id => id).min() is some(id) {
-    if items.size == limit or bytes >= page_bytes or links >= max_links or lookups >= page_lookups {
-      return Listing { items, next: codec.hex(last) }
+    if page.is_full() or links >= max_links or lookups >= page_lookups {
+      return page.finish(cursor_of(last))
     }
 
     found = joins.search(state, id, other => {
@@ -43,8 +43,8 @@ fn page_after(state: State, start: Str, limit: Int, max_links: Int) -> Listing<R
     if found is some(ids) {
       (record, its_lookups) = record_of(state, ids)
       lookups += its_lookups
-      bytes += size_of(record)
-      items.push(view_of(record))
+      bytes = size_of(record)
+      page.add(view_of(record), bytes)
     }
 
     if filled == id { filled = filled_after(state, id) }
@@ -52,7 +52,7 @@ fn page_after(state: State, start: Str, limit: Int, max_links: Int) -> Listing<R
     last = id
   }
 
-  Listing { items, next: none }
+  page.finish(next: none)
 }
 
 // Each linked id counts as a value does, since it takes as long to find.

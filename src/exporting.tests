@@ -1,3 +1,4 @@
+import codec
 import json { Tree }
 import tasks
 import server/scenarios

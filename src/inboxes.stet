@@ -8,7 +8,7 @@ import server/verbs { Verbs }
 import ./access { Admin, Analyst }
 import ./mappings { Mapping }
 import ./names { Name }
-import ./paging { Listing, Paging }
+import ./paging { Listing, Paging, page_of_rows }
 import ./state { Inbox, State, database }
 
 pub fn add_routes(edit router: http.Router<Text>) {
@@ -59,8 +59,7 @@ fn create(admin: Admin, request: Request, new: NewInbox) -> Response {
 fn list(_: Analyst, request: Request, paging: Paging) -> Listing<InboxView> {
   database.read(request, state => {
     rows = state.inboxes.all()
-    page = rows.page(paging.from, paging.limit, (name, inbox) => some(view_of(state, name, inbox)))
-    Listing { items: page.items, next: page.next }
+    page_of_rows(rows, paging.from, paging.limit, (name, inbox) => view_of(state, name, inbox))
   })
 }
 

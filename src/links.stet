@@ -5,7 +5,7 @@ import server/http { Request }
 import server/verbs { Verbs }
 import ./access { Analyst }
 import ./joins
-import ./paging { Listing, LongPaging, bytes_beside_a_value, cursor_at }
+import ./paging { Listing, LongPaging, bytes_beside_a_value, cursor_at, empty_page, position_in }
 import ./records { Wanted }
 import ./state { State, database }
 
@@ -18,24 +18,23 @@ type Pair = (Text, Text)
 data Link is Json { customer: Text, linked: Text, inbox: Text, message: Text }
 
 fn list(_: Analyst, request: Request, wanted: Wanted, paging: LongPaging) -> Listing<Link> {
-  start: Pair = paging.position<Pair>() else ("", "")
+  start: Pair = position_in<Pair>(paging.from) else ("", "")
   database.read(request, state => {
     ids = joins.ids_of(state, wanted.customer)
     if ids.size == 1 and records.find_record(state, wanted.customer) is none {
       fail error.not_found()
     }
 
-    var items = List<Link>(), last = copy start, bytes = 0
+    var page = empty_page<Link>(paging.limit), last = copy start
     for customer in ids.filter(id => id >= start.0) {
       while pair_after(state, customer, last) is some(pair) {
-        if paging.is_full(items.size, bytes) { return Listing { items, next: cursor_at(last) } }
-        bytes += pair.0.size + pair.1.size + bytes_beside_a_value
-        items.push(last_given(state, pair))
+        if page.is_full() { return page.finish(cursor_at(last)) }
+        page.add(last_given(state, pair), pair.0.size + pair.1.size + bytes_beside_a_value)
         last = pair
       }
     }
 
-    Listing { items, next: none }
+    page.finish(next: none)
   })
 }
 

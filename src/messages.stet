@@ -7,7 +7,7 @@ import server/rules
 import server/verbs { Verbs }
 import ./access { Analyst, Sender }
 import ./names { Name }
-import ./paging { Listing, Paging }
+import ./paging { Listing, Paging, page_of_rows }
 import ./reading { Content, Outcome, Reason }
 import ./state { Body, Inbox, Message, MessageKey, State, database }
 
@@ -158,8 +158,7 @@ fn list(_: Analyst, request: Request, inbox: Name, paging: Paging) -> Listing<Me
   database.read(request, state => {
     if not state.inboxes.has(inbox) { fail error.not_found() }
     rows = state.messages.all_by(it => it.arrival).under(inbox).reversed()
-    page = rows.page(paging.from, paging.limit, (key, message) => some(view_of(key, message)))
-    Listing { items: page.items, next: page.next }
+    page_of_rows(rows, paging.from, paging.limit, view_of)
   })
 }
 
@@ -178,8 +177,7 @@ fn list_held(
       rows = rows.under(inbox)
     }
 
-    page = rows.page(paging.from, paging.limit, (key, message) => some(view_of(key, message)))
-    Listing { items: page.items, next: page.next }
+    page_of_rows(rows, paging.from, paging.limit, view_of)
   })
 }
 

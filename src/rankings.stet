@@ -5,7 +5,7 @@ import server/http { Request, Response }
 import server/verbs { Verbs }
 import ./access { Admin, Analyst }
 import ./names { Name }
-import ./paging { Listing, Paging }
+import ./paging { Listing, Paging, page_of_rows }
 import ./precedence { Ranks }
 import ./state { Ranking, database }
 
@@ -32,10 +32,8 @@ fn set(admin: Admin, request: Request, field: Name, new: NewRanking) -> Response
 
 fn list(_: Analyst, request: Request, paging: Paging) -> Listing<RankingView> {
   database.read(request, state => {
-    page = state.rankings.all().page(paging.from, paging.limit, (field, ranking) => {
-      some(RankingView { field, ranks: ranking.ranks })
+    page_of_rows(state.rankings.all(), paging.from, paging.limit, (field, ranking) => {
+      RankingView { field, ranks: ranking.ranks }
     })
-
-    Listing { items: page.items, next: page.next }
   })
 }

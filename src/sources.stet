@@ -6,7 +6,7 @@ import server/verbs { Verbs }
 import ./access { Analyst }
 import ./joins
 import ./names { Name }
-import ./paging { Listing, LongPaging, cursor_at }
+import ./paging { Listing, LongPaging, cursor_at, empty_page, page_of_rows, position_in }
 import ./provenance { Sourced, ranks_for, sourced }
 import ./records { CustomerId }
 import ./state { State, database }
@@ -23,33 +23,33 @@ fn list(_: Analyst, request: Request, wanted: Wanted, paging: LongPaging) -> Lis
 }
 
 // One id's sources are already in order, and walking them is several times faster than merging.
+// These pages end at about 1 MiB even with a limit past 200. They needn't be few, since there are
+// no other ids to find again.
 fn page_for_one(state: State, id: Str, field: Str, paging: LongPaging) -> Listing<Sourced> {
   ranks = ranks_for(state, field)
   rows = state.messages.all_by(it => it.fills).under((id, field)).reversed()
-  page = rows.page(
+  page_of_rows(
+    rows,
     paging.from,
     paging.limit,
-    (key, message) => some(sourced(key, message, field, ranks)),
+    (key, message) => sourced(key, message, field, ranks),
   )
-  Listing { items: page.items, next: page.next }
 }
 
 fn merged_page(state: State, ids: [Text], field: Str, paging: LongPaging) -> Listing<Sourced> {
   ranks = ranks_for(state, field)
-  var merge = Merge(state, ids, field, paging.position<Position>())
-  var items = List<Sourced>(), bytes = 0
+  var merge = Merge(state, ids, field, position_in<Position>(paging.from))
+  var page = empty_page<Sourced>(paging.limit)
   while merge.next(state) is some(position) {
     key = (copy position.0, copy position.3)
     message = state.messages.get(key) else panic("an indexed message is there")
     item = sourced(key, message, field, ranks)
-    bytes += item.size()
-    items.push(item)
-    if paging.is_full(items.size, bytes) and not merge.is_done() {
-      return Listing { items, next: cursor_at(position) }
-    }
+    bytes = item.size()
+    page.add(item, bytes)
+    if page.is_full() and not merge.is_done() { return page.finish(cursor_at(position)) }
   }
 
-  Listing { items, next: none }
+  page.finish(next: none)
 }
 
 // A message's inbox, event time, sequence number's sort key and id. The list goes from the greatest
