@@ -45,15 +45,33 @@ pub data Message {
   replay_number: Int = 0,
 }
 
-// A customer, a field, an inbox, an event time and a sequence number's sort key.
-type FillKey = (Text, Text, Text, Timestamp, Int)
+// Whether the index has the keys that it had, the new ones and no others.
+spec fn gains_just<Key: store.SavedKey>(
+  index: store.Index<Key>,
+  before: store.Index<Key>,
+  is_new: fn(Key) -> Bool,
+) -> Bool {
+  every key: Key { index.has(key) == (before.has(key) or is_new(key)) }
+}
 
-spec fn is_fill_of(fill: FillKey, inbox: Str, update: Update) -> Bool {
-  fill.0 == update.customer
-    and update.values.has(fill.1)
-    and fill.2 == inbox
-    and fill.3 == update.event_time
-    and fill.4 == sequences.sort_key(update.sequence)
+// Whether `fills` has gained just a key for each field that the message fills, of those that are
+// done.
+spec fn gains_fills(
+  indexes: MessageIndexes,
+  before: MessageIndexes,
+  own_inbox: Str,
+  outcome: Outcome,
+  is_done: fn(Str) -> Bool,
+) -> Bool {
+  gains_just(indexes.fills, before.fills, ((customer, field, inbox, event_time, number)) => {
+    outcome is :applied(update)
+      and customer == update.customer
+      and update.values.has(field)
+      and is_done(field)
+      and inbox == own_inbox
+      and event_time == update.event_time
+      and number == sequences.sort_key(update.sequence)
+  })
 }
 
 // Whether the message is applied, and links its customer to the other id.
@@ -67,7 +85,8 @@ pub data MessageIndexes {
   read_by: store.Index<(Text, Int, Int)>,  // by inbox, mapping version and replay number
 
   // By customer, field, inbox, event time and sequence number, and then as in any index by the
-  // message's key. The records are read from this.
+  // message's key. The records are read from this. Even giving this key an alias would count as a
+  // change to the index, and the next start would check it against every message.
   fills: store.Index<(Text, Text, Text, Timestamp, Int)>,
 
   // By the two ids of each link, both ways round. A record's ids are found from this.
@@ -81,19 +100,14 @@ pub data MessageIndexes {
 MessageIndexes is store.Indexes<MessageKey, Message> {
   fn add_keys(edit self, key: MessageKey, message: Message) {
     // A message is found under just the fields that it fills, so a held one is under none.
-    claim every fill: FillKey {
-      @fills.has(fill)
-        == ((old @fills).has(fill)
-          or (message.outcome is :applied(update) and is_fill_of(fill, key.0, update)))
-    }
+    claim gains_fills(self, old self, key.0, message.outcome, _ => true)
 
     // It joins just the ids that it links, so a held one joins none.
-    claim every pair: (Text, Text) {
-      @joins.has(pair)
-        == ((old @joins).has(pair)
-          or message.gives_link(pair.0, pair.1)
-          or message.gives_link(pair.1, pair.0))
-    }
+    claim gains_just(
+      @joins,
+      old @joins,
+      ((a, b)) => message.gives_link(a, b) or message.gives_link(b, a),
+    )
 
     (inbox, _) = key
     @arrival.add((inbox, message.received_at))
@@ -101,11 +115,7 @@ MessageIndexes is store.Indexes<MessageKey, Message> {
     match message.outcome {
       :held(_) => @held.add((inbox, message.received_at))
       :applied(update) => for field, _ in update.values {
-        invariant every fill: FillKey {
-          @fills.has(fill)
-            == ((old @fills).has(fill)
-              or (is_fill_of(fill, inbox, update) and not _rest.has(fill.1)))
-        }
+        invariant gains_fills(self, old self, inbox, message.outcome, name => not _rest.has(name))
 
         number = sequences.sort_key(update.sequence)
         @fills.add((update.customer, field, inbox, update.event_time, number))
@@ -114,12 +124,10 @@ MessageIndexes is store.Indexes<MessageKey, Message> {
 
     :applied(update) = message.outcome else return
     for at, linked in update.links {
-      invariant every pair: (Text, Text) {
-        @joins.has(pair)
-          == ((old @joins).has(pair)
-            or (pair.0 == update.customer and update.links[..at].has(pair.1))
-            or (pair.1 == update.customer and update.links[..at].has(pair.0)))
-      }
+      invariant gains_just(@joins, old @joins, ((a, b)) => {
+        (a == update.customer and update.links[..at].has(b))
+          or (b == update.customer and update.links[..at].has(a))
+      })
 
       @joins.add((update.customer, linked))
       @joins.add((linked, update.customer))
