@@ -24,7 +24,7 @@ fn fields_of(count: Size, rule: FieldRule) -> Map<Name, FieldRule> {
 
 // No character of a usable id takes more room in JSON than a quote does.
 fn most_placeholders() -> Placeholders {
-  id = `"`.repeat(reading.max_customer_bytes)
+  id = `"`.repeat(reading.max_id_bytes)
   List.filled(most(count => Placeholders.of(List.filled(count, id)) is not none), id)
 }
 

@@ -2,7 +2,7 @@
 import codec
 import json { Json }
 import server/http
-import server/store
+import server/store { Order, Place, SavedKey }
 
 const max_page_size = 200
 
@@ -24,7 +24,7 @@ pub Listing<Item: Json> is Json { writes_null = true }
 
 // The store makes the cursor, and starts again if it can't read one. It also ends a page at about
 // 1 MiB, whatever the limit.
-pub fn page_of_rows<K: store.SavedKey, V: Copy + Owned, In: store.Place<V>, O: store.Order<K, V, In>, Item: Owned>(
+pub fn page_of_rows<K: SavedKey, V: Copy + Owned, In: Place<V>, O: Order<K, V, In>, Item: Owned>(
   take rows: store.Iter<K, V, In, O>,
   from: Str,
   limit: Int,

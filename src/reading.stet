@@ -51,7 +51,9 @@ pub type Problem =
   | invalid_link
   | invalid_sequence
 
-pub const max_customer_bytes = 256
+// Of a customer's id or a link's, before its namespace.
+pub const max_id_bytes = 256
+
 const max_update_bytes = 65_536
 
 // A message's body with one spelling for each JSON value. Both its id and its outcome come from
@@ -152,7 +154,7 @@ fn read_customer(message: Tree, rule: CustomerRule) -> Text {
   }
 
   part = first_part(message, rule.paths) else fail missing(:missing_customer, rule.paths)
-  customer = customer_id(part.value)
+  customer = usable_id(part.value)
     else fail Reason { code: :invalid_customer, detail: "{part.path} isn't a usable customer id" }
 
   whole_id(customer, rule.lowercase, rule.namespace)
@@ -165,8 +167,8 @@ fn whole_id(id: Str, lowercase: Bool, namespace: Name?) -> Text {
   if namespace is some(name) { "{name}:{cased}" } else { cased }
 }
 
-// 42 and "42" are the same customer.
-fn customer_id(value: Tree) -> Text? {
+// For a customer's id or a link's. 42 and "42" are the same id.
+fn usable_id(value: Tree) -> Text? {
   claim result == if fitting.is_id(value) { fitting.id_text(value) } else { none }
 
   id: Text = match value {
@@ -177,7 +179,7 @@ fn customer_id(value: Tree) -> Text? {
 
   // U+FFFD stands for any broken character, so it could merge two customers.
   is_garbled = id.contains("\u{FFFD}") or id.bytes.any(byte => byte < 0x20 or byte == 0x7f)
-  if is_garbled or id.is_blank() or id.size > max_customer_bytes { none } else { id }
+  if is_garbled or id.is_blank() or id.size > max_id_bytes { none } else { id }
 }
 
 fn read_event_time(message: Tree, rule: TimeRule) -> Timestamp {
@@ -250,13 +252,12 @@ fn read_link(message: Tree, rule: LinkRule, customer: Str) -> Text? {
 
   part = try first_part(message, rule.paths)
   if gives_no_link(part.value, rule, customer) { return none }
-  id = customer_id(part.value)
+  id = usable_id(part.value)
     else fail Reason { code: :invalid_link, detail: "{part.path} isn't a usable id to link" }
 
   whole_id(id, rule.lowercase, rule.namespace)
 }
 
-// A placeholder needn't be a usable id, so that a mapping can list one such as -1.
 fn gives_no_link(value: Tree, rule: LinkRule, customer: Str) -> Bool {
   written: Str = match value {
     :text(text) => text
@@ -264,14 +265,20 @@ fn gives_no_link(value: Tree, rule: LinkRule, customer: Str) -> Bool {
     else => return value is :null
   }
 
-  is_placeholder = rule.placeholders.any(listed => {
+  written.is_blank()
+    or is_placeholder(written, is_number: value is :number(_), rule)
+    or whole_id(written, rule.lowercase, rule.namespace) == customer
+}
+
+// Whether `except` lists it as it's written, or lists any spelling of a number's value. A
+// placeholder needn't be a usable id, so that a mapping can list one such as -1.
+fn is_placeholder(written: Str, is_number: Bool, rule: LinkRule) -> Bool {
+  is_listed_as_written = rule.placeholders.any(listed => {
     if rule.lowercase { listed.equals_no_case_ascii(written) } else { listed == written }
   })
 
-  written.is_blank()
-    or is_placeholder
-    or (value is :number(_) and rule.placeholders.any(listed => normal_number(listed) == written))
-    or whole_id(written, rule.lowercase, rule.namespace) == customer
+  is_listed_as_written
+    or (is_number and rule.placeholders.any(listed => normal_number(listed) == written))
 }
 
 // Returns the spelling that a JSON number has in a Content, or none if the text isn't such a

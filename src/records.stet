@@ -11,7 +11,7 @@ import ./joins
 import ./names { Name }
 import ./precedence { Candidate, Ranks }
 import ./provenance { Sourced, is_value_of, ranks_for, sourced }
-import ./reading { max_customer_bytes }
+import ./reading { max_id_bytes }
 import ./replay_mark { Marked, marked }
 import ./state { Message, MessageKey, State, database }
 
@@ -194,8 +194,8 @@ pub type CustomerId = Text where is_id_sized(it), "must be 1 to 256 bytes, apart
 
 fn is_id_sized(id: Str) -> Bool {
   (namespace, rest) = id.cut(':')
-  1 <= id.size <= max_customer_bytes
-    or (Name.of(namespace) is not none and rest is some(own) and own.size <= max_customer_bytes)
+  1 <= id.size <= max_id_bytes
+    or (Name.of(namespace) is not none and rest is some(own) and own.size <= max_id_bytes)
 }
 
 // The id is in the query because senders choose it, and a path can't carry one such as "..".

@@ -41,5 +41,7 @@ spec fn nines(count: Int) -> Int {
   if count <= 0 { 0 } else { nines(count - 1) * 10 + 9 }
 }
 
-// A message that has no number sorts below all that have one. NOTES.md says why.
+// A message that has no number sorts below all that have one. If such a pair were left to their
+// ids, three messages could go in a circle and none would win: 2 beats 1, 1 beats the unnumbered
+// one by its id, and that beats 2 by its id.
 pub fn sort_key(sequence: Sequence?) -> Int { sequence else -1 }
