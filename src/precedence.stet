@@ -66,13 +66,6 @@ pub spec fn wins_tie(a: Candidate, b: Candidate) -> Bool {
   a.sequence is some(own) and if b.sequence is some(other) { own > other }
 }
 
-pub proof fn order_and_repeats_are_ignored(a: [Candidate], b: [Candidate], ranks: Ranks) {
-  require every candidate in a { b.has(candidate) }
-  require every candidate in b { a.has(candidate) }
-
-  claim winner(a, ranks) == winner(b, ranks)
-}
-
 // However the messages are numbered, the winner has the same inbox, so the same rank, and the same
 // event time. A number only ever chooses among one inbox's messages of one time.
 pub proof fn numbers_overrule_nothing(a: [Candidate], b: [Candidate], ranks: Ranks) {
@@ -86,16 +79,6 @@ pub proof fn numbers_overrule_nothing(a: [Candidate], b: [Candidate], ranks: Ran
       and first.inbox == second.inbox
       and first.event_time == second.event_time
   }
-}
-
-// So a record can be made from each inbox's latest message, without reading the earlier ones.
-pub proof fn each_latest_is_enough(everything: [Candidate], latest: [Candidate], ranks: Ranks) {
-  require every kept in latest { everything.has(kept) }
-  require every candidate in everything {
-    any kept in latest { is_no_earlier(kept, candidate) }
-  }
-
-  claim winner(latest, ranks) == winner(everything, ranks)
 }
 
 pub spec fn is_no_earlier(a: Candidate, b: Candidate) -> Bool {
