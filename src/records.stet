@@ -43,7 +43,6 @@ pub fn find_record(state: State, id: Str) -> Record? {
   }
 
   :chosen(fields) = record.fields else return record
-  prove if not fields.is_empty() { fields.has(fields.entry_list()[0].key) }
   if record.ids.size == 1 and fields.is_empty() { none } else { record }
 }
 
