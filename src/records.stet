@@ -211,6 +211,12 @@ pub data RecordView {
 pub RecordView is Json { omits_defaults = true }
 
 pub fn view_of(take record: Record) -> RecordView {
+  claim result.customer == (old record).customer and result.ids == (old record).ids
+  claim match (old record).fields {
+    :chosen(values) => identical(result.fields, some(values)) and not result.too_large
+    :too_large => result.fields is none and result.too_large
+  }
+
   Record { customer, ids, fields } = take record
   match take fields {
     :chosen(values) => RecordView { customer, ids, fields: values }
