@@ -91,6 +91,10 @@ pub spec fn are_latest(kept: [Candidate], state: State, ids: [Text], field: Str)
 
 // ## Two ways to read one id
 
+// A field and an inbox. An id's part of the index is in order of these, and each has its latest
+// message last.
+type Group = (Text, Text)
+
 // What's needed of an applied message, which may be far larger.
 data Summary { candidate: Candidate, fields: List<Text> }
 
@@ -220,6 +224,7 @@ spec fn covers_down_to(reached: Group?, latest: ByField, state: State, id: Str) 
   }
 }
 
+// Whether it's of the message that comes last in the id's part of the index.
 spec fn is_start(summary: Summary, state: State, id: Str) -> Bool {
   key = (summary.candidate.inbox, summary.candidate.message)
   is_summary_at(summary, state, key) and is_message_before(key, state, id, none)
@@ -325,10 +330,6 @@ spec fn only_gains(latest: ByField, before: ByField, state: State, id: Str) -> B
 }
 
 // ## The index
-
-// A field and an inbox. An id's part of the index is in order of these, and each has its latest
-// message last.
-type Group = (Text, Text)
 
 // Returns the latest message of the last group that comes before the limit. It's just the key,
 // since a walk would read the whole row. Without `limit(1)`, the store would read ahead, and that
