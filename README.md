@@ -1,20 +1,32 @@
 # Custom Webhook Inboxes
 
-An HTTP service that maps other systems' webhook messages into one shared record per customer. An
-administrator creates an inbox for each sender, says which parts of its messages fill which fields,
-and ranks the senders for each field. Messages that don't fit are held, and the history can be
-replayed once the mapping is fixed. A second id in a message, such as an email address, joins the
-senders' ids into one record. Analysts can see which message supplied every value and every link.
+This is an HTTP service that turns other systems' webhook messages into one shared record for each
+customer. Billing, support and signup systems all announce changes in their own shapes, sometimes
+late or twice, and the records come out the same in whatever order the messages arrive.
+
+It has three kinds of user:
+- An **administrator** creates an *inbox* for each sender, gives it a *mapping* that says which
+  parts of its messages fill which fields, and *ranks* the senders for each field.
+- A **sender** posts messages to its own inbox. One that doesn't fit the mapping is *held*, with the
+  reason. Once the mapping is fixed, a *replay* reads the inbox's history again.
+- An **analyst** reads the records, and can see which message supplied every value.
+
+A second id in a message, such as an email address, can *link* the senders' ids into one record.
 
 ## Running it
 
+These commands need bash, openssl and curl 7.82 or later. The first ones build and start the server,
+and wait until it's ready:
+
     stet build
     export ADMIN=$(openssl rand -hex 16) ANALYST=$(openssl rand -hex 16)
-    ADMIN_TOKENS=ada:$ADMIN ANALYST_TOKENS=ann:$ANALYST tmp/main &
+    export ADMIN_TOKENS=ada:$ADMIN ANALYST_TOKENS=ann:$ANALYST
+    tmp/main 2>> server.log & SERVER=$!
+    curl -s --retry 10 --retry-connrefused 127.0.0.1:8080/healthz
 
-`ADMIN_TOKENS` and the optional `ANALYST_TOKENS` are comma-separated `name:token` pairs. It listens
-on `HOST` and `PORT` (127.0.0.1:8080), and keeps its data in the folder `DATA` (data/). If it's
-reached by a domain name, list that in `HOSTS`.
+`ADMIN_TOKENS` and the optional `ANALYST_TOKENS` are comma-separated `name:token` pairs. The server
+listens on `HOST` and `PORT` (127.0.0.1:8080), and keeps its data in the folder `DATA` (data/). If
+it's reached by a domain name, list that in `HOSTS`.
 
 Create an inbox, whose reply has the sender's token, and rank it for a field:
 
@@ -25,7 +37,7 @@ Create an inbox, whose reply has the sender's token, and rank it for a field:
       "fields": {"email": {"paths": ["/email"], "type": "text"}}}}' | sed 's/.*"token":"//; s/".*//')
     call $ADMIN /rankings/email -X PUT --json '{"ranks": {"billing": 10}}'
 
-This message has its email somewhere else, so it's held:
+This message has its email somewhere else, so it's held as `no_fields`:
 
     call $BILLING /inboxes/billing/messages --json \
       '{"created": 1700000000, "customer": {"id": "c1", "email": "zoe@example.com"}}'
@@ -40,6 +52,36 @@ Fix the mapping, replay the history, and read the record:
     call $ADMIN /inboxes/billing/replay --json '{"version": 2}'
     sleep 1; call $ANALYST '/record?customer=c1'
 
+The record now has the email, and names the message that it came from:
+
+```json
+{"customer":"c1","ids":["c1"],"fields":{"email":{"value":"zoe@example.com","inbox":"billing",
+"message":"6887f6f6ecf4928f2945fb3d2b8ccccc6c61418463b4dbde60c2c45782d56880",
+"event_time":"2023-11-14T22:13:20Z","rank":10,"mapping_version":2}}}
+```
+
+To stop the server, run `kill $SERVER`.
+
+## Copying the data
+
+**Only copy the data while the server is stopped.** A copy of a running server's folder can catch
+its journal cut short. That looks like a crash, so the copy opens without complaint, and is missing
+messages. To make a safe copy, stop the server with SIGTERM, wait for it to exit, copy the whole
+folder, and start it again:
+
+    kill $SERVER && wait $SERVER && cp -a data "../data-$(date +%F-%H%M%S)"
+    tmp/main 2>> server.log & SERVER=$!
+
+Senders can't post meanwhile, so they have to retry. To restore a copy, stop the server, put the
+copy in the folder's place, and start it. Whatever was saved after the copy is then gone.
+
+## Upgrading
+
+Copy the data first, since the earlier release may refuse it once the new one has saved a mapping or
+a message. The first start on data from before links or sequence numbers goes through the messages
+to build the new indexes. An upgrade doesn't read any message again, so after one that changes how
+messages are read, replay each inbox.
+
 ## Routes
 
 An administrator may also do all that an analyst may.
@@ -49,13 +91,13 @@ An administrator may also do all that an analyst may.
 | Sender | `POST /inboxes/:inbox/messages` | Takes any body of up to 1 MiB. It's 201 if new and 200 if a repeat, whether applied or held |
 | Administrator | `POST /inboxes` | Creates an inbox from `name` and `mapping`, and shows its token once |
 | | `POST /inboxes/:inbox/token` | Replaces the sender's token |
-| | `POST /inboxes/:inbox/mappings` | Saves a mapping as the next `version`, without using it yet |
+| | `POST /inboxes/:inbox/mappings` | Saves a mapping as the next `version`, which changes nothing until a replay |
 | | `POST /inboxes/:inbox/replay` | Switches to `version`, even an older one or the one in use, and reads the whole history again in the background |
 | | `PUT /rankings/:field` | Sets the `ranks` of inboxes for a field, which apply at once |
 | Analyst | `GET /record?customer=ID` | One record, by any of its ids, with the message behind each value. Percent-encode the id |
 | | `GET /record/sources?customer=ID&field=NAME` | Every value that the field was offered, for any of the record's ids |
 | | `GET /record/links?customer=ID` | The record's pairs of `customer` and `linked` id, each with the `inbox` and `message` that last gave it |
-| | `GET /records`, `GET /rankings` | All of them |
+| | `GET /records`, `GET /rankings` | Every record, and every field's ranks |
 | | `GET /held`, `GET /held?inbox=NAME` | The holding area, with each message's reason |
 | | `GET /inboxes`, `GET /inboxes/:inbox` | Versions and counts. A replay is done when `left_to_replay` is 0 |
 | | `GET /inboxes/:inbox/mappings/:version` | A saved mapping |
@@ -63,19 +105,23 @@ An administrator may also do all that an analyst may.
 | | `GET /inboxes/:inbox/messages/:id` | What was read from a message. Add `/body` for its bytes, or `/preview/:version` for what another mapping would read |
 | Anyone | `GET /healthz` | Whether the server is ready |
 
-A list is `{"items": […], "next": …}`. Pass `next` as `?from=` for the next page, until it's null,
-and `?limit=` for up to 200 items, or up to 1,000,000 on `/record/links` and `/record/sources`. Use
-that for a large record, since each page of those has to find all of its ids again. Such a page may
-be about 100 MB. An error is `{"error": code, "message": …}`.
+An error is `{"error": code, "message": …}`.
+
+### Lists
+
+A list is `{"items": […], "next": …}`. Pass `next` as `?from=` to get the next page, and `?limit=`
+to ask for up to 200 items. A page of any list may be short, and one of `/records` may even be
+empty, as the first few are when many ids are linked. So go on until `next` is null.
 
 `/records` goes in order of each record's last id. Unless a replay runs meanwhile, every id that had
 a record when the first page was read is in some listed record, whatever senders post. A record that
-gains ids meanwhile may come again, so keep the later one, and any other comes once. A page may be
-short or even empty, as the first few are when many ids are linked, so go on until `next` is null.
+gains ids meanwhile may come again, so keep the later one. Any other comes once.
+
+### Reading during a replay
 
 While any inbox has messages left to replay, a record from `/record` has `"replaying":true`, and so
 does a page of `/records`, beside `next`. A record may then mix two mappings, and match neither.
-The mark and the values are from the same moment, and otherwise that part is absent.
+The mark and the values are from the same moment. At any other time, the mark is left out.
 
 ## Mappings and ranks
 
@@ -117,9 +163,14 @@ ids that they have in common, in one namespace:
     "links": [{"paths": ["/email"], "namespace": "email", "lowercase": true,
                "except": ["none@example.com"]}]
 
-An applied message joins its customer's id to each of its links, which its `update` lists. It's
-applied even if it fills no field. A part gives no link if it's missing, null, blank, in `except` or
-the customer's own id. Anything else that isn't a usable id holds the message as `invalid_link`.
+An applied message joins its customer's id to each of its links, which its `update` lists. A part
+gives no link if it's missing, null, blank, in `except` or the customer's own id. Anything else that
+isn't a usable id holds the message as `invalid_link`.
+
+**Once a mapping has a link, a change of format can miss the holding area.** A message that gives a
+link is applied even if it fills no field. So if a sender moves its fields, its messages are applied
+for their links alone, the record keeps its old values, and nothing is held. Only `required` holds
+such a message, so put `"required": true` on a field that every one of the sender's events has.
 
 Ids that are joined, directly or through others, have one record. Its `ids` are sorted by bytes, and
 its `customer` is the first, so that can change when a link arrives. Each field is chosen from the
@@ -135,9 +186,15 @@ their values mixed. Links don't expire, and even the lowest-ranked sender's coun
 
 `/record/links` only names the inbox that last gave a pair, so look again after the replays.
 
+## Large records
+
 A record's ids are found each time that it's read, so that takes longer the more it has. On a small
 machine, 40,000 ids with one field each took 2 s, and 250,000 took 15 s, or 90 s with eight
 placeholders each. A request times out after 3 minutes.
+
+Each page of `/record/links` and `/record/sources` has to find the ids again, so those two take a
+`limit` of up to 1,000,000. A page ordinarily ends at about 1 MiB, but with a `limit` past 200 it
+may be about 100 MiB. The sources of a record that has just one id always come in the smaller pages.
 
 **A record that's too large has no `fields`.** `/record` and `/records` then give its `customer` and
 `ids`, with `"too_large":true`. Its links and sources can still be listed. It's too large if either
@@ -146,11 +203,10 @@ of these is so:
   fills it, however many messages do. So 12,500 ids with 100 fields each from one inbox just fit.
 - Its values come to over 100,000,000 bytes, counting each one's JSON and 200 bytes more.
 
-The first start on data from before links or sequence numbers goes through the messages to build the
-new indexes. Once a mapping or a message has been saved after that, the earlier release may refuse
-the data.
-
 ## What's proved and what's tested
+
+A proof covers every input, and a test covers the ones that it tries. To run them all, use
+`stet prove --thorough`, and then `stet test --thorough --scripts`.
 
 ### Proved
 
@@ -182,8 +238,8 @@ the data.
 - These are about the function that the route calls. That the route passes it the request's body and
   sends its receipt is only tested.
 
-**A record,** as `/record` finds it (src/records.stet, src/joins.stet, src/candidates.stet and
-src/precedence.stet)
+**A record,** as `/record` finds it (src/records.stet, src/joins.stet, src/candidates.stet,
+src/precedence.stet and src/provenance.stet)
 - An id has a record just if an applied message fills a field for it, or links it to another id.
 - The record's `ids` are that id and just those that applied messages link to it, directly or
   through others. They're sorted, each is there once, and `customer` is the first. No id is in two
@@ -216,19 +272,33 @@ src/precedence.stet)
   number, the links or the fields. That compares receipts, histories, previews, records, their
   links, each field's sources, and which messages are held and why. Which items a list has, their
   order and its pages aren't proved, and nor is anything in `/record/links`.
-- That `/records` has each record once if nothing changes between its pages, and misses no id if
-  messages arrive between them.
-- The indexes' answers, against a search of a plain list, and on the built server's files.
-- That a replay finishes, even if the clock is set back, and that it reads every message again even
-  by the version in use.
-- That a record or a page has `replaying` just while some inbox has messages left to replay.
-- That acknowledged messages and replays survive crashes, power failures and disk faults, in
-  simulation.
-- Signing in, and who may read. That no reply tells a sender what another has sent, or an analyst
-  anything about a sender's token.
-- That rows from before links or sequence numbers still open, and give the same records.
-- The largest mapping and messages, a record of 5,001 ids, the whole lists of one of 40,001, and
-  2,000 numbered messages from one second, on the built server.
-- That a large record answers, that its links and sources take at most ten times as long, and that
-  it doesn't make `/records` much slower. The scripts in slow/ time those at full size. They take
-  about 20 minutes, so run them by hand: `stet build && slow/run`.
+- `/records` has each record once if nothing changes between its pages, and misses no id if messages
+  arrive between them.
+- The indexes' answers are compared with a search of a plain list, and checked on the built server's
+  files.
+- A replay finishes, even if the clock is set back, and it reads every message again even by the
+  version in use.
+- A record or a page has `replaying` just while some inbox has messages left to replay.
+- Acknowledged messages and replays survive simulated crashes, power failures and disk faults.
+- Only the right callers can sign in and read. No reply tells a sender what another has sent, or an
+  analyst anything about a sender's token.
+- Rows from before links or sequence numbers still open, and give the same records.
+- The built server takes the largest mapping and messages, and lists all of the links and sources of
+  a record of 40,001 ids. It answers each read within 2 seconds for a record of 5,001 ids, and for
+  one with 2,000 numbered messages from the same second.
+- A large record answers, its links and sources take at most ten times as long, and it doesn't make
+  `/records` much slower. The scripts in slow/ time those at full size. They take about 20 minutes,
+  so run them by hand: `stet build && slow/run`.
+
+## Finding your way in the code
+
+Each file in src/ begins by saying what it's for, and x.tests has the tests of x.stet.
+- messages.stet receives a message, reading.stet reads it, and state.stet says how it's saved.
+- records.stet works out a record, from the ids that joins.stet finds and the messages that
+  candidates.stet finds. exporting.stet, sources.stet and links.stet have the three lists.
+- fitting.stet, the other spec functions and model.tests are there to check the code, so keep them
+  apart from it, however alike they look.
+- The tests share helpers.tests, test_mappings.tests and test_messages.tests. The scripts in test/
+  and slow/ run the built server, and share test/built.stet.
+
+NOTES.md has the rules that must always hold, and the finer ones that this page leaves out.
