@@ -292,7 +292,7 @@ src/precedence.stet and src/provenance.stet)
 
 ## Finding your way in the code
 
-Each file in src/ begins by saying what it's for, and x.tests has the tests of x.stet.
+Each .stet file in src/ begins by saying what it's for, and x.tests has the tests of x.stet.
 - messages.stet receives a message, reading.stet reads it, and state.stet says how it's saved.
 - records.stet works out a record, from the ids that joins.stet finds and the messages that
   candidates.stet finds. exporting.stet, sources.stet and links.stet have the three lists.
